@@ -1,0 +1,24 @@
+// A read-only LDAP server for an alumni directory.
+import cli
+import net
+import tasks
+import server/listener
+import ./session
+
+data Options is cli.Cli {
+  listen: net.Address,  // where clients connect
+}
+
+// The exit code is 2 for a bad option, and 1 for any other failure.
+fn main() {
+  Options { listen: address } = cli.read<Options>("alumni")
+  has_listened = listener.serve(
+    address.host,
+    address.port,
+    session.options,
+    port => Console.line("listening on {address.line_with_port(port)}"),
+    connection => session.handle_connection(edit connection),
+    session.send_goodbye,
+  )
+  if not has_listened { tasks.quit(1) }
+}

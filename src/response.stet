@@ -1,0 +1,41 @@
+// Encodes the messages that the server sends (RFC 4511, section 4).
+import ./ber
+
+pub table Code         | number: i32 {
+  success              | 0
+  protocol_error       | 2
+  busy                 | 51
+  unavailable          | 52
+  unwilling_to_perform | 53
+}
+
+// The operations that get a response, with the tags of their two messages.
+pub table Operation | request_tag: u8 | response_tag: u8 {
+  bind              | 0x60            | 0x61
+  extended          | 0x77            | 0x78
+}
+
+// How an operation ended.
+pub data Outcome { code: Code, message: Text = "" }
+
+const response_name_tag: u8 = 0x8a
+const notice_of_disconnection = "1.3.6.1.4.1.1466.20036"
+
+fn envelope(id: i32, tag: u8, fields: [u8]) -> List<u8> {
+  ber.sequence(ber.integer(id) + ber.element(tag, fields))
+}
+
+fn Outcome.fields(self) -> List<u8> {
+  ber.integer(@code.number, ber.enumerated_tag) + ber.string("") + ber.string(@message)
+}
+
+// The last response to a request.
+pub fn done(id: i32, operation: Operation, outcome: Outcome) -> List<u8> {
+  envelope(id, operation.response_tag, outcome.fields())
+}
+
+// Tells a client why the server is about to close its connection.
+pub fn disconnection(outcome: Outcome) -> List<u8> {
+  name = ber.element(response_name_tag, notice_of_disconnection)
+  envelope(0, Operation.extended.response_tag, outcome.fields() + name)
+}
