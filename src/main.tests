@@ -1,7 +1,8 @@
 // These tests run the real main on a simulated network and clock.
 import codec
 import server/scenarios { checkpoint, close, send_sigterm, wait, write_bytes }
-import ./client { bind, describe }
+import ./ber
+import ./client { bind, describe, message }
 
 fn with_server(scenario: fn()) {
   scenarios.run(main, settings: ["--listen", "127.0.0.1:8090"], scenario)
@@ -24,6 +25,37 @@ test "an anonymous bind succeeds, and an unbind closes the connection" with scen
     reply = write_bytes("a", hex("300c 02012a 6007 020103 0400 8000"), 1s)
     expect reply.bytes() == hex("300c 02012a 6107 0a0100 0400 0400")
     expect send("a", client.unbind()) == ["closed"]
+  })
+}
+
+test "every write is refused, and the connection stays open" with scenarios {
+  with_server(() => {
+    name = ber.string("dc=example")
+    expect send("a", message(0x66, name + ber.sequence([]))) == ["modify 53"]
+    expect send("a", message(0x68, name + ber.sequence([]))) == ["add 53"]
+    expect send("a", message(0x4a, "dc=example")) == ["delete 53"]
+    expect send("a", message(0x6c, name + ber.string("dc=new") + hex("0101ff"))) == ["rename 53"]
+  })
+}
+
+test "what's left out gets the result that the RFC gives for it" with scenarios {
+  with_server(() => {
+    start_tls = message(0x77, ber.element(0x80, "1.3.6.1.4.1.1466.20037"))
+    expect send("a", start_tls) == ["extended 2"]
+    version_2 = message(0x60, hex("020102 0400 8000"))
+    expect send("a", version_2) == ["bind 2"]
+    sasl = message(0x60, hex("020103 0400") + ber.element(0xa3, ber.string("EXTERNAL")))
+    expect send("a", sasl) == ["bind 7"]
+    abandon = message(0x50, [1])
+    expect send("a", abandon) == []
+  })
+}
+
+test "a control is ignored unless it's critical, and so is an extra field" with scenarios {
+  with_server(() => {
+    expect send("a", client.with_control(bind("", ""), false)) == ["bind 0"]
+    expect send("a", client.with_control(bind("", ""), true)) == ["bind 12"]
+    expect send("a", message(0x60, hex("020103 0400 8000 9e0100"))) == ["bind 0"]
   })
 }
 

@@ -1,17 +1,23 @@
 // Encodes the messages that the server sends (RFC 4511, section 4).
 import ./ber
 
-pub table Code         | number: i32 {
-  success              | 0
-  protocol_error       | 2
-  busy                 | 51
-  unavailable          | 52
-  unwilling_to_perform | 53
+pub table Code                   | number: i32 {
+  success                        | 0
+  protocol_error                 | 2
+  auth_method_not_supported      | 7
+  unavailable_critical_extension | 12
+  busy                           | 51
+  unavailable                    | 52
+  unwilling_to_perform           | 53
 }
 
 // The operations that get a response, with the tags of their two messages.
 pub table Operation | request_tag: u8 | response_tag: u8 {
   bind              | 0x60            | 0x61
+  modify            | 0x66            | 0x67
+  add               | 0x68            | 0x69
+  delete            | 0x4a            | 0x6b
+  rename            | 0x6c            | 0x6d
   extended          | 0x77            | 0x78
 }
 

@@ -29,6 +29,8 @@ fn answer_requests(edit connection: Connection) {
     message = request.decode(read_message(edit connection))
     match message.request {
       :bind(bind) => connection.send(response.done(message.id, :bind, answer_bind(bind)))
+      :refused(operation, outcome) => connection.send(response.done(message.id, operation, outcome))
+      :abandon => {}  // Every earlier request has been answered already.
       :unbind => return
     }
   }
