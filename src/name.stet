@@ -59,6 +59,10 @@ fn read_escape(edit input: scan.Scanner) -> u8? {
 // How many components the name has.
 pub fn Name.depth(self) -> Size { @components.size }
 
+pub fn Name.parent(self) -> Name? {
+  if @depth() == 0 { none } else { Name { components: @components[..@depth() - 1] } }
+}
+
 // Whether this name is `base` or lies below it.
 pub fn Name.is_within(self, base: Name) -> Bool {
   @depth() >= base.depth() and @components[..base.depth()] == base.components

@@ -1,0 +1,40 @@
+// The entries, and how to find one by its name.
+import ./name { Name }
+import ./privacy { EntryId, Field, Profile }
+import ./schema { Schema }
+
+// `spelling` is the name as the file has it. Every caller may see an entry's name.
+pub data Entry { name: Name, spelling: Text, profile: Profile }
+
+pub type Directory {
+  pub readonly schema: Schema,
+  pub readonly entries: List<Entry>,
+  ids: Map<Name, EntryId>,
+}
+  // Each member owns their own entry and no other.
+  claim every id, entry in @entries { entry.profile.owner == id }
+  // The index has every entry under its own name, and nothing else.
+  claim every id, entry in @entries { @ids.get(entry.name) == id }
+  claim every name, id in @ids { id < @entries.size and @entries[id].name == name }
+
+pub fn Directory.new(take schema: Schema) -> Directory {
+  Directory { schema, entries: [], ids: Map() }
+}
+
+// Returns none if the name is taken.
+pub fn Directory.add(edit self, name: Name, spelling: Str, take fields: List<Field>) -> EntryId? {
+  if @ids.has(name) { return none }
+  id = @entries.size
+  @ids[name] = id
+  @entries.push(Entry { name, spelling, profile: Profile(id, fields) })
+  id
+}
+
+pub fn Directory.find(self, name: Name) -> EntryId? {
+  claim if result is some(id) { id < @entries.size and @entries[id].name == name }
+  claim every id, entry in @entries {
+    if entry.name == name { result == id }
+  }
+
+  @ids.get(name)
+}

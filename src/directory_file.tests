@@ -1,0 +1,80 @@
+import ./privacy { Caller }
+
+const example: [u8] = embed "../example/alumni.json"
+
+// Parses a file that has a top entry, and then this one.
+fn parse_with(name: Str, attributes: Str = "", privacy: Str = "") -> Directory {
+  parse(concat([
+    `{"attributes": {"dc": "public", "uid": "public", "city": "members"}, "entries": [`,
+    `{"name": "dc=example", "attributes": {}}, {"name": `,
+    json.quote(name),
+    `, "attributes": {`,
+    attributes,
+    `}, "privacy": {`,
+    privacy,
+    "}}]}",
+  ]))
+}
+
+fn city_shown_to(caller: Caller, loaded: Directory, uid: Str) -> List<Text>? {
+  id = try loaded.find(try Name.parse("UID={uid}, ou=people, dc=alumni, dc=example"))
+  values = try loaded.entries[id].profile.values_for(caller, try loaded.schema.find("CITY"))
+  values.map(value => value.text)
+}
+
+test "a member's choice takes the place of the attribute's default" {
+  loaded = parse(example)
+  expect city_shown_to(Caller.anonymous(), loaded, "ada") == ["London"]
+  expect city_shown_to(Caller.anonymous(), loaded, "ben") is none
+  expect city_shown_to(Caller.member(0), loaded, "ben") == ["Zürich"]
+  expect city_shown_to(Caller.member(0), loaded, "cleo") is none
+}
+
+test "a choice that's misspelled or ambiguous is refused" {
+  ada = "uid=ada,dc=example"
+  expect parse_with(ada, privacy: `"ctiy": "private"`) fails Problem.in_entry(
+    _,
+    :undeclared("ctiy"),
+  )
+  expect parse_with(ada, privacy: `"city": "private", "City": "public"`) fails Problem.in_entry(
+    _,
+    :repeated("City"),
+  )
+  expect parse_with(ada, privacy: `"city": "private", "city": "public"`) fails json.Error { .. }
+  expect parse_with(ada, privacy: `"city": "secret"`) fails json.Error { .. }
+  expect parse(example.replace(`"privacy"`, `"privcy"`)) fails json.Error { .. }
+}
+
+test "an attribute can't be hidden if any part of the entry's name gives it away" {
+  expect parse_with("uid=ada,dc=example", privacy: `"uid": "members"`) fails Problem.in_entry(
+    _,
+    :hidden_but_in_name("uid"),
+  )
+  expect parse_with("uid=ada,dc=example", privacy: `"dc": "private"`) fails Problem.in_entry(
+    _,
+    :hidden_but_in_name("dc"),
+  )
+  expect parse_with("uid=ada+city=Rome,dc=example") fails Problem.in_entry(
+    _,
+    :hidden_but_in_name("city"),
+  )
+}
+
+test "the entries have to make one tree" {
+  expect parse_with(each("", "ada")) fails Problem.in_entry(_, :bad_name)
+  expect parse_with("uid=ada,dc=elsewhere") fails Problem.in_entry(_, :no_parent)
+  expect parse(example.replace("uid=ben", "UID=Ada")) fails Problem.in_entry(_, :name_taken)
+}
+
+test "each attribute has to be declared once, under a plain name" {
+  expect parse_with("uid=ada,dc=example", `"pet": ["cat"]`) fails Problem.in_entry(
+    _,
+    :undeclared("pet"),
+  )
+  expect parse(
+    `{"attributes": {"cn": "public", "CN": "private"}, "entries": []}`
+  ) fails Problem.declared_twice("CN")
+  expect parse(
+    `{"attributes": {"cn;lang-en": "public"}, "entries": []}`
+  ) fails Problem.bad_attribute_name(_)
+}
