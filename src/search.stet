@@ -1,0 +1,120 @@
+// Finds the entries that a search returns, and what the caller is shown of each.
+import ./directory { Directory, Entry }
+import ./filter { Filter, truth }
+import ./name { Name }
+import ./privacy { AttributeId, Caller, EntryId }
+
+pub type Scope = base | children | subtree
+
+pub data Search {
+  base: Name,
+  scope: Scope,
+  filter: Filter,
+  size_limit: Size?,
+  attributes: List<AttributeId>,  // the ones to return
+  omits_values: Bool,
+}
+
+pub data Matches { ids: List<EntryId>, exceeds_limit: Bool }
+
+fn Search.covers(self, name: Name) -> Bool {
+  match @scope {
+    :base => name == @base
+    :children => name.depth() == @base.depth() + 1 and name.is_within(@base)
+    :subtree => name.is_within(@base)
+  }
+}
+
+spec fn is_match(search: Search, entry: Entry, caller: Caller) -> Bool {
+  search.covers(entry.name) and truth(search.filter, entry.profile, caller) is :yes
+}
+
+// The matches among the first `count` entries, whatever the size limit.
+spec fn matches_among(count: Int, search: Search, directory: Directory, caller: Caller) -> [Int] {
+  if not 0 < count <= directory.entries.size { return [] }
+  earlier = matches_among(count - 1, search, directory, caller)
+  if is_match(search, directory.entries[count - 1], caller) {
+    earlier + [count - 1]
+  } else {
+    earlier
+  }
+}
+
+// Returns the entries in the file's order, or none if the base isn't in the directory.
+pub fn Search.find(self, directory: Directory, caller: Caller) -> Matches? {
+  claim (result is none) == (directory.find(@base) is none)
+  claim if result is some(found) {
+    all = matches_among(directory.entries.size, self, directory, caller)
+    if @size_limit is some(limit) and all.size > limit {
+      found.exceeds_limit and found.ids == all[..limit]
+    } else {
+      not found.exceeds_limit and found.ids == all
+    }
+  }
+
+  base = try directory.find(@base)
+  (start, end) = if @scope is :base { (base, base + 1) } else { (0, directory.entries.size) }
+  var ids = List<EntryId>()
+  proof no_matches_between(0, start, self, directory, caller)
+  proof no_matches_between(end, directory.entries.size, self, directory, caller)
+  for id in start..end {
+    invariant ids == matches_among(id, self, directory, caller)
+    invariant if @size_limit is some(limit) { ids.size <= limit }
+
+    proof matches_only_grow(id + 1, directory.entries.size, self, directory, caller)
+
+    entry = directory.entries[id]
+    if @covers(entry.name) and @filter.evaluate(entry.profile, caller) is :yes {
+      if ids.size == @size_limit { return Matches { ids, exceeds_limit: true } }
+      ids.push(id)
+    }
+  }
+
+  Matches { ids, exceeds_limit: false }
+}
+
+proof fn no_matches_between(
+  from: Int,
+  to: Int,
+  search: Search,
+  directory: Directory,
+  caller: Caller,
+) {
+  require 0 <= from <= to <= directory.entries.size
+  require every id in from..to { not search.covers(directory.entries[id].name) }
+
+  claim matches_among(to, search, directory, caller)
+    == matches_among(from, search, directory, caller)
+}
+
+proof fn matches_only_grow(
+  from: Int,
+  to: Int,
+  search: Search,
+  directory: Directory,
+  caller: Caller,
+) {
+  require 0 <= from <= to <= directory.entries.size
+
+  claim matches_among(from, search, directory, caller)
+    .is_prefix_of(matches_among(to, search, directory, caller))
+}
+
+pub data ShownAttribute { name: Text, values: List<Text> }
+
+pub data ShownEntry { name: Text, attributes: List<ShownAttribute> }
+
+// An attribute that's hidden is left out, just as an empty one is.
+pub fn Search.show(self, id: EntryId, directory: Directory, caller: Caller) -> ShownEntry {
+  entry = directory.entries[id]
+  attributes = @attributes.filter_map(attribute => {
+    values = try entry.profile.values_for(caller, attribute)
+    if values.is_empty() { return none }
+    ShownAttribute {
+      name: directory.schema.attributes[attribute].name,
+      values: if @omits_values { [] } else { values.map(value => value.text) },
+    }
+  })
+
+  ShownEntry { name: entry.spelling, attributes }
+}
