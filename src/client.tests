@@ -12,6 +12,54 @@ pub fn bind(name: Str, password: Str) -> List<u8> {
 
 pub fn unbind() -> List<u8> { message(0x42, []) }
 
+pub const top = "dc=alumni,dc=example"
+pub const people = "ou=people,{top}"
+
+pub fn search(
+  filter: [u8],
+  attributes: [Str] = ["1.1"],
+  base: Str = people,
+  scope: i32 = 1,
+  size_limit: i32 = 0,
+  types_only: Bool = false,
+) -> List<u8> {
+  message(0x63, concat([
+    ber.string(base),
+    ber.integer(scope, 0x0a),
+    ber.integer(0, 0x0a),
+    ber.integer(size_limit),
+    ber.integer(0),
+    boolean(types_only),
+    filter,
+    ber.sequence(attributes.flat_map(attribute => ber.string(attribute))),
+  ]))
+}
+
+pub fn all_of(filters: [u8]) -> List<u8> { ber.element(0xa0, filters) }
+
+pub fn any_of(filters: [u8]) -> List<u8> { ber.element(0xa1, filters) }
+
+pub fn negated(filter: [u8]) -> List<u8> { ber.element(0xa2, filter) }
+
+pub fn present(attribute: Str) -> List<u8> { ber.element(0x87, attribute) }
+
+// Other tags give the other comparisons.
+pub fn equals(attribute: Str, value: [u8], tag: u8 = 0xa3) -> List<u8> {
+  ber.element(tag, ber.string(attribute) + ber.string(value))
+}
+
+// Takes a pattern with stars, such as "a*b*".
+pub fn like(attribute: Str, pattern: Str) -> List<u8> {
+  pieces = pattern.split('*').list()
+  var encoded = List<u8>()
+  for at, piece in pieces {
+    tag: u8 = if at == 0 { 0x80 } else if at < pieces.size - 1 { 0x81 } else { 0x82 }
+    if not piece.is_empty() { encoded.append(ber.element(tag, piece)) }
+  }
+
+  ber.element(0xa4, ber.string(attribute) + ber.sequence(encoded))
+}
+
 // Adds the control that asks for results in pages.
 pub fn with_control(request: [u8], is_critical: Bool) -> List<u8> {
   var reader = Reader(request)
@@ -23,23 +71,50 @@ fn boolean(value: Bool) -> List<u8> {
   [1, 1, if value { 0xff } else { 0 }]
 }
 
-// Describes each response in a line, such as "bind 0" for a bind that succeeded.
+// Describes each response in a line, such as "bind 0" for a bind that succeeded, or "uid=ada
+// city=London" for an entry in `people`.
 pub fn describe(bytes: [u8]) -> List<Text> {
   var messages = Reader(bytes), lines = List<Text>()
   while not messages.is_at_end() {
     var envelope = messages.sequence()
     id = envelope.integer()
     body = envelope.element()
-    var fields = Reader(body.contents)
-    kind = if id == 0 { "notice" } else { kind_of(body.tag) }
-    lines.push("{kind} {fields.integer(ber.enumerated_tag)}")
+    lines.push(
+      if body.tag == 0x64 {
+        describe_entry(body.contents)
+      } else {
+        describe_result(if id == 0 { "notice" } else { kind_of(body.tag) }, body.contents)
+      }
+    )
   }
 
   lines
 }
 
+fn describe_result(kind: Str, bytes: [u8]) -> Text {
+  var fields = Reader(bytes)
+  code = fields.integer(0x0a)
+  "{kind} {code} {fields.string().utf8_lossy()}".trim()
+}
+
+fn describe_entry(bytes: [u8]) -> Text {
+  var fields = Reader(bytes)
+  var line = copy fields.string().utf8_lossy().trim_suffix(",{people}")
+  var attributes = fields.sequence()
+  while not attributes.is_at_end() {
+    var attribute = attributes.sequence()
+    line.add(" {attribute.string().utf8_lossy()}=")
+    var values = Reader(attribute.contents(0x31)), texts = List<Text>()
+    while not values.is_at_end() { texts.push(values.string().utf8_lossy()) }
+    line.add(texts.join("|"))
+  }
+
+  line
+}
+
 table kind_of(tag: u8) -> Str {
   0x61 => "bind"
+  0x65 => "search"
   0x67 => "modify"
   0x69 => "add"
   0x6b => "delete"

@@ -38,3 +38,9 @@ pub fn Directory.find(self, name: Name) -> EntryId? {
 
   @ids.get(name)
 }
+
+// Returns the name of the nearest entry above a missing one, or "" if there's none. A parent
+// comes before its children, so the nearest is the last.
+pub fn Directory.nearest_above(self, name: Name) -> Text {
+  @entries.last_where(entry => name.is_within(entry.name))?.spelling else ""
+}

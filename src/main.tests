@@ -2,10 +2,19 @@
 import codec
 import server/scenarios { checkpoint, close, send_sigterm, wait, write_bytes }
 import ./ber
-import ./client { bind, describe, message }
+import ./client {
+  all_of, any_of, bind, describe, equals, like, message, negated, people, present, search, top,
+}
+
+const example: [u8] = embed "../example/alumni.json"
 
 fn with_server(scenario: fn()) {
-  scenarios.run(main, settings: ["--listen", "127.0.0.1:8090"], scenario)
+  scenarios.run(
+    main,
+    settings: ["--listen", "127.0.0.1:8090", "--directory", "alumni.json"],
+    files: [("alumni.json", example)],
+    scenario,
+  )
 }
 
 // Sends bytes on the named connection, and describes what arrives within a second.
@@ -25,6 +34,86 @@ test "an anonymous bind succeeds, and an unbind closes the connection" with scen
     reply = write_bytes("a", hex("300c 02012a 6007 020103 0400 8000"), 1s)
     expect reply.bytes() == hex("300c 02012a 6107 0a0100 0400 0400")
     expect send("a", client.unbind()) == ["closed"]
+  })
+}
+
+// The names that an anonymous search of `people` finds.
+fn found_by(filter: [u8]) -> Text {
+  lines = send("anonymous", search(filter))
+  expect lines.last() == "search 0"
+  lines[..lines.size - 1].map(line => copy line.trim_prefix("uid=")).join(" ")
+}
+
+test "each kind of filter finds its entries" with scenarios {
+  with_server(() => {
+    expect found_by(equals("CN", "ADA  byron")) == "ada"
+    expect found_by(equals("cn", "ada byron", tag: 0xa8)) == "ada"
+    expect found_by(present("objectClass")) == "ada ben cleo"
+    expect found_by(like("cn", "*MÜL*")) == "ben"
+    expect found_by(like("cn", "c*o*ka")) == "cleo"
+    expect found_by(all_of(equals("graduationYear", "2009") + like("uid", "*n"))) == "ben"
+    expect found_by(any_of(equals("uid", "cleo") + equals("uid", "ada"))) == "ada cleo"
+    expect found_by(negated(equals("graduationYear", "2009"))) == "cleo"
+  })
+}
+
+test "a test that's hidden, unknown or unsupported finds nobody, even when negated" with scenarios {
+  filter = each(
+    present("employer"),
+    equals("employer", "Alpine Rail"),
+    like("employer", "a*"),
+    present("pet"),
+    present("employer;binary"),
+    equals("cn", hex("ff")),
+    equals("graduationYear", "2010", tag: 0xa5),
+    ber.element(0xa9, ber.element(0x83, "Alpine Rail")),
+  )
+  with_server(() => {
+    expect found_by(filter) == ""
+    expect found_by(negated(filter)) == ""
+    expect found_by(any_of(filter + equals("uid", "ben"))) == "ben"
+    expect found_by(negated(all_of(filter + equals("uid", "ben")))) == "ada cleo"
+  })
+}
+
+test "a search returns the attributes that it asks for and may see" with scenarios {
+  with_server(() => {
+    ada = equals("uid", "ada")
+    whole =
+      "uid=ada objectClass=person uid=ada cn=Ada Okafor|Ada Byron graduationYear=2009 city=London"
+    expect send("a", search(ada, [])) == [whole, "search 0"]
+    expect send("a", search(ada, ["*", "mail"])) == [whole, "search 0"]
+    expect send("a", search(ada, ["CITY", "city", "mail", "pet"]))
+      == ["uid=ada city=London", "search 0"]
+    expect send("a", search(ada, ["city", "mail"], types_only: true))
+      == ["uid=ada city=", "search 0"]
+  })
+}
+
+test "a search keeps to its base, scope and size limit" with scenarios {
+  with_server(() => {
+    all = present("objectClass")
+    expect send("a", search(all, base: "DC=Alumni, DC=Example", scope: 0)) == [top, "search 0"]
+    expect send("a", search(all, base: top, scope: 1)) == [people, "search 0"]
+    expect send("a", search(all, scope: 2, size_limit: 2)) == [people, "uid=ada", "search 4"]
+    expect send("a", search(all, base: "cn=x,uid=zed,{people}")) == ["search 32 {people}"]
+    expect send("a", search(all, base: "dc=elsewhere")) == ["search 32"]
+    expect send("a", search(all, base: "people")) == ["search 34"]
+    expect send("a", search(all, scope: 3)) == ["search 2"]
+    expect send("a", search(all, size_limit: -1)) == ["search 2"]
+  })
+}
+
+test "a filter may have 1,000 parts, nested 100 deep" with scenarios {
+  with_server(() => {
+    ada = equals("uid", "ada")
+    expect found_by(any_of((List.filled(999, ada)).join([]))) == "ada"
+    expect send("a", search(any_of((List.filled(1000, ada)).join([])))) == ["search 11"]
+
+    var nested = copy ada
+    for _ in 1..100 { nested = all_of(nested) }
+    expect found_by(nested) == "ada"
+    expect send("a", search(all_of(nested))) == ["search 11"]
   })
 }
 

@@ -1,8 +1,14 @@
 // Decodes the messages that clients send (RFC 4511, section 4).
-must not panic
+part request_filter
 
 import ./ber { Malformed, Reader }
+import ./filter { Filter }
+import ./matching { Pattern }
+import ./name { Name }
+import ./privacy { AttributeId }
 import ./response { Code, Operation, Outcome }
+import ./schema { Schema }
+import ./search { Scope, Search }
 
 const unbind_tag: u8 = 0x42
 const abandon_tag: u8 = 0x50
@@ -12,7 +18,7 @@ const simple_password_tag: u8 = 0x80
 pub data Message { id: i32, request: Request }
 
 // There's no case for a write, since every write is refused as it's read.
-pub type Request = bind(Bind) | unbind | abandon | refused(Operation, Outcome)
+pub type Request = bind(Bind) | search(Search) | unbind | abandon | refused(Operation, Outcome)
 
 pub data Bind { name: List<u8>, password: List<u8> }
 
@@ -20,7 +26,10 @@ pub data Bind { name: List<u8>, password: List<u8> }
 data Refusal { code: Code, message: Text }
 
 // `bytes` is what's inside the message's outer sequence.
-pub fn decode(bytes: [u8]) -> Message fails Malformed {
+pub fn decode(bytes: [u8], schema: Schema) -> Message fails Malformed {
+  // The only recursion is in decode_part, which stops at its max_depth.
+  claim never panics except ["deep recursion"]
+
   var fields = Reader(bytes)
   id = fields.integer()
   if id <= 0 { fail Malformed {} }  // 0 is kept for the server's notices.
@@ -33,7 +42,7 @@ pub fn decode(bytes: [u8]) -> Message fails Malformed {
   operation = Operation.all.first_where(known => known.request_tag == body.tag)
     else fail Malformed {}
 
-  request = decode_request(operation, body.contents, is_critical) catch Refusal(refusal) {
+  request = decode_request(operation, body.contents, is_critical, schema) catch Refusal(refusal) {
     :refused(operation, Outcome { code: refusal.code, message: refusal.message })
   }
 
@@ -52,13 +61,19 @@ fn any_is_critical(bytes: [u8]) -> Bool fails Malformed {
   is_critical
 }
 
-fn decode_request(operation: Operation, bytes: [u8], has_critical_control: Bool) -> Request {
+fn decode_request(
+  operation: Operation,
+  bytes: [u8],
+  has_critical_control: Bool,
+  schema: Schema,
+) -> Request {
   if has_critical_control {
     fail Refusal { code: :unavailable_critical_extension, message: "controls aren't supported" }
   }
 
   match operation {
     :bind => :bind(decode_bind(bytes))
+    :search => :search(decode_search(bytes, schema))
     :modify | :add | :delete | :rename => {
       fail Refusal { code: :unwilling_to_perform, message: "the directory is read-only" }
     }
@@ -84,4 +99,59 @@ fn decode_bind(bytes: [u8]) -> Bind {
   }
 
   Bind { name, password: credentials.contents }
+}
+
+fn decode_search(bytes: [u8], schema: Schema) -> Search {
+  var fields = Reader(bytes)
+  base = fields.string()
+  scope_number = fields.integer(ber.enumerated_tag)
+  alias_rule = fields.integer(ber.enumerated_tag)  // It has no effect, as there are no aliases.
+  size_limit = fields.integer()
+  time_limit = fields.integer()  // It's ignored, so that an answer never depends on timing.
+  omits_values = fields.boolean()
+  filter = decode_filter(fields.element(), schema)
+  attributes = decode_selection(fields.contents(ber.sequence_tag), schema)
+  fields.finish()
+
+  if not 0 <= alias_rule <= 3 or size_limit < 0 or time_limit < 0 {
+    fail Refusal { code: :protocol_error, message: "a number is out of range" }
+  }
+
+  Search {
+    base: decode_name(base),
+    scope: scope_of(scope_number)
+      else fail Refusal { code: :protocol_error, message: "the scope isn't supported" },
+    filter,
+    size_limit: if size_limit == 0 { none } else { size_limit },
+    attributes,
+    omits_values,
+  }
+}
+
+table scope_of(number: i32) -> Scope? {
+  0    => :base
+  1    => :children
+  2    => :subtree
+  else => none
+}
+
+fn decode_name(bytes: [u8]) -> Name {
+  Name.parse(bytes) else fail Refusal { code: :invalid_dn_syntax, message: "the name isn't valid" }
+}
+
+// An empty list or a "*" selects every attribute. Unknown names are ignored, so "1.1" selects none.
+fn decode_selection(bytes: [u8], schema: Schema) -> List<AttributeId> {
+  var names = Reader(bytes), wants_all = bytes.is_empty(), named = Set<AttributeId>()
+  while not names.is_at_end() {
+    name = names.string()
+    if name == "*" { wants_all = true }
+    if schema.find(name) is some(id) { named.add(id) }
+  }
+
+  var selected = List<AttributeId>()
+  for id, _ in schema.attributes {
+    if wants_all or named.has(id) { selected.push(id) }
+  }
+
+  selected
 }

@@ -1,11 +1,16 @@
 // Encodes the messages that the server sends (RFC 4511, section 4).
 import ./ber
+import ./search { ShownEntry }
 
 pub table Code                   | number: i32 {
   success                        | 0
   protocol_error                 | 2
+  size_limit_exceeded            | 4
   auth_method_not_supported      | 7
+  admin_limit_exceeded           | 11
   unavailable_critical_extension | 12
+  no_such_object                 | 32
+  invalid_dn_syntax              | 34
   busy                           | 51
   unavailable                    | 52
   unwilling_to_perform           | 53
@@ -14,6 +19,7 @@ pub table Code                   | number: i32 {
 // The operations that get a response, with the tags of their two messages.
 pub table Operation | request_tag: u8 | response_tag: u8 {
   bind              | 0x60            | 0x61
+  search            | 0x63            | 0x65
   modify            | 0x66            | 0x67
   add               | 0x68            | 0x69
   delete            | 0x4a            | 0x6b
@@ -21,9 +27,10 @@ pub table Operation | request_tag: u8 | response_tag: u8 {
   extended          | 0x77            | 0x78
 }
 
-// How an operation ended.
-pub data Outcome { code: Code, message: Text = "" }
+// How an operation ended. For a missing entry, `matched_name` is the nearest one above it.
+pub data Outcome { code: Code, message: Text = "", matched_name: Text = "" }
 
+const entry_tag: u8 = 0x64
 const response_name_tag: u8 = 0x8a
 const notice_of_disconnection = "1.3.6.1.4.1.1466.20036"
 
@@ -32,12 +39,22 @@ fn envelope(id: i32, tag: u8, fields: [u8]) -> List<u8> {
 }
 
 fn Outcome.fields(self) -> List<u8> {
-  ber.integer(@code.number, ber.enumerated_tag) + ber.string("") + ber.string(@message)
+  ber.integer(@code.number, ber.enumerated_tag) + ber.string(@matched_name) + ber.string(@message)
 }
 
 // The last response to a request.
 pub fn done(id: i32, operation: Operation, outcome: Outcome) -> List<u8> {
   envelope(id, operation.response_tag, outcome.fields())
+}
+
+// One of a search's results.
+pub fn entry(id: i32, shown: ShownEntry) -> List<u8> {
+  attributes = shown.attributes.flat_map(attribute => {
+    values = attribute.values.flat_map(value => ber.string(value))
+    ber.sequence(ber.string(attribute.name) + ber.element(ber.set_tag, values))
+  })
+
+  envelope(id, entry_tag, ber.string(shown.name) + ber.sequence(attributes))
 }
 
 // Tells a client why the server is about to close its connection.

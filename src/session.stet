@@ -1,10 +1,14 @@
 // Handles one connection: it reads each message, and answers it before it reads the next.
+import cores
 import net
 import tasks
 import server/listener { Connection }
 import ./ber { Malformed }
-import ./request { Bind }
-import ./response { Outcome }
+import ./directory { Directory }
+import ./privacy { Caller }
+import ./request { Bind, Message }
+import ./response { Operation, Outcome }
+import ./search { Search }
 
 const max_message_size = 256 << 10
 
@@ -15,24 +19,29 @@ pub const options: listener.Options = listener.Options {
   limits: tasks.Limits { cpu: :per_slice(10s), memory: 64 << 20 },
 }
 
-pub fn handle_connection(edit connection: Connection) {
+pub fn handle_connection(edit connection: Connection, alumni: Directory) {
   // After a malformed message, nothing says where the next one begins.
-  answer_requests(edit connection) catch Malformed(_) {
+  answer_requests(edit connection, alumni) catch Malformed(_) {
     outcome = Outcome { code: :protocol_error, message: "the message is malformed" }
     connection.send(response.disconnection(outcome))
   }
 }
 
-fn answer_requests(edit connection: Connection) {
+fn answer_requests(edit connection: Connection, alumni: Directory) {
+  caller = Caller.anonymous()
   loop {
     connection.mark_idle()  // A shutdown doesn't wait for a connection that is between requests.
-    message = request.decode(read_message(edit connection))
-    match message.request {
-      :bind(bind) => connection.send(response.done(message.id, :bind, answer_bind(bind)))
-      :refused(operation, outcome) => connection.send(response.done(message.id, operation, outcome))
-      :abandon => {}  // Every earlier request has been answered already.
+    Message { id, request: asked } = request.decode(read_message(edit connection), alumni.schema)
+    (operation, outcome) = match asked {
+      :bind(bind) => (Operation.bind, answer_bind(bind))
+      :search(search) =>
+        (Operation.search, send_matches(edit connection, id, search, alumni, caller))
+      :refused(operation, outcome) => (operation, outcome)
+      :abandon => continue  // Every earlier request has been answered already.
       :unbind => return
     }
+
+    connection.send(response.done(id, operation, outcome))
   }
 }
 
@@ -47,6 +56,26 @@ fn read_message(edit connection: Connection) -> List<u8> {
 fn answer_bind(bind: Bind) -> Outcome {
   if bind.name.is_empty() and bind.password.is_empty() { return Outcome { code: :success } }
   Outcome { code: :unwilling_to_perform, message: "only anonymous callers are served" }
+}
+
+// Sends the entries one at a time, so that a large result takes little memory.
+fn send_matches(
+  edit connection: Connection,
+  id: i32,
+  search: Search,
+  alumni: Directory,
+  caller: Caller,
+) -> Outcome {
+  found = cores.compute(() => search.find(alumni, caller))
+    else return Outcome { code: :busy, message: "the server can't search now" }
+  matches = found
+    else return Outcome { code: :no_such_object, matched_name: alumni.nearest_above(search.base) }
+
+  for entry in matches.ids {
+    connection.send(response.entry(id, search.show(entry, alumni, caller)))
+  }
+
+  Outcome { code: if matches.exceeds_limit { :size_limit_exceeded } else { :success } }
 }
 
 // The listener calls this whenever a connection ends, unless handle_connection returned normally.
