@@ -1,8 +1,11 @@
 // Finds the entries that a search returns, and what the caller is shown of each.
+part search_secrecy
+
 import ./directory { Directory, Entry }
 import ./filter { Filter, truth }
 import ./name { Name }
-import ./privacy { AttributeId, Caller, EntryId }
+import ./privacy { AttributeId, Caller, EntryId, Profile }
+import ./schema { Schema }
 
 pub type Scope = base | children | subtree
 
@@ -104,17 +107,30 @@ pub data ShownAttribute { name: Text, values: List<Text> }
 
 pub data ShownEntry { name: Text, attributes: List<ShownAttribute> }
 
-// An attribute that's hidden is left out, just as an empty one is.
 pub fn Search.show(self, id: EntryId, directory: Directory, caller: Caller) -> ShownEntry {
+  require id < directory.entries.size
+
   entry = directory.entries[id]
   attributes = @attributes.filter_map(attribute => {
-    values = try entry.profile.values_for(caller, attribute)
-    if values.is_empty() { return none }
-    ShownAttribute {
-      name: directory.schema.attributes[attribute].name,
-      values: if @omits_values { [] } else { values.map(value => value.text) },
-    }
+    show_attribute(attribute, entry.profile, directory.schema, caller, @omits_values)
   })
 
   ShownEntry { name: entry.spelling, attributes }
+}
+
+// An attribute that's hidden is left out, just as an empty or unknown one is.
+fn show_attribute(
+  attribute: AttributeId,
+  profile: Profile,
+  schema: Schema,
+  caller: Caller,
+  omits_values: Bool,
+) -> ShownAttribute? {
+  declared = try schema.attributes.get(attribute)
+  values = try profile.values_for(caller, attribute)
+  if values.is_empty() { return none }
+  ShownAttribute {
+    name: declared.name,
+    values: if omits_values { [] } else { values.map(value => value.text) },
+  }
 }
