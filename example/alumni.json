@@ -21,6 +21,7 @@
     },
     {
       "name": "uid=ada,ou=people,dc=alumni,dc=example",
+      "password_hash": "$argon2id$v=19$m=7168,t=5,p=1$dxrzKALQcI0D4NP8z0wVCQ$5wFbLhad+p12Z26jLz8ygsywfmZ2yNzR+2jMRjNcL8s",
       "attributes": {
         "objectClass": ["person"],
         "uid": ["ada"],
@@ -34,6 +35,7 @@
     },
     {
       "name": "uid=ben,ou=people,dc=alumni,dc=example",
+      "password_hash": "$argon2id$v=19$m=7168,t=5,p=1$WGs7R/8CpgJOHlv3Rj54FQ$DSf9rMQJQC+jqLv8leKt9IpnwVdY8FjYkJ9SgRvogvk",
       "attributes": {
         "objectClass": ["person"],
         "uid": ["ben"],
@@ -47,6 +49,7 @@
     },
     {
       "name": "uid=cleo,ou=people,dc=alumni,dc=example",
+      "password_hash": "$argon2id$v=19$m=7168,t=5,p=1$eYMFI7zdEQFuom8WGY7Ouw$zWO9LOPSkDgtAl7lcJEFbcxh1OrgQPxR53M+LQxlggA",
       "attributes": {
         "objectClass": ["person"],
         "uid": ["cleo"],

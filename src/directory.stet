@@ -10,6 +10,8 @@ pub type Directory {
   pub readonly schema: Schema,
   pub readonly entries: List<Entry>,
   ids: Map<Name, EntryId>,
+  // They aren't attributes, so no search reaches them.
+  password_hashes: Map<EntryId, Text> = Map(),
 }
   // Each member owns their own entry and no other.
   claim every id, entry in @entries { entry.profile.owner == id }
@@ -44,3 +46,10 @@ pub fn Directory.find(self, name: Name) -> EntryId? {
 pub fn Directory.nearest_above(self, name: Name) -> Text {
   @entries.last_where(entry => name.is_within(entry.name))?.spelling else ""
 }
+
+pub fn Directory.set_password_hash(edit self, id: EntryId, hash: Str) {
+  @password_hashes[id] = hash
+}
+
+// Returns none for an entry that can't sign in.
+pub fn Directory.password_hash(self, id: EntryId) -> Text? { @password_hashes.get(id) }

@@ -11,7 +11,14 @@ data File is Json {
   entries: List<FileEntry>,
 }
 
-data FileEntry { name: Text, attributes: Map<Text, List<Text>>, privacy: Map<Text, Level> = Map() }
+data FileEntry {
+  name: Text,
+  attributes: Map<Text, List<Text>>,
+  privacy: Map<Text, Level> = Map(),
+  password_hash: PasswordHash?,
+}
+
+type PasswordHash = Text where it.starts_with("$"), "has to be what hash-password printed"
 
 // A problem names an entry and an attribute, and never a value.
 pub type Problem =
@@ -83,7 +90,8 @@ fn add_entry(edit loaded: Directory, entry: FileEntry) {
     }
   }
 
-  if loaded.add(name, entry.name, fields) is none { fail EntryProblem.name_taken }
+  id = loaded.add(name, entry.name, fields) else fail EntryProblem.name_taken
+  if entry.password_hash is some(hash) { loaded.set_password_hash(id, hash) }
 }
 
 fn fields_of(entry: FileEntry, declared: Schema) -> List<Field> {

@@ -78,3 +78,7 @@ test "each attribute has to be declared once, under a plain name" {
     `{"attributes": {"cn;lang-en": "public"}, "entries": []}`
   ) fails Problem.bad_attribute_name(_)
 }
+
+test "a password that isn't hashed is refused" {
+  expect parse(example.replace("$argon2id", "secret")) fails json.Error { .. }
+}

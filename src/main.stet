@@ -1,28 +1,50 @@
-// A read-only LDAP server for an alumni directory.
 import cli
+import error
 import io
 import net
 import tasks
+import server/account
 import server/listener
 import ./directory_file
 import ./session
 
-data Options is cli.Cli {
+// A read-only LDAP server for an alumni directory.
+type Command is cli.Cli =
+  | serve(Options)  // answer LDAP clients
+  | hash_password   // read a password from standard input, and print its hash for the file
+
+data Options {
   directory: cli.File,  // the JSON file of entries and privacy choices
   listen: net.Address,  // where clients connect
 }
 
 // The exit code is 2 for a bad option, and 1 for any other failure.
 fn main() {
-  Options { directory: file, listen: address } = cli.read<Options>("alumni")
-  alumni = directory_file.parse(io.read(file.path()))
-  has_listened = listener.serve(
-    address.host,
-    address.port,
-    session.options,
-    port => Console.line("listening on {address.line_with_port(port)}"),
-    connection => session.handle_connection(edit connection, alumni),
-    session.send_goodbye,
-  )
-  if not has_listened { tasks.quit(1) }
+  match cli.read<Command>("alumni") {
+    :serve(options) => serve(options.directory.path(), options.listen)
+    :hash_password => hash_password()
+  }
+}
+
+fn serve(file: Path, address: net.Address) {
+  account.reserve_hash_memory()
+  alumni = directory_file.parse(io.read(file))
+  var recent_logins = account.MemoryLoginCache.new()
+  with account.LoginCache = edit recent_logins {
+    has_listened = listener.serve(
+      address.host,
+      address.port,
+      session.options,
+      port => Console.line("listening on {address.line_with_port(port)}"),
+      connection => session.handle_connection(edit connection, alumni),
+      session.send_goodbye,
+    )
+    if not has_listened { tasks.quit(1) }
+  }
+}
+
+fn hash_password() {
+  input = io.read_stdin().into_text() else fail error.other("the password isn't UTF-8")
+  [password] = input.lines() else fail error.other("give one line, with the password")
+  Console.print(account.check_and_hash(password, account.PasswordRules {}))
 }

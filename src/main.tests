@@ -1,5 +1,7 @@
 // These tests run the real main on a simulated network and clock.
 import codec
+import json
+import sim
 import server/scenarios { checkpoint, close, send_sigterm, wait, write_bytes }
 import ./ber
 import ./client {
@@ -8,11 +10,24 @@ import ./client {
 
 const example: [u8] = embed "../example/alumni.json"
 
+// A simulation doesn't check real hashes, so this gives the example's members simulated ones.
+fn example_file() -> Text {
+  sim.fast_hashes()
+  var text = example.utf8_lossy()
+  for entry in json.parse(example).at("entries").items() {
+    real_hash = entry.at("password_hash").opt_text() else continue
+    uid = entry.at("attributes").at("uid").item(0).text()
+    text = text.replace(real_hash, account.hash("{uid}-example-password"))
+  }
+
+  text
+}
+
 fn with_server(scenario: fn()) {
   scenarios.run(
     main,
-    settings: ["--listen", "127.0.0.1:8090", "--directory", "alumni.json"],
-    files: [("alumni.json", example)],
+    settings: ["serve", "--listen", "127.0.0.1:8090", "--directory", "alumni.json"],
+    files: [("alumni.json", example_file())],
     scenario,
   )
 }
@@ -114,6 +129,82 @@ test "a filter may have 1,000 parts, nested 100 deep" with scenarios {
     for _ in 1..100 { nested = all_of(nested) }
     expect found_by(nested) == "ada"
     expect send("a", search(all_of(nested))) == ["search 11"]
+  })
+}
+
+fn sign_in_as(uid: Str) -> List<u8> { bind("uid={uid},{people}", "{uid}-example-password") }
+
+fn details_of(uid: Str) -> List<u8> { search(equals("uid", uid), ["city", "employer", "mail"]) }
+
+const adas_public_details = "uid=ada city=London"
+
+const adas_own_details =
+  "{adas_public_details} employer=Analytical Engines mail=ada@engines.example"
+
+test "members see their own hidden attributes, and what others share with members" with scenarios {
+  with_server(() => {
+    expect send("ada", bind("UID=Ada, {people}", "ada-example-password")) == ["bind 0"]
+    expect send("ada", details_of("ada")) == [adas_own_details, "search 0"]
+    expect send("ada", details_of("ben"))
+      == ["uid=ben city=Zürich employer=Alpine Rail mail=ben@rail.example", "search 0"]
+    expect send("ada", details_of("cleo")) == ["uid=cleo", "search 0"]
+    expect send("ada", search(negated(present("employer")))) == ["search 0"]
+    expect send("cleo", sign_in_as("cleo")) == ["bind 0"]
+    expect send("cleo", search(negated(present("employer")))) == ["uid=cleo", "search 0"]
+    expect send("anonymous", details_of("ben")) == ["uid=ben", "search 0"]
+  })
+}
+
+test "after any other bind, a member is no longer signed in" with scenarios {
+  (second_bind, answer) = each(
+    (bind("", ""), "bind 0"),
+    (bind("uid=ada,{people}", "wrong"), "bind 49"),
+    (bind("uid=ada,{people}", "ben-example-password"), "bind 49"),
+    (bind("uid=zed,{people}", "ada-example-password"), "bind 49"),
+    (bind(people, "ada-example-password"), "bind 49"),
+    (bind("", "ada-example-password"), "bind 49"),
+    (bind("uid=ada,{people}", ""), "bind 53"),
+    (bind("ada", "ada-example-password"), "bind 34"),
+    (client.with_control(sign_in_as("ada"), true), "bind 12"),
+  )
+  with_server(() => {
+    expect send("a", sign_in_as("ada")) == ["bind 0"]
+    expect send("a", second_bind) == [answer]
+    expect send("a", details_of("ada")) == [adas_public_details, "search 0"]
+    expect send("a", details_of("ben")) == ["uid=ben", "search 0"]
+  })
+}
+
+test "guessing is slowed down, however the name is spelled" with scenarios {
+  with_server(() => {
+    guesses = List.filled_by(6, i => bind("uid=ada{" ".repeat(i)},{people}", "guess {i}")).join([])
+    expect send("a", guesses) == List<Text>.filled(5, "bind 49") + ["bind 51"]
+    wait(2s)
+    expect send("a", sign_in_as("ada")) == ["bind 0"]
+  })
+}
+
+test "callers who act at once each get their own view" with scenarios {
+  requests: List<List<u8>> = [
+    sign_in_as("ada") + details_of("ada"),
+    sign_in_as("ben") + details_of("ada"),
+    bind("uid=ada,{people}", "wrong") + details_of("ada"),
+    sign_in_as("ada") + hex("3000") + details_of("ada"),
+  ]
+  with_server(() => {
+    replies = simulate(only: [], () => tasks.map_index(4, i => send("client-{i}", requests[i])))
+    expect replies[0] == ["bind 0", adas_own_details, "search 0"]
+    expect replies[1] == ["bind 0", adas_public_details, "search 0"]
+    expect replies[2] == ["bind 49", adas_public_details, "search 0"]
+    expect replies[3] == ["bind 0", "notice 2", "closed"]
+  })
+}
+
+test "hash-password wants one line with a good password" with scenarios {
+  scenarios.run(main, autostart: false, () => {
+    expect scenarios.run_command("hash-password", "a long password\n").exit_code == 0
+    refused = scenarios.run_command("hash-password", each("", "short\n", "password one\ntwo\n"))
+    expect refused.exit_code == 1 and refused.stdout == ""
   })
 }
 

@@ -20,7 +20,7 @@ pub data Message { id: i32, request: Request }
 // There's no case for a write, since every write is refused as it's read.
 pub type Request = bind(Bind) | search(Search) | unbind | abandon | refused(Operation, Outcome)
 
-pub data Bind { name: List<u8>, password: List<u8> }
+pub data Bind { name: Name, password: List<u8> }
 
 // A request that's well formed, but that this server doesn't carry out.
 data Refusal { code: Code, message: Text }
@@ -98,7 +98,7 @@ fn decode_bind(bytes: [u8]) -> Bind {
     fail Refusal { code: :auth_method_not_supported, message: "only simple binds are supported" }
   }
 
-  Bind { name, password: credentials.contents }
+  Bind { name: decode_name(name), password: credentials.contents }
 }
 
 fn decode_search(bytes: [u8], schema: Schema) -> Search {

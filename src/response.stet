@@ -11,6 +11,7 @@ pub table Code                   | number: i32 {
   unavailable_critical_extension | 12
   no_such_object                 | 32
   invalid_dn_syntax              | 34
+  invalid_credentials            | 49
   busy                           | 51
   unavailable                    | 52
   unwilling_to_perform           | 53

@@ -2,6 +2,7 @@
 import cores
 import net
 import tasks
+import server/account
 import server/listener { Connection }
 import ./ber { Malformed }
 import ./directory { Directory }
@@ -9,6 +10,7 @@ import ./privacy { Caller }
 import ./request { Bind, Message }
 import ./response { Operation, Outcome }
 import ./search { Search }
+import ./sign_in
 
 const max_message_size = 256 << 10
 
@@ -16,7 +18,7 @@ pub const options: listener.Options = listener.Options {
   files_per_connection: 0,
   request_read_timeout: 30s,
   shutdown_timeout: 4s,
-  limits: tasks.Limits { cpu: :per_slice(10s), memory: 64 << 20 },
+  limits: tasks.Limits { cpu: :per_slice(10s), memory: (64 << 20) + account.hash_memory_bytes },
 }
 
 pub fn handle_connection(edit connection: Connection, alumni: Directory) {
@@ -28,15 +30,18 @@ pub fn handle_connection(edit connection: Connection, alumni: Directory) {
 }
 
 fn answer_requests(edit connection: Connection, alumni: Directory) {
-  caller = Caller.anonymous()
+  var caller = Caller.anonymous()
   loop {
     connection.mark_idle()  // A shutdown doesn't wait for a connection that is between requests.
     Message { id, request: asked } = request.decode(read_message(edit connection), alumni.schema)
     (operation, outcome) = match asked {
-      :bind(bind) => (Operation.bind, answer_bind(bind))
+      :bind(bind) => (Operation.bind, answer_bind(connection.socket, bind, alumni, edit caller))
       :search(search) =>
         (Operation.search, send_matches(edit connection, id, search, alumni, caller))
-      :refused(operation, outcome) => (operation, outcome)
+      :refused(operation, outcome) => {
+        if operation is :bind { caller = Caller.anonymous() }
+        (operation, outcome)
+      }
       :abandon => continue  // Every earlier request has been answered already.
       :unbind => return
     }
@@ -53,9 +58,12 @@ fn read_message(edit connection: Connection) -> List<u8> {
   connection.read_exact(size)
 }
 
-fn answer_bind(bind: Bind) -> Outcome {
-  if bind.name.is_empty() and bind.password.is_empty() { return Outcome { code: :success } }
-  Outcome { code: :unwilling_to_perform, message: "only anonymous callers are served" }
+fn answer_bind(socket: net.Conn, bind: Bind, alumni: Directory, edit caller: Caller) -> Outcome {
+  claim if result.code is not :success { caller.signed_in_as is none }
+
+  caller = Caller.anonymous()
+  caller = sign_in.authenticate(socket, bind, alumni) catch refusal { return refusal }
+  Outcome { code: :success }
 }
 
 // Sends the entries one at a time, so that a large result takes little memory.

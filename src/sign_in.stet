@@ -1,0 +1,34 @@
+// Simple binds (RFC 4513, section 5.1). This is the only module that can make a caller a member.
+import net
+import server/account
+import server/credentials
+import ./directory { Directory }
+import ./privacy { Caller }
+import ./request { Bind }
+import ./response { Outcome }
+
+// Returns who the caller is from now on, or fails with the response to send.
+pub fn authenticate(socket: net.Conn, bind: Bind, alumni: Directory) -> Caller fails Outcome {
+  claim if succeeds and result.signed_in_as is some(id) {
+    alumni.find(bind.name) == id and account.authenticate_conn returned :known(_)
+  }
+
+  if bind.password.is_empty() {
+    if bind.name.depth() == 0 { return Caller.anonymous() }
+
+    // An app that checks a password by binding would take success here for a right password.
+    fail Outcome { code: :unwilling_to_perform, message: "a name needs a password" }
+  }
+
+  // Names are public, so a quick refusal of an unknown one reveals nothing.
+  id = alumni.find(bind.name) else fail Outcome { code: :invalid_credentials }
+
+  // Wrong attempts are counted by the entry's id, so respelling its name doesn't get more of them.
+  user = "{id}"
+  password = credentials.wrap_password(user, bind.password)
+  match account.authenticate_conn(socket, password, _ => (user, try alumni.password_hash(id), 0)) {
+    :known(_) => Caller.member(id)
+    :unknown | :bad | :expired | :bad_with_reason(_) => fail Outcome { code: :invalid_credentials }
+    :down | :failed(_) => fail Outcome { code: :busy, message: "try to sign in again later" }
+  }
+}
