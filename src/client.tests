@@ -35,6 +35,10 @@ pub fn search(
   ]))
 }
 
+pub fn compare(name: Str, attribute: Str, value: Str) -> List<u8> {
+  message(0x6e, ber.string(name) + equals(attribute, value, tag: 0x30))
+}
+
 pub fn all_of(filters: [u8]) -> List<u8> { ber.element(0xa0, filters) }
 
 pub fn any_of(filters: [u8]) -> List<u8> { ber.element(0xa1, filters) }
@@ -119,6 +123,7 @@ table kind_of(tag: u8) -> Str {
   0x69 => "add"
   0x6b => "delete"
   0x6d => "rename"
+  0x6f => "compare"
   0x78 => "extended"
   else => "unknown"
 }

@@ -1,6 +1,6 @@
 // The entries, and how to find one by its name.
 import ./name { Name }
-import ./privacy { EntryId, Field, Profile }
+import ./privacy { Caller, EntryId, Field, Profile }
 import ./schema { Schema }
 
 // `spelling` is the name as the file has it. Every caller may see an entry's name.
@@ -53,3 +53,19 @@ pub fn Directory.set_password_hash(edit self, id: EntryId, hash: Str) {
 
 // Returns none for an entry that can't sign in.
 pub fn Directory.password_hash(self, id: EntryId) -> Text? { @password_hashes.get(id) }
+
+// The two have the same schema, entries and privacy choices. Their values are the same wherever the
+// caller may look, and elsewhere may differ, or be missing from one.
+pub spec fn look_alike(a: Directory, b: Directory, caller: Caller) -> Bool {
+  identical(a.schema, b.schema)
+    and a.entries.size == b.entries.size
+    and every id in 0..a.entries.size {
+      a.entries[id].name == b.entries[id].name
+        and a.entries[id].spelling == b.entries[id].spelling
+        and privacy.differ_only_in_hidden_values(
+          a.entries[id].profile,
+          b.entries[id].profile,
+          caller,
+        )
+    }
+}

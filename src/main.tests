@@ -175,6 +175,21 @@ test "after any other bind, a member is no longer signed in" with scenarios {
   })
 }
 
+test "a compare can't confirm a guess at a hidden value" with scenarios {
+  with_server(() => {
+    (ada, cleo) = ("uid=ada,{people}", "uid=cleo,{people}")
+    expect send("a", client.compare(ada, "city", "LONDON")) == ["compare 6"]
+    expect send("a", client.compare(ada, "city", "Paris")) == ["compare 5"]
+    expect send("a", client.compare(ada, "employer", "Analytical Engines")) == ["compare 50"]
+    expect send("a", client.compare(ada, "employer", "Alpine Rail")) == ["compare 50"]
+    expect send("a", client.compare(cleo, "employer", "Alpine Rail")) == ["compare 50"]
+    expect send("a", client.compare(ada, "pet", "cat")) == ["compare 17"]
+    expect send("a", client.compare("uid=zed,{people}", "city", "Paris")) == ["compare 32 {people}"]
+    expect send("a", sign_in_as("ada")) == ["bind 0"]
+    expect send("a", client.compare(ada, "employer", "Analytical Engines")) == ["compare 6"]
+  })
+}
+
 test "guessing is slowed down, however the name is spelled" with scenarios {
   with_server(() => {
     guesses = List.filled_by(6, i => bind("uid=ada{" ".repeat(i)},{people}", "guess {i}")).join([])

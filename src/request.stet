@@ -2,6 +2,7 @@
 part request_filter
 
 import ./ber { Malformed, Reader }
+import ./compare { Compare }
 import ./filter { Filter }
 import ./matching { Pattern }
 import ./name { Name }
@@ -18,7 +19,13 @@ const simple_password_tag: u8 = 0x80
 pub data Message { id: i32, request: Request }
 
 // There's no case for a write, since every write is refused as it's read.
-pub type Request = bind(Bind) | search(Search) | unbind | abandon | refused(Operation, Outcome)
+pub type Request =
+  | bind(Bind)
+  | search(Search)
+  | compare(Compare)
+  | unbind
+  | abandon
+  | refused(Operation, Outcome)
 
 pub data Bind { name: Name, password: List<u8> }
 
@@ -74,6 +81,7 @@ fn decode_request(
   match operation {
     :bind => :bind(decode_bind(bytes))
     :search => :search(decode_search(bytes, schema))
+    :compare => :compare(decode_compare(bytes, schema))
     :modify | :add | :delete | :rename => {
       fail Refusal { code: :unwilling_to_perform, message: "the directory is read-only" }
     }
@@ -133,6 +141,20 @@ table scope_of(number: i32) -> Scope? {
   1    => :children
   2    => :subtree
   else => none
+}
+
+fn decode_compare(bytes: [u8], schema: Schema) -> Compare {
+  var fields = Reader(bytes)
+  name = fields.string()
+  filter = decode_equality(fields.contents(ber.sequence_tag), schema)
+  fields.finish()
+
+  if filter is :unsupported {
+    message = "the attribute is unknown, or the value isn't text"
+    fail Refusal { code: :undefined_attribute_type, message }
+  }
+
+  Compare { name: decode_name(name), filter }
 }
 
 fn decode_name(bytes: [u8]) -> Name {

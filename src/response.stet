@@ -6,12 +6,16 @@ pub table Code                   | number: i32 {
   success                        | 0
   protocol_error                 | 2
   size_limit_exceeded            | 4
+  compare_false                  | 5
+  compare_true                   | 6
   auth_method_not_supported      | 7
   admin_limit_exceeded           | 11
   unavailable_critical_extension | 12
+  undefined_attribute_type       | 17
   no_such_object                 | 32
   invalid_dn_syntax              | 34
   invalid_credentials            | 49
+  insufficient_access_rights     | 50
   busy                           | 51
   unavailable                    | 52
   unwilling_to_perform           | 53
@@ -25,6 +29,7 @@ pub table Operation | request_tag: u8 | response_tag: u8 {
   add               | 0x68            | 0x69
   delete            | 0x4a            | 0x6b
   rename            | 0x6c            | 0x6d
+  compare           | 0x6e            | 0x6f
   extended          | 0x77            | 0x78
 }
 

@@ -1,7 +1,7 @@
 // Finds the entries that a search returns, and what the caller is shown of each.
 part search_secrecy
 
-import ./directory { Directory, Entry }
+import ./directory { Directory, Entry, look_alike }
 import ./filter { Filter, truth }
 import ./name { Name }
 import ./privacy { AttributeId, Caller, EntryId, Profile }

@@ -1,22 +1,6 @@
 // The main rule: two directories that differ only in hidden values give the same answers.
 part of search
 
-// The two have the same schema, entries and privacy choices. Their values are the same wherever the
-// caller may look, and elsewhere may differ, or be missing from one.
-pub spec fn look_alike(a: Directory, b: Directory, caller: Caller) -> Bool {
-  identical(a.schema, b.schema)
-    and a.entries.size == b.entries.size
-    and every id in 0..a.entries.size {
-      a.entries[id].name == b.entries[id].name
-        and a.entries[id].spelling == b.entries[id].spelling
-        and privacy.differ_only_in_hidden_values(
-          a.entries[id].profile,
-          b.entries[id].profile,
-          caller,
-        )
-    }
-}
-
 // A search finds the same entries in the same order, exceeds its size limit in both or neither, and
 // says the same of a missing base.
 pub proof fn searches_ignore_hidden_values(

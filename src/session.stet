@@ -38,6 +38,7 @@ fn answer_requests(edit connection: Connection, alumni: Directory) {
       :bind(bind) => (Operation.bind, answer_bind(connection.socket, bind, alumni, edit caller))
       :search(search) =>
         (Operation.search, send_matches(edit connection, id, search, alumni, caller))
+      :compare(compare) => (Operation.compare, compare.answer(alumni, caller))
       :refused(operation, outcome) => {
         if operation is :bind { caller = Caller.anonymous() }
         (operation, outcome)
