@@ -6,6 +6,10 @@ import ./name { Name, is_attribute_name }
 import ./privacy { AttributeId, Field, Level, Value }
 import ./schema { Attribute, Schema }
 
+const object_class = "objectClass"
+const naming_contexts = "namingContexts"
+const supported_versions = "supportedLDAPVersion"
+
 data File is Json {
   attributes: Map<Text, Level>,  // the level of each attribute, for those who haven't chosen one
   entries: List<FileEntry>,
@@ -58,8 +62,9 @@ fn EntryProblem.describe(self) -> LogLine {
 pub fn parse(text: [u8]) -> Directory {
   file = json.decode_strict<File>(text)
   var loaded = Directory(schema_of(file.attributes))
-  for entry in file.entries {
-    add_entry(edit loaded, entry) catch EntryProblem(problem) {
+  add_root(edit loaded, top: file.entries.first()?.name)
+  for at, entry in file.entries {
+    add_entry(edit loaded, entry, is_top: at == 0) catch EntryProblem(problem) {
       fail Problem.in_entry(entry.name, problem)
     }
   }
@@ -74,14 +79,32 @@ fn schema_of(levels: Map<Text, Level>) -> Schema {
     if not declared.declare(Attribute { name, default_level }) { fail Problem.declared_twice(name) }
   }
 
+  // The file may declare objectClass itself, to give it another level.
+  _ = declared.declare(Attribute { name: object_class, default_level: :public })
+  for name in [naming_contexts, supported_versions] {
+    attribute = Attribute { name, default_level: :public, is_operational: true }
+    if not declared.declare(attribute) { fail Problem.declared_twice(name) }
+  }
+
   declared
 }
 
-fn add_entry(edit loaded: Directory, entry: FileEntry) {
+// Clients read the entry with the empty name to learn where the tree begins (RFC 4512, section
+// 5.1).
+fn add_root(edit loaded: Directory, top: Text?) {
+  var attributes = Map<Text, List<Text>>()
+  attributes[supported_versions] = ["3"]
+  if top is some(name) { attributes[naming_contexts] = [name] }
+  var fields = fields_of(FileEntry { name: "", attributes, password_hash: none }, loaded.schema)
+  for edit field in fields { field.level = :public }
+  _ = loaded.add(Name.root(), "", fields) else panic("the root is added first")
+}
+
+fn add_entry(edit loaded: Directory, entry: FileEntry, is_top: Bool) {
   name = Name.parse(entry.name) else fail EntryProblem.bad_name
   parent = name.parent() else fail EntryProblem.bad_name
-  is_top = loaded.entries.is_empty()
-  if not is_top and loaded.find(parent) is none { fail EntryProblem.no_parent }
+  has_parent = parent != Name.root() and loaded.find(parent) is not none
+  if not is_top and not has_parent { fail EntryProblem.no_parent }
 
   fields = fields_of(entry, loaded.schema)
   for attribute in name.attributes() {
@@ -102,6 +125,9 @@ fn fields_of(entry: FileEntry, declared: Schema) -> List<Field> {
     fields[id].values = texts.map(text => Value(text))
   }
 
+  // Clients use (objectClass=*) to mean every entry.
+  edit classes = fields[id_of(object_class, declared)].values
+  if classes.is_empty() { classes.push(Value("top")) }
   fields
 }
 

@@ -62,7 +62,7 @@ test "an attribute can't be hidden if any part of the entry's name gives it away
 
 test "the entries have to make one tree" {
   expect parse_with(each("", "ada")) fails Problem.in_entry(_, :bad_name)
-  expect parse_with("uid=ada,dc=elsewhere") fails Problem.in_entry(_, :no_parent)
+  expect parse_with(each("uid=ada,dc=elsewhere", "dc=other")) fails Problem.in_entry(_, :no_parent)
   expect parse(example.replace("uid=ben", "UID=Ada")) fails Problem.in_entry(_, :name_taken)
 }
 

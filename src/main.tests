@@ -119,6 +119,16 @@ test "a search keeps to its base, scope and size limit" with scenarios {
   })
 }
 
+test "the root says where the tree begins, and isn't part of it" with scenarios {
+  with_server(() => {
+    all = present("objectClass")
+    expect send("a", search(all, [], base: "", scope: 0)) == [" objectClass=top", "search 0"]
+    expect send("a", search(all, ["+"], base: "", scope: 0))
+      == [" namingContexts={top} supportedLDAPVersion=3", "search 0"]
+    expect send("a", search(all, base: "", scope: 2, size_limit: 2)) == [top, people, "search 4"]
+  })
+}
+
 test "a filter may have 1,000 parts, nested 100 deep" with scenarios {
   with_server(() => {
     ada = equals("uid", "ada")

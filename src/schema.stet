@@ -2,7 +2,8 @@
 // or an attribute's being known would show that somebody has a value for it.
 import ./privacy { AttributeId, Level }
 
-pub data Attribute { name: Text, default_level: Level }
+// An operational attribute is about the server, and is only returned to those who ask for it.
+pub data Attribute { name: Text, default_level: Level, is_operational: Bool = false }
 
 pub type Schema { pub readonly attributes: List<Attribute>, ids: Map<Text, AttributeId> }
 

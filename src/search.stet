@@ -24,7 +24,7 @@ fn Search.covers(self, name: Name) -> Bool {
   match @scope {
     :base => name == @base
     :children => name.depth() == @base.depth() + 1 and name.is_within(@base)
-    :subtree => name.is_within(@base)
+    :subtree => name.depth() > 0 and name.is_within(@base)  // The root is only found by :base.
   }
 }
 
