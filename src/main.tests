@@ -7,6 +7,7 @@ import ./ber
 import ./client {
   all_of, any_of, bind, describe, equals, like, message, negated, people, present, search, top,
 }
+import ./model { Query, World }
 
 const example: [u8] = embed "../example/alumni.json"
 
@@ -23,11 +24,13 @@ fn example_file() -> Text {
   text
 }
 
-fn with_server(scenario: fn()) {
+fn with_server(scenario: fn()) { with_file(example_file(), scenario) }
+
+fn with_file(text: Str, scenario: fn()) {
   scenarios.run(
     main,
     settings: ["serve", "--listen", "127.0.0.1:8090", "--directory", "alumni.json"],
-    files: [("alumni.json", example_file())],
+    files: [("alumni.json", text)],
     scenario,
   )
 }
@@ -225,6 +228,36 @@ test "callers who act at once each get their own view" with scenarios {
   })
 }
 
+type SizeLimit = i32 where 0 <= it <= 3
+
+test "answers match the model, and are the same bytes whatever the hidden values are" (
+  world: World,
+  searches: [(Query, SizeLimit); 4],
+) with scenarios {
+  sim.fast_hashes()
+  hash = account.hash("password")
+  var requests = if world.caller is some(uid) {
+    bind("uid={uid},{people}", "password")
+  } else {
+    bind("", "")
+  }
+
+  var expected: List<Text> = ["bind 0"]
+  for (query, size_limit) in searches {
+    requests.append(search(query.encoded(), ["city", "employer"], size_limit: size_limit))
+    expected.append(world.answer(query, size_limit))
+  }
+
+  with_file(world.file(hash, is_twin: false), () => {
+    answers = write_bytes("first", requests, 1s).bytes()
+    expect describe(answers) == expected
+
+    scenarios.write_file("alumni.json", world.file(hash, is_twin: true))
+    scenarios.start([])
+    expect write_bytes("twin", requests, 1s).bytes() == answers
+  })
+}
+
 test "hash-password wants one line with a good password" with scenarios {
   scenarios.run(main, autostart: false, () => {
     expect scenarios.run_command("hash-password", "a long password\n").exit_code == 0
@@ -290,6 +323,29 @@ test "a malformed message ends its own connection and no other" with scenarios {
     expect send("bad", hex(malformed)) == ["notice 2", "closed"]
     expect send("good", bind("", "")) == ["bind 0"]
     expect send("new", bind("", "")) == ["bind 0"]
+  })
+}
+
+test "a damaged search panics nowhere, and leaves a member signed in" (changes: List<(u8, u8)>)
+    with scenarios {
+  filter = all_of(like("cn", "a*d*n") + any_of(negated(present("mail")) + equals("city", "London")))
+  var damaged = client.with_control(search(filter, ["cn", "*"]), false)
+  for (at, byte) in changes.first_items(3) { damaged[at % damaged.size] = byte }
+  with_server(() => {
+    expect send("ada", sign_in_as("ada")) == ["bind 0"]
+    since = checkpoint()
+    _ = send("bad", damaged)
+    expect send("ada", details_of("ada")) == [adas_own_details, "search 0"]
+    expect not since.was_logged("panic")
+  })
+}
+
+test "a bad directory file stops the server from starting" with scenarios {
+  misspelled = example.replace(`"employer": "private"`, `"employr": "private"`)
+  scenarios.run(main, autostart: false, files: [("alumni.json", misspelled)], () => {
+    ended = scenarios.run_command("serve --listen 127.0.0.1:8090 --directory alumni.json")
+    expect ended.exit_code == 1
+    expect ended.stderr.contains("employr") and ended.stderr.contains("uid=ada")
   })
 }
 
