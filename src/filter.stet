@@ -21,6 +21,14 @@ fn Condition.is_met_by(self, values: [Value]) -> Bool {
   }
 }
 
+pub fn Filter.part_count(self) -> Int {
+  match self {
+    :all_of(parts) | :any_of(parts) => 1 + parts.sum(part => part.part_count())
+    :negation(inner) => 1 + inner.part_count()
+    :item(_, _) | :unsupported => 1
+  }
+}
+
 pub fn Filter.evaluate(self, profile: Profile, caller: Caller) -> Truth {
   claim result == truth(self, profile, caller)
 

@@ -1,6 +1,7 @@
 // Handles one connection: it reads each message, and answers it before it reads the next.
 import cores
 import net
+import serving
 import tasks
 import server/account
 import server/listener { Connection }
@@ -13,6 +14,7 @@ import ./search { Search }
 import ./sign_in
 
 const max_message_size = 256 << 10
+const max_quick_filter_parts = 20
 
 pub const options: listener.Options = listener.Options {
   files_per_connection: 0,
@@ -38,7 +40,8 @@ fn answer_requests(edit connection: Connection, alumni: Directory) {
       :bind(bind) => (Operation.bind, answer_bind(connection.socket, bind, alumni, edit caller))
       :search(search) =>
         (Operation.search, send_matches(edit connection, id, search, alumni, caller))
-      :compare(compare) => (Operation.compare, compare.answer(alumni, caller))
+      :compare(compare) =>
+        (Operation.compare, serving.yielding(() => compare.answer(alumni, caller)))
       :refused(operation, outcome) => {
         if operation is :bind { caller = Caller.anonymous() }
         (operation, outcome)
@@ -75,10 +78,19 @@ fn send_matches(
   alumni: Directory,
   caller: Caller,
 ) -> Outcome {
-  found = cores.compute(() => search.find(alumni, caller))
-    else return Outcome { code: :busy, message: "the server can't search now" }
-  matches = found
-    else return Outcome { code: :no_such_object, matched_name: alumni.nearest_above(search.base) }
+  // Large filters queue for the helper threads, which leaves this core free for other clients. The
+  // rest take turns here, so that they don't queue behind the large ones.
+  found = if search.filter.part_count() > max_quick_filter_parts {
+    cores.compute(() => search.find(alumni, caller))
+      else return Outcome { code: :busy, message: "the server can't search now" }
+  } else {
+    serving.yielding(() => search.find(alumni, caller))
+  }
+
+  matches = found else {
+    matched_name = serving.yielding(() => alumni.nearest_above(search.base))
+    return Outcome { code: :no_such_object, matched_name }
+  }
 
   for entry in matches.ids {
     connection.send(response.entry(id, search.show(entry, alumni, caller)))

@@ -1,0 +1,150 @@
+#!/usr/bin/env python3
+"""Runs the built server on 100,000 members, with the largest requests and many clients at once."""
+import json
+import os
+import socket
+import subprocess
+import time
+from concurrent.futures import ThreadPoolExecutor
+
+MEMBERS = 100_000
+MAX_MESSAGE = 256 * 1024
+TOP = "dc=example"
+PROGRAM, PORT = os.environ["PROGRAM"], int(os.environ["PORT"])
+
+
+def element(tag, contents):
+    contents = contents.encode() if isinstance(contents, str) else contents
+    size = len(contents)
+    length = bytes([size]) if size < 128 else b"\x84" + size.to_bytes(4, "big")
+    return bytes([tag]) + length + contents
+
+
+def string(text):
+    return element(0x04, text)
+
+
+def message(tag, fields):
+    return element(0x30, element(0x02, b"\x01") + element(tag, fields))
+
+
+def bind(name, password):
+    return message(0x60, element(0x02, b"\x03") + string(name) + element(0x80, password))
+
+
+def search(query, base=TOP, attributes=b"", scope=2):
+    options = element(0x0A, bytes([scope])) + bytes.fromhex("0a0100 020100 020100 010100")  # no limits
+    return message(0x63, string(base) + options + query + element(0x30, attributes))
+
+
+def equals(attribute, value):
+    return element(0xA3, string(attribute) + string(value))
+
+
+def contains(attribute, *pieces):
+    encoded = b"".join(element(0x81, piece) for piece in pieces)
+    return element(0xA4, string(attribute) + element(0x30, encoded))
+
+
+class Client:
+    def __init__(self):
+        self.socket = socket.create_connection(("127.0.0.1", PORT), timeout=120)
+        self.input = self.socket.makefile("rb")
+
+    def read_header(self):
+        tag, size = self.input.read(2)
+        return tag, size if size < 128 else int.from_bytes(self.input.read(size - 128), "big")
+
+    def answer(self):
+        """Returns the number of entries and the result code."""
+        entries = 0
+        while True:
+            self.read_header()
+            self.input.read(3)  # the message's id
+            tag, size = self.read_header()
+            body = self.input.read(size)
+            if tag != 0x64:
+                return entries, body[2]
+            entries += 1
+
+    def answers(self, count):
+        return [self.answer() for _ in range(count)]
+
+    def ask(self, request):
+        self.socket.sendall(request)
+        return self.answer()
+
+
+def write_directory():
+    password_hash = subprocess.check_output([PROGRAM, "hash-password"], input="a long password", text=True)
+    entries = [{"name": TOP, "attributes": {}}]
+    for n in range(MEMBERS):
+        attributes = {"uid": [f"m{n}"], "cn": [f"Member Number {n}"], "city": [f"City {n % 100}"]}
+        attributes["employer"] = ["Secret Works"]
+        entries.append({"name": f"uid=m{n},{TOP}", "password_hash": password_hash.strip(), "attributes": attributes})
+    levels = {"dc": "public", "uid": "public", "cn": "public", "city": "members", "employer": "private"}
+    with open("alumni.json", "w") as file:
+        json.dump({"attributes": levels, "entries": entries}, file)
+
+
+def check(what, request, expected, repeats=1, clients=1):
+    """Sends heavy requests, and checks that another client is answered while they run."""
+    # That client connects first, since the listener keeps new ones in line while it's overloaded.
+    other, lookup = Client(), search(equals("uid", "m7"), base=f"uid=m7,{TOP}", scope=0)
+    assert other.ask(lookup) == (1, 0)
+
+    started, longest_wait, answers = time.monotonic(), 0, []
+    with ThreadPoolExecutor(2 * clients) as pool:
+        for heavy in [Client() for _ in range(clients)]:
+            pool.submit(heavy.socket.sendall, request * repeats)
+            answers.append(pool.submit(heavy.answers, repeats))
+        while not all(answer.done() for answer in answers):
+            asked = time.monotonic()
+            assert other.ask(lookup) == (1, 0), what
+            longest_wait = max(longest_wait, time.monotonic() - asked)
+            time.sleep(0.01)
+
+    print(f"{what}: {time.monotonic() - started:.2f} s, and another client waited {longest_wait:.2f} s")
+    assert all(answer.result() == [expected] * repeats for answer in answers), what
+    assert longest_wait < 2, what
+
+
+def check_largest_requests():
+    room = MAX_MESSAGE - 100
+    nobody = equals("uid", "nobody")
+    check("every entry", search(element(0x87, "objectClass")), (MEMBERS + 1, 0))
+    check("the most parts", search(element(0xA1, contains("cn", "e", "e", "ez") * 999)), (0, 0))
+    check("the most pieces", search(contains("cn", *["e"] * (room // 3))), (0, 0))
+    check("the longest piece", search(contains("cn", "e" * room)), (0, 0))
+    check("a value that expands", search(equals("cn", "\ufdfa" * (room // 3))), (0, 0))
+    check("unsorted accents", search(equals("cn", "a" + "\u0301\u0316" * (room // 4))), (0, 0))
+    check("the most attributes", search(nobody, attributes=string("cn") * (room // 4)), (0, 0))
+    check("the deepest name", search(nobody, base="a=," * (room // 3) + TOP), (0, 32))
+    check("the widest name", search(nobody, base="a=+" * (room // 3) + TOP), (0, 32))
+    check("many missing names", search(nobody, base=f"uid=x,{TOP}"), (0, 32), repeats=500)
+    check("the longest password", bind(f"uid=m1,{TOP}", "p" * room), (0, 49))
+    check("a message that's too long", search(equals("cn", "e" * MAX_MESSAGE)), (0, 2))
+
+
+def check_members_at_once():
+    def visit(n):
+        client = Client()
+        assert client.ask(bind(f"uid=m{n},{TOP}", "a long password")) == (0, 0)
+        assert client.ask(search(equals("employer", "secret works"))) == (1, 0)
+        assert client.ask(search(equals("city", "city 7"))) == (MEMBERS // 100, 0)
+
+    with ThreadPoolExecutor(50) as pool:
+        list(pool.map(visit, range(100)))
+
+
+write_directory()
+command = [PROGRAM, "serve", "--directory", "alumni.json", "--listen", f"127.0.0.1:{PORT}"]
+with subprocess.Popen(command, stdout=subprocess.PIPE, text=True) as server:
+    try:
+        assert server.stdout.readline().startswith("listening on")
+        check_largest_requests()
+        check_members_at_once()
+        check("many heavy searches", search(element(0xA1, contains("cn", "ez") * 200)), (0, 0), clients=16)
+    finally:
+        server.terminate()
+assert server.returncode == 0
