@@ -1,5 +1,10 @@
 # Notes
 
+## Open questions
+- **Are a member's choices secret too?** The spec only protects values, and its rule for filters lets a caller see that an attribute is hidden: `(|(city=*)(!(city=*)))` finds just those who show it.
+- **May a member be unlisted?** Today every entry's name is public, so a caller can list all the members. If names are sensitive, use ids such as `uid=1042`.
+- **Should a wrong password close the connection?** Today it stays open and anonymous, as RFC 4511 describes, though the server library suggests closing it. Guesses are limited by address and entry either way.
+
 ## Rules that must always hold
 1. **Nobody learns what I've hidden.** Two directories that differ only in values hidden from a caller give that caller identical answers, including result counts and size limit errors.
 2. **Nobody can even tell whether I filled it in.** A test on an attribute that's hidden from the caller is undefined, whether or not a value is stored, and so is its negation.
@@ -7,3 +12,21 @@
 4. **I see my own hidden details, and only my password makes someone me.** After a failed sign-in, a connection is anonymous.
 5. **No caller can change the directory.**
 6. **Someone else's malformed message never disturbs my connection.**
+
+## Other rules that a user would notice
+- Entries come back in the file's order, and attributes in the order that they're declared. A hidden attribute is left out just as an empty one is.
+- The server has no size limit of its own on results.
+- A test on an undeclared attribute, or with a value that isn't UTF-8, is undefined. An approximate match is equality. An empty and is true, and an empty or is false.
+- Accents count in a match, so "Zurich" doesn't find "Zürich".
+- objectClass needn't be declared, and is then public. An entry that has none gets "top".
+- A search of the empty name returns the root entry for the base scope, and the whole tree for the subtree scope.
+- A compare on a hidden attribute gets insufficientAccessRights, whether or not a value is stored.
+- A bind with a name and no password gets unwillingToPerform, as do add, delete, modify and rename.
+- After five wrong passwords for an entry, binds to it from that address get busy, apart from one every 1.5 s, and later every 30 s. Behind a proxy, all clients share one address.
+- hash-password refuses a password that's common or under 8 characters.
+- A critical control gets unavailableCriticalExtension, and any other is ignored.
+- A filter may have 1,000 parts, nested 100 deep. A larger one gets adminLimitExceeded.
+- A message that's malformed or over 256 KiB gets a notice of disconnection, and its connection is closed.
+- A connection is closed after 60 s of silence, or if a message takes over 30 s to arrive.
+- A connection's requests are answered in order, so an abandon does nothing.
+- While heavy searches overload the server, new connections may have to wait, or be turned away as busy.
