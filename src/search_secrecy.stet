@@ -54,8 +54,6 @@ proof fn same_attributes(
 
   if ids.last() is some(last) {
     same_attributes(ids[..ids.size - 1], a, b, schema, caller, omits_values)
-    prove show_attribute(last, a, schema, caller, omits_values)
-      == show_attribute(last, b, schema, caller, omits_values)
   }
 }
 
