@@ -23,6 +23,7 @@
 - A compare on a hidden attribute gets insufficientAccessRights, whether or not a value is stored.
 - A bind with a name and no password gets unwillingToPerform, as do add, delete, modify and rename.
 - After five wrong passwords for an entry, binds to it from that address get busy, apart from one every 1.5 s, and later every 30 s. Behind a proxy, all clients share one address.
+- A hash that another tool made only loads if it has hash-password's form and cost. One that has that form but a mistyped character can't be detected, and matches no password.
 - hash-password refuses a password that's common or under 8 characters.
 - A critical control gets unavailableCriticalExtension, and any other is ignored.
 - A filter may have 1,000 parts, nested 100 deep. A larger one gets adminLimitExceeded.

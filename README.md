@@ -39,7 +39,7 @@ The first `attributes` declares every attribute, with its level for those who ha
 - The first entry is the top of the tree, and each other one comes after its parent.
 - **Every entry's name is public,** so the attributes in it have to be public too.
 - An entry that has a `password_hash` can sign in, by its name. To make one: `echo 'a long password' | tmp/main hash-password`
-- The server won't start if the file has an undeclared attribute, an unknown field or a repeated choice.
+- The server won't start if the file has an undeclared attribute, an unknown field, a repeated choice, or a `password_hash` that isn't in the form that `hash-password` prints.
 
 ## What it supports
 It has anonymous and simple binds, compare, the root entry, and search with all three scopes, size limits and a choice of attributes. Filters can use equality, substrings, presence, and, or and not. Values are text, and match without regard to case or extra spaces.
@@ -72,7 +72,7 @@ Response times aren't checked, though a search never reads a value that's hidden
 |-|-|
 | privacy | keeps the values, and decides who sees them |
 | filter, search, compare | answer queries. search_secrecy has the main proof |
-| directory, schema, directory_file | hold the entries, and load them |
+| directory, schema, directory_file, password_hash | hold the entries, and load them |
 | name, matching | compare names and text |
 | ber, request, request_filter, response | read and write messages |
 | main, session, sign_in | start the server, and serve a connection |

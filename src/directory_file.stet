@@ -3,6 +3,7 @@
 import json { Json }
 import ./directory { Directory }
 import ./name { Name, is_attribute_name }
+import ./password_hash { PasswordHash }
 import ./privacy { AttributeId, Field, Level, Value }
 import ./schema { Attribute, Schema }
 
@@ -21,8 +22,6 @@ data FileEntry {
   privacy: Map<Text, Level> = Map(),
   password_hash: PasswordHash?,
 }
-
-type PasswordHash = Text where it.starts_with("$"), "has to be what hash-password printed"
 
 // A problem names an entry and an attribute, and never a value.
 pub type Problem =

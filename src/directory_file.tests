@@ -82,3 +82,10 @@ test "each attribute has to be declared once, under a plain name" {
 test "a password that isn't hashed is refused" {
   expect parse(example.replace("$argon2id", "secret")) fails json.Error { .. }
 }
+
+test "a hash that hash-password didn't print is refused, by its place and not its value" {
+  adas_hash = json.parse(example).at("entries").item(2).at("password_hash").text()
+  message = "{parse(example.replace(adas_hash, "$nonsense")).entries.size}" catch e { "{e}" }
+  expect message.contains("entries[2].password_hash") and message.contains("hash-password printed")
+  expect not message.contains("nonsense")
+}

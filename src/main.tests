@@ -24,15 +24,12 @@ fn example_file() -> Text {
   text
 }
 
+const serve_command: [Str] = ["serve", "--listen", "127.0.0.1:8090", "--directory", "alumni.json"]
+
 fn with_server(scenario: fn()) { with_file(example_file(), scenario) }
 
 fn with_file(text: Str, scenario: fn()) {
-  scenarios.run(
-    main,
-    settings: ["serve", "--listen", "127.0.0.1:8090", "--directory", "alumni.json"],
-    files: [("alumni.json", text)],
-    scenario,
-  )
+  scenarios.run(main, settings: serve_command, files: [("alumni.json", text)], scenario)
 }
 
 // Sends bytes on the named connection, and describes what arrives within a second.
@@ -263,6 +260,16 @@ test "hash-password wants one line with a good password" with scenarios {
     expect scenarios.run_command("hash-password", "a long password\n").exit_code == 0
     refused = scenarios.run_command("hash-password", each("", "short\n", "password one\ntwo\n"))
     expect refused.exit_code == 1 and refused.stdout == ""
+  })
+}
+
+test "what hash-password prints loads, and signs its member in" with scenarios {
+  scenarios.run(main, autostart: false, settings: serve_command, () => {
+    printed = scenarios.run_command("hash-password", "a long password\n").stdout.trim()
+    adas_hash = json.parse(example).at("entries").item(2).at("password_hash").text()
+    scenarios.write_file("alumni.json", example.replace(adas_hash, printed))
+    scenarios.start([])
+    expect send("a", bind("uid=ada,{people}", "a long password")) == ["bind 0"]
   })
 }
 
