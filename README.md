@@ -58,7 +58,7 @@ Proved:
 - Any test on a hidden attribute is undefined, whether or not a value is stored, and so is its negation. And, or and not follow the RFC's three-valued rules.
 - The one function that reads stored values gives a private attribute only to its own member, gives anonymous callers only public ones, and gives members all of their own.
 - A search finds exactly the entries in scope whose filter is true, and reports the size limit exactly when there are more. Which names are in scope, and whether a value matches a test, are only tested.
-- A bind makes the caller a member only if the password check passed, and only the member that it named. That the check is given that member's hash is only tested.
+- A bind makes the caller a member only if the password check passed, and only the member that it named. The check is given the password that was sent and that member's own hash, and a password that passes it is never refused. The check itself is the server library's.
 - Decoding a message never panics, apart from running out of stack, which the limit on a filter's depth is there to prevent.
 
 Enforced by package.stet: the program can't write a file or connect anywhere, and only the sign-in module can read a hash or make a caller a member.

@@ -48,6 +48,11 @@ pub fn Directory.nearest_above(self, name: Name) -> Text {
 }
 
 pub fn Directory.set_password_hash(edit self, id: EntryId, hash: Str) {
+  claim @password_hash(id) == hash
+  claim every other: EntryId {
+    other == id or @password_hash(other) == (old self).password_hash(other)
+  }
+
   @password_hashes[id] = hash
 }
 

@@ -185,6 +185,33 @@ test "after any other bind, a member is no longer signed in" with scenarios {
   })
 }
 
+test "a password opens its own member's entry and no other, even just after it was used"
+    with scenarios {
+  members = ["ada", "ben", "cleo"]
+  with_server(() => {
+    // The server library remembers a right password for a while, so each is used first.
+    for uid in members { expect send("a", sign_in_as(uid)) == ["bind 0"] }
+    for uid in members {
+      for owner in members {
+        answer = send("a", bind("uid={uid},{people}", "{owner}-example-password"))
+        expect answer == [if owner == uid { "bind 0" } else { "bind 49" }]
+      }
+    }
+  })
+}
+
+test "a password has to be exact, and its hash isn't one" with scenarios {
+  file = example_file()
+  adas_hash = json.parse(file).at("entries").item(2).at("password_hash").text()
+  right = "ada-example-password"
+  wrong =
+    each(right.upper_ascii(), "{right} ", " {right}", "{right}\0", copy right[..19], adas_hash)
+  with_file(file, () => {
+    expect send("a", sign_in_as("ada")) == ["bind 0"]
+    expect send("a", bind("uid=ada,{people}", wrong)) == ["bind 49"]
+  })
+}
+
 test "a compare can't confirm a guess at a hidden value" with scenarios {
   with_server(() => {
     (ada, cleo) = ("uid=ada,{people}", "uid=cleo,{people}")

@@ -13,6 +13,16 @@ pub fn authenticate(socket: net.Conn, bind: Bind, alumni: Directory) -> Caller f
     alumni.find(bind.name) == id and account.authenticate_conn returned :known(_)
   }
 
+  // The password that's checked is the one that was sent, and the only hash that's read is the
+  // named member's.
+  claim before credentials.wrap_password(_, password) { password == bind.password }
+  claim before Directory.password_hash(_, id) { alumni.find(bind.name) == id }
+
+  // A right password is never refused, and only an empty name and password need no check.
+  claim if fails { account.authenticate_conn never returned :known(_) }
+  claim (succeeds and result.signed_in_as is none)
+    == (bind.name.depth() == 0 and bind.password.is_empty())
+
   if bind.password.is_empty() {
     if bind.name.depth() == 0 { return Caller.anonymous() }
 
@@ -26,7 +36,13 @@ pub fn authenticate(socket: net.Conn, bind: Bind, alumni: Directory) -> Caller f
   // Wrong attempts are counted by the entry's id, so respelling its name doesn't get more of them.
   user = "{id}"
   password = credentials.wrap_password(user, bind.password)
-  match account.authenticate_conn(socket, password, _ => (user, try alumni.password_hash(id), 0)) {
+  verdict = account.authenticate_conn(socket, password, _ => {
+    claim succeeds and result?.1 == alumni.password_hash(id)
+
+    (user, try alumni.password_hash(id), 0)
+  })
+
+  match verdict {
     :known(_) => Caller.member(id)
     :unknown | :bad | :expired | :bad_with_reason(_) => fail Outcome { code: :invalid_credentials }
     :down | :failed(_) => fail Outcome { code: :busy, message: "try to sign in again later" }

@@ -35,7 +35,9 @@ check "" 'uid?one?(!(employer=*))'
 check "uid: ben" 'uid?sub?(&(graduationYear=2009)(|(cn=b*m*ler)(mail=ada*)))'
 check "mail: ada@engines.example" 'mail?one?(uid=ada)' -u "uid=ada,$people:ada-example-password"
 
-# curl exits with 67 when a sign-in is refused.
-status=0
-curl -s --noproxy '*' -u "uid=ada,$people:wrong" "ldap://127.0.0.1:$PORT/$people" || status=$?
-test "$status" = 67
+# curl exits with 67 when a sign-in is refused. Cleo's password has just worked for Cleo.
+for password in wrong cleo-example-password; do
+  status=0
+  curl -s --noproxy '*' -u "uid=ada,$people:$password" "ldap://127.0.0.1:$PORT/$people" || status=$?
+  test "$status" = 67
+done
