@@ -16,7 +16,22 @@ pub fn is_attribute_name(text: Str) -> Bool {
 }
 
 // The empty name, which is above every other.
-pub fn Name.root() -> Name { Name { components: [] } }
+pub fn Name.root() -> Name {
+  claim is_root(result)
+
+  Name { components: [] }
+}
+
+// These describe the tree for claims, without the code's own tests of a name.
+pub spec fn is_root(name: Name) -> Bool { name.components.is_empty() }
+
+pub spec fn is_child(name: Name, parent: Name) -> Bool {
+  name.components.last() is some(own) and name.components == parent.components + [own]
+}
+
+pub spec fn is_at_or_below(name: Name, base: Name) -> Bool {
+  base.components.is_prefix_of(name.components)
+}
 
 // Returns none for what isn't a name, and for the forms that are left out: an attribute that's
 // given by its number, and a value that's given as BER after a #.
@@ -60,11 +75,15 @@ fn read_escape(edit input: scan.Scanner) -> u8? {
 pub fn Name.depth(self) -> Size { @components.size }
 
 pub fn Name.parent(self) -> Name? {
+  claim if result is some(parent) { is_child(self, parent) } else { is_root(self) }
+
   if @depth() == 0 { none } else { Name { components: @components[..@depth() - 1] } }
 }
 
 // Whether this name is `base` or lies below it.
 pub fn Name.is_within(self, base: Name) -> Bool {
+  claim result == is_at_or_below(self, base)
+
   @depth() >= base.depth() and @components[..base.depth()] == base.components
 }
 

@@ -3,7 +3,7 @@ part search_secrecy
 
 import ./directory { Directory, Entry, look_alike }
 import ./filter { Filter, truth }
-import ./name { Name }
+import ./name { Name, is_at_or_below, is_child, is_root }
 import ./privacy { AttributeId, Caller, EntryId, Profile }
 import ./schema { Schema }
 
@@ -21,6 +21,8 @@ pub data Search {
 pub data Matches { ids: List<EntryId>, exceeds_limit: Bool }
 
 fn Search.covers(self, name: Name) -> Bool {
+  claim result == is_in_scope(name, @base, @scope)
+
   match @scope {
     :base => name == @base
     :children => name.depth() == @base.depth() + 1 and name.is_within(@base)
@@ -28,8 +30,18 @@ fn Search.covers(self, name: Name) -> Bool {
   }
 }
 
+// The scopes of RFC 4511, section 4.5.1.2. The root is in no subtree (RFC 4512, section 5.1).
+spec fn is_in_scope(name: Name, base: Name, scope: Scope) -> Bool {
+  match scope {
+    :base => name == base
+    :children => is_child(name, base)
+    :subtree => is_at_or_below(name, base) and not is_root(name)
+  }
+}
+
 spec fn is_match(search: Search, entry: Entry, caller: Caller) -> Bool {
-  search.covers(entry.name) and truth(search.filter, entry.profile, caller) is :yes
+  is_in_scope(entry.name, search.base, search.scope)
+    and truth(search.filter, entry.profile, caller) is :yes
 }
 
 // The matches among the first `count` entries, whatever the size limit.
@@ -84,7 +96,9 @@ proof fn no_matches_between(
   caller: Caller,
 ) {
   require 0 <= from <= to <= directory.entries.size
-  require every id in from..to { not search.covers(directory.entries[id].name) }
+  require every id in from..to {
+    not is_in_scope(directory.entries[id].name, search.base, search.scope)
+  }
 
   claim matches_among(to, search, directory, caller)
     == matches_among(from, search, directory, caller)
