@@ -1,5 +1,5 @@
 // Search filters, which come out true, false or undefined (RFC 4511, section 4.5.1.7).
-import ./matching { Pattern }
+import ./matching { Pattern, fits_pattern }
 import ./privacy { AttributeId, Caller, Profile, Value, differ_only_in_hidden_values, is_shown }
 
 pub type Truth = yes | no | undefined
@@ -14,6 +14,8 @@ pub type Filter =
 pub type Condition = present | equals(key: Text) | substrings(Pattern)
 
 fn Condition.is_met_by(self, values: [Value]) -> Bool {
+  claim result == any value in values { passes(value, self) }
+
   match self {
     :present => not values.is_empty()
     :equals(key) => values.any(value => value.key == key)
@@ -97,9 +99,17 @@ pub spec fn truth(filter: Filter, profile: Profile, caller: Caller) -> Truth {
     }
     :item(attribute, condition) => {
       values = profile.values_for(caller, attribute) else return :undefined
-      if condition.is_met_by(values) { :yes } else { :no }
+      if any value in values { passes(value, condition) } { :yes } else { :no }
     }
     :unsupported => :undefined
+  }
+}
+
+spec fn passes(value: Value, condition: Condition) -> Bool {
+  match condition {
+    :present => true
+    :equals(key) => value.key == key
+    :substrings(pattern) => fits_pattern(value.key, pattern)
   }
 }
 

@@ -39,10 +39,71 @@ fn piece_key(piece: Str) -> Text {
   "{before}{spaced_words(folded)}{after}"
 }
 
-// Whether the pieces are all in a value's key, in order and without overlapping.
-pub fn Pattern.matches(self, key: Str) -> Bool {
+// Takes each piece at the first place where it fits, which never has to be taken back.
+pub fn Pattern.matches(self, key: [u8]) -> Bool {
+  claim result == fits_pattern(key, self)
+
   after_start = key.strip_prefix(@start) else return false
   var rest = after_start.strip_suffix(@end) else return false
-  for piece in @middle { rest = rest.cut_text(piece).1 else return false }
+  prove rest == key[@start.size..key.size - @end.size]
+  for done, piece in @middle {
+    invariant fits_pattern(key, self) == has_in_order(rest, @middle[done..])
+
+    at = rest.find_bytes(piece) else return false
+    proof first_place_will_do(rest, @middle[done..], at)
+    rest = rest[at + piece.size..]
+  }
+
   true
+}
+
+// The pieces are all in a value's key, in order and without overlapping.
+pub spec fn fits_pattern(key: [u8], pattern: Pattern) -> Bool {
+  (from, to) = (pattern.start.size, key.size - pattern.end.size)
+  from <= to
+    and key[..from] == pattern.start
+    and key[to..] == pattern.end
+    and has_in_order(key[from..to], pattern.middle)
+}
+
+spec fn has_in_order(text: [u8], pieces: [Text]) -> Bool {
+  piece = pieces.first() else return true
+  any at in 0..=text.size {
+    appears_at(text, piece, at) and has_in_order(text[at + piece.size..], pieces[1..])
+  }
+}
+
+proof fn first_place_will_do(text: [u8], pieces: [Text], first: Int) {
+  require pieces.size > 0, appears_at(text, pieces[0], first)
+  require every at in 0..first { not appears_at(text, pieces[0], at) }
+
+  claim has_in_order(text, pieces) == has_in_order(text[first + pieces[0].size..], pieces[1..])
+
+  size = pieces[0].size
+  prove every at in first..=text.size - size {
+    if has_in_order(text[at + size..], pieces[1..]) {
+      has_in_order(text[first + size..], pieces[1..])
+    }
+  } by {
+    more_text_does_no_harm(text[first + size..], pieces[1..], at - first)
+    prove text[first + size..][at - first..] == text[at + size..]
+  }
+}
+
+proof fn more_text_does_no_harm(text: [u8], pieces: [Text], extra: Int) {
+  require 0 <= extra <= text.size, has_in_order(text[extra..], pieces)
+
+  claim has_in_order(text, pieces)
+
+  if pieces.first() is some(piece) {
+    prove every at in 0..=text.size - extra {
+      if appears_at(text[extra..], piece, at)
+          and has_in_order(text[extra..][at + piece.size..], pieces[1..]) {
+        has_in_order(text, pieces)
+      }
+    } by {
+      prove appears_at(text, piece, extra + at)
+      prove text[extra..][at + piece.size..] == text[extra + at + piece.size..]
+    }
+  }
 }
