@@ -58,6 +58,7 @@ Proved:
 - Any test on a hidden attribute is undefined, whether or not a value is stored, and so is its negation. And, or and not follow the RFC's three-valued rules.
 - The one function that reads stored values gives a private attribute only to its own member, gives anonymous callers only public ones, and gives members all of their own.
 - A search finds exactly the entries in scope whose filter is true, and reports the size limit exactly when there are more. The scopes are stated apart from the code, as the base, its children and its subtree. A test is true exactly when some value is there, is equal, or has the pieces in order. Splitting a name into its parts, and folding case and spaces, are only tested.
+- An entry comes back with exactly the attributes that were asked for, are filled in and may be seen, and a compare gives its filter's answer.
 - A bind makes the caller a member only if the password check passed, and only the member that it named. The check is given the password that was sent and that member's own hash, and a password that passes it is never refused. The check itself is the server library's.
 - Decoding a message never panics, apart from running out of stack, which the limit on a filter's depth is there to prevent.
 

@@ -1,6 +1,6 @@
 // The compare operation, which tries an equality filter on one entry (RFC 4511, section 4.10).
 import ./directory { Directory, look_alike }
-import ./filter { Filter }
+import ./filter { Filter, truth }
 import ./name { Name }
 import ./privacy { Caller }
 import ./response { Outcome }
@@ -8,6 +8,16 @@ import ./response { Outcome }
 pub data Compare { name: Name, filter: Filter }
 
 pub fn Compare.answer(self, directory: Directory, caller: Caller) -> Outcome {
+  claim if directory.find(@name) is some(id) {
+    match truth(@filter, directory.entries[id].profile, caller) {
+      :yes => result.code is :compare_true
+      :no => result.code is :compare_false
+      :undefined => result.code is :insufficient_access_rights
+    }
+  } else {
+    result.code is :no_such_object
+  }
+
   id = directory.find(@name)
     else return Outcome { code: :no_such_object, matched_name: directory.nearest_above(@name) }
 

@@ -59,6 +59,11 @@ pub fn Profile.values_for(self, caller: Caller, attribute: AttributeId) -> [Valu
   if is_allowed { field.values } else { none }
 }
 
+// For claims only. No code can call a spec function.
+pub spec fn stored_values(profile: Profile, attribute: Int) -> [Value] {
+  if 0 <= attribute < profile.fields.size { profile.fields[attribute].values } else { [] }
+}
+
 pub spec fn is_shown(profile: Profile, caller: Caller, attribute: Int) -> Bool {
   if not 0 <= attribute < profile.fields.size { return false }
   level = profile.fields[attribute].level

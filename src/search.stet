@@ -4,7 +4,7 @@ part search_secrecy
 import ./directory { Directory, Entry, look_alike }
 import ./filter { Filter, truth }
 import ./name { Name, is_at_or_below, is_child, is_root }
-import ./privacy { AttributeId, Caller, EntryId, Profile }
+import ./privacy { AttributeId, Caller, EntryId, Profile, is_shown, stored_values }
 import ./schema { Schema }
 
 pub type Scope = base | children | subtree
@@ -123,6 +123,21 @@ pub data ShownEntry { name: Text, attributes: List<ShownAttribute> }
 
 pub fn Search.show(self, id: EntryId, directory: Directory, caller: Caller) -> ShownEntry {
   require id < directory.entries.size
+
+  // It has each attribute that was asked for, is filled in and may be seen, and no other.
+  spec profile = directory.entries[id].profile
+  spec listed = @attributes.filter(attribute => {
+    attribute < directory.schema.attributes.size
+      and is_shown(profile, caller, attribute)
+      and not stored_values(profile, attribute).is_empty()
+  })
+
+  claim result.name == directory.entries[id].spelling
+  claim result.attributes.size == listed.size and every at, shown in result.attributes {
+    texts = stored_values(profile, listed[at]).map(value => value.text)
+    shown.name == directory.schema.attributes[listed[at]].name
+      and if @omits_values { shown.values.is_empty() } else { shown.values == texts }
+  }
 
   entry = directory.entries[id]
   attributes = @attributes.filter_map(attribute => {
