@@ -55,6 +55,7 @@ Writes are refused. These are left out:
 ## How far it's checked
 Proved:
 - Two loaded directories that differ only in values hidden from a caller give that caller the same entries, attributes and values, the same size limit errors, and the same answers to compares.
+- A file that loads gives each entry its own name, values and password hash, and each attribute the level that its member chose, or else the file's default. No choice is dropped, and no attribute in a name is hidden.
 - Any test on a hidden attribute is undefined, whether or not a value is stored, and so is its negation. And, or and not follow the RFC's three-valued rules.
 - The one function that reads stored values gives a private attribute only to its own member, gives anonymous callers only public ones, and gives members all of their own.
 - A search finds exactly the entries in scope whose filter is true, and reports the size limit exactly when there are more. The scopes are stated apart from the code, as the base, its children and its subtree. A test is true exactly when some value is there, is equal, or has the pieces in order. Splitting a name into its parts, and folding case and spaces, are only tested.
@@ -64,7 +65,7 @@ Proved:
 
 Enforced by package.stet: the program can't write a file or connect anywhere, and only the sign-in module can read a hash or make a caller a member.
 
-Only tested: reading the file, BER and the responses' encoding, and the loop that joins these parts for a connection, including that a failed bind signs you out and that a malformed message ends only its own connection. One test runs the whole server on generated directories, compares its answers with a plain model's, and then requires the same bytes once the hidden values are changed. The scripts in test/ try OpenLDAP's client library, and the largest requests on 100,000 members. At that size the server takes about 230 MB, and a simple search about 3 ms.
+Only tested: that a good file loads, BER and the responses' encoding, and the loop that joins these parts for a connection, including that a failed bind signs you out and that a malformed message ends only its own connection. One test runs the whole server on generated directories, compares its answers with a plain model's, and then requires the same bytes once the hidden values are changed. The scripts in test/ try OpenLDAP's client library, and the largest requests on 100,000 members. At that size the server takes about 230 MB, and a simple search about 3 ms.
 
 Response times aren't checked, though a search never reads a value that's hidden from its caller.
 

@@ -18,6 +18,8 @@ pub type Directory {
   // The index has every entry under its own name, and nothing else.
   claim every id, entry in @entries { @ids.get(entry.name) == id }
   claim every name, id in @ids { id < @entries.size and @entries[id].name == name }
+  // No hash is waiting for whoever is added next.
+  claim every id, _ in @password_hashes { id < @entries.size }
 
 pub fn Directory.new(take schema: Schema) -> Directory {
   Directory { schema, entries: [], ids: Map() }
@@ -48,6 +50,8 @@ pub fn Directory.nearest_above(self, name: Name) -> Text {
 }
 
 pub fn Directory.set_password_hash(edit self, id: EntryId, hash: Str) {
+  require id < @entries.size
+
   claim @password_hash(id) == hash
   claim every other: EntryId {
     other == id or @password_hash(other) == (old self).password_hash(other)
@@ -57,7 +61,16 @@ pub fn Directory.set_password_hash(edit self, id: EntryId, hash: Str) {
 }
 
 // Returns none for an entry that can't sign in.
-pub fn Directory.password_hash(self, id: EntryId) -> Text? { @password_hashes.get(id) }
+pub fn Directory.password_hash(self, id: EntryId) -> Text? {
+  claim result == stored_hash(self, id)
+
+  @password_hashes.get(id)
+}
+
+// This is for claims, since package.stet only lets sign_in read a hash.
+pub spec fn stored_hash(directory: Directory, id: Int) -> Text? {
+  directory.password_hashes.get(id)
+}
 
 // The two have the same schema, entries and privacy choices. Their values are the same wherever the
 // caller may look, and elsewhere may differ, or be missing from one.

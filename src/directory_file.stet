@@ -1,11 +1,13 @@
 // Reads the directory's JSON file, whose format README.md describes. Anything doubtful is refused,
 // since a misspelled choice would otherwise show what a member meant to hide.
+part directory_file_meaning
+
 import json { Json }
-import ./directory { Directory }
+import ./directory { Directory, stored_hash }
 import ./name { Name, is_attribute_name }
 import ./password_hash { PasswordHash }
-import ./privacy { AttributeId, Field, Level, Value }
-import ./schema { Attribute, Schema }
+import ./privacy { AttributeId, Caller, Field, Level, Value, stored_fields }
+import ./schema { Attribute, Schema, is_same_attribute }
 
 const object_class = "objectClass"
 const naming_contexts = "namingContexts"
@@ -58,11 +60,34 @@ fn EntryProblem.describe(self) -> LogLine {
   }
 }
 
-pub fn parse(text: [u8]) -> Directory {
-  file = json.decode_strict<File>(text)
+pub fn parse(text: [u8]) -> Directory { load(json.decode_strict<File>(text)) }
+
+fn load(file: File) -> Directory {
+  // The root comes first, and has no password. The file's entries follow, in order.
+  claim if succeeds {
+    result.entries.size == file.entries.size + 1
+      and stored_hash(result, 0) is none
+      and has_defaults_of(result.schema, file.attributes)
+      and every at, entry in file.entries { holds_entry(result, at + 1, entry) }
+  }
+
+  // The schema and the root don't depend on any entry's values.
+  claim if succeeds {
+    root = result.entries[0]
+    identical(result.schema, schema_of(file.attributes))
+      and root.name == Name.root()
+      and root.spelling == ""
+      and stored_fields(root.profile) == root_fields(file.entries.first()?.name, result.schema)
+  }
+
   var loaded = Directory(schema_of(file.attributes))
-  add_root(edit loaded, top: file.entries.first()?.name)
+  fields = root_fields(file.entries.first()?.name, loaded.schema)
+  _ = loaded.add(Name.root(), "", fields) else panic("the root is added first")
+  spec start = loaded
   for at, entry in file.entries {
+    invariant loaded.entries.size == at + 1 and extends(loaded, start)
+    invariant every done in 0..at { holds_entry(loaded, done + 1, file.entries[done]) }
+
     add_entry(edit loaded, entry, is_top: at == 0) catch EntryProblem(problem) {
       fail Problem.in_entry(entry.name, problem)
     }
@@ -72,15 +97,29 @@ pub fn parse(text: [u8]) -> Directory {
 }
 
 fn schema_of(levels: Map<Text, Level>) -> Schema {
+  claim if succeeds { has_defaults_of(result, levels) }
+
   var declared = Schema()
   for name, default_level in levels {
+    invariant every attribute in declared.attributes {
+      levels.get(attribute.name) == attribute.default_level
+    }
+
+    invariant every listed, _ in levels {
+      _rest.has(listed) or any attribute in declared.attributes { attribute.name == listed }
+    }
+
     if not is_attribute_name(name) { fail Problem.bad_attribute_name(name) }
     if not declared.declare(Attribute { name, default_level }) { fail Problem.declared_twice(name) }
   }
 
+  prove has_defaults_of(declared, levels)
+
   // The file may declare objectClass itself, to give it another level.
   _ = declared.declare(Attribute { name: object_class, default_level: :public })
   for name in [naming_contexts, supported_versions] {
+    invariant has_defaults_of(declared, levels)
+
     attribute = Attribute { name, default_level: :public, is_operational: true }
     if not declared.declare(attribute) { fail Problem.declared_twice(name) }
   }
@@ -90,16 +129,22 @@ fn schema_of(levels: Map<Text, Level>) -> Schema {
 
 // Clients read the entry with the empty name to learn where the tree begins (RFC 4512, section
 // 5.1).
-fn add_root(edit loaded: Directory, top: Text?) {
+fn root_fields(top: Text?, declared: Schema) -> List<Field> {
   var attributes = Map<Text, List<Text>>()
   attributes[supported_versions] = ["3"]
   if top is some(name) { attributes[naming_contexts] = [name] }
-  var fields = fields_of(FileEntry { name: "", attributes, password_hash: none }, loaded.schema)
+  var fields = fields_of(FileEntry { name: "", attributes, password_hash: none }, declared)
   for edit field in fields { field.level = :public }
-  _ = loaded.add(Name.root(), "", fields) else panic("the root is added first")
+  fields
 }
 
 fn add_entry(edit loaded: Directory, entry: FileEntry, is_top: Bool) {
+  claim if succeeds {
+    loaded.entries.size == old loaded.entries.size + 1
+      and extends(loaded, old loaded)
+      and holds_entry(loaded, old loaded.entries.size, entry)
+  }
+
   name = Name.parse(entry.name) else fail EntryProblem.bad_name
   parent = name.parent() else fail EntryProblem.bad_name
   has_parent = parent != Name.root() and loaded.find(parent) is not none
@@ -117,22 +162,56 @@ fn add_entry(edit loaded: Directory, entry: FileEntry, is_top: Bool) {
 }
 
 fn fields_of(entry: FileEntry, declared: Schema) -> List<Field> {
-  var fields =
-    declared.attributes.map(attribute => { Field { level: attribute.default_level, values: [] } })
-  for id, level in by_id(entry.privacy, declared) { fields[id].level = level }
-  for id, texts in by_id(entry.attributes, declared) {
-    fields[id].values = texts.map(text => Value(text))
+  claim if succeeds { has_fields_of(result, entry, declared) }
+
+  choices = by_id(entry.privacy, declared)
+  texts = by_id(entry.attributes, declared)
+  classes = id_of(object_class, declared)
+  var fields = List<Field>()
+  fields.reserve(declared.attributes.size)
+  for id, attribute in declared.attributes {
+    invariant fields.size == id
+      and every done in 0..id { is_field_of(fields[done], entry, declared.attributes[done]) }
+
+    var values = values_of(texts.get(id) else [])
+
+    // Clients use (objectClass=*) to mean every entry.
+    if id == classes and values.is_empty() { values.push(Value("top")) }
+    fields.push(Field { level: choices.get(id) else attribute.default_level, values })
   }
 
-  // Clients use (objectClass=*) to mean every entry.
-  edit classes = fields[id_of(object_class, declared)].values
-  if classes.is_empty() { classes.push(Value("top")) }
   fields
 }
 
+fn values_of(texts: [Text]) -> List<Value> {
+  claim result.map(value => value.text) == texts
+
+  texts.map(text => Value(text))
+}
+
 fn by_id<T: Copy + Owned>(by_name: Map<Text, T>, declared: Schema) -> Map<AttributeId, T> {
+  claim if succeeds {
+    every attribute, value in by_name {
+      declared.find(attribute) is some(id) and result.get(id) == value
+    }
+  }
+
+  claim if succeeds {
+    every id, attribute in declared.attributes {
+      result.get(id) == look_up(by_name, attribute.name)
+    }
+  }
+
   var found = Map<AttributeId, T>()
   for attribute, value in by_name {
+    invariant every id, _ in found {
+      any name, _ in by_name { declared.find(name) == id }
+    }
+
+    invariant every name, given in by_name {
+      _rest.has(name) or (declared.find(name) is some(id) and found.get(id) == given)
+    }
+
     id = id_of(attribute, declared)
     if found.has(id) { fail EntryProblem.repeated(attribute) }
     found[id] = value

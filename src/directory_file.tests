@@ -1,5 +1,3 @@
-import ./privacy { Caller }
-
 const example: [u8] = embed "../example/alumni.json"
 
 // Parses a file that has a top entry, and then this one.

@@ -19,9 +19,14 @@ pub fn Caller.anonymous() -> Caller { Caller { signed_in_as: none } }
 
 pub fn Caller.member(id: EntryId) -> Caller { Caller { signed_in_as: id } }
 
-pub data Value { text: Text, key: Text }
+pub type Value { pub readonly text: Text, pub readonly key: Text }
+  claim @key == matching.key(@text)
 
-pub fn Value.new(text: Str) -> Value { Value { text, key: matching.key(text) } }
+pub fn Value.new(text: Str) -> Value {
+  claim result.text == text
+
+  Value { text, key: matching.key(text) }
+}
 
 pub data Field { level: Level, values: List<Value> }
 
@@ -59,7 +64,9 @@ pub fn Profile.values_for(self, caller: Caller, attribute: AttributeId) -> [Valu
   if is_allowed { field.values } else { none }
 }
 
-// For claims only. No code can call a spec function.
+// These two are for claims. No code can call a spec function.
+pub spec fn stored_fields(profile: Profile) -> [Field] { profile.fields }
+
 pub spec fn stored_values(profile: Profile, attribute: Int) -> [Value] {
   if 0 <= attribute < profile.fields.size { profile.fields[attribute].values } else { [] }
 }

@@ -1,0 +1,83 @@
+// What a file says, for claims. It goes by attributes' names, and uses none of the loader's code.
+part of directory_file
+
+// What a map has for an attribute, in whatever case it spells the name.
+spec fn look_up<T: Copy + Owned>(by_name: Map<Text, T>, attribute: Str) -> T? {
+  by_name.entry_list().first_where(pair => is_same_attribute(pair.key, attribute))?.value
+}
+
+// The field has the entry's values. An entry with no objectClass gets "top".
+spec fn has_values_of(field: Field, entry: FileEntry, attribute: Str) -> Bool {
+  loaded = field.values.map(value => value.text)
+  if look_up(entry.attributes, attribute) is some(texts) and not texts.is_empty() {
+    return loaded == texts
+  }
+
+  if is_same_attribute(attribute, object_class) { loaded == ["top"] } else { loaded.is_empty() }
+}
+
+spec fn is_field_of(field: Field, entry: FileEntry, attribute: Attribute) -> Bool {
+  field.level == (look_up(entry.privacy, attribute.name) else attribute.default_level)
+    and has_values_of(field, entry, attribute.name)
+}
+
+spec fn has_fields_of(fields: [Field], entry: FileEntry, declared: Schema) -> Bool {
+  fields.size == declared.attributes.size
+    and every id, attribute in declared.attributes { is_field_of(fields[id], entry, attribute) }
+    // No choice is dropped, as a misspelled or repeated one might be.
+    and every name, choice in entry.privacy {
+      declared.find(name) is some(id) and fields[id].level == choice
+    }
+}
+
+// The schema has every attribute that the file declares, with the file's default.
+spec fn has_defaults_of(declared: Schema, levels: Map<Text, Level>) -> Bool {
+  (every name, _ in levels {
+    any attribute in declared.attributes { attribute.name == name }
+  })
+    and every attribute in declared.attributes {
+      attribute.default_level == (look_up(levels, attribute.name) else :public)
+    }
+}
+
+// The entry with this id has the name, choices, values and password hash that the file gives it.
+spec fn holds_entry(loaded: Directory, id: Int, entry: FileEntry) -> Bool {
+  stored = loaded.entries.get(id) else return false
+  Name.parse(entry.name) == stored.name
+    and stored.spelling == entry.name
+    and has_fields_of(stored_fields(stored.profile), entry, loaded.schema)
+    and stored_hash(loaded, id) == entry.password_hash
+    // Everyone can read a name, so nothing that it spells out is meant to be hidden.
+    and every name in stored.name.attributes() {
+      loaded.schema.find(name) is some(at) and stored_fields(stored.profile)[at].level is :public
+    }
+}
+
+// Entries may have been added, but nothing that was there has changed.
+spec fn extends(now: Directory, earlier: Directory) -> Bool {
+  identical(now.schema, earlier.schema)
+    and earlier.entries.size <= now.entries.size
+    and every id, entry in earlier.entries {
+      now.entries[id] == entry and stored_hash(now, id) == stored_hash(earlier, id)
+    }
+}
+
+// Who may see what the member of the file's entry `at` has put at this level.
+spec fn is_open_to(caller: Caller, level: Level, at: Int) -> Bool {
+  match level {
+    :public => true
+    :members => caller.signed_in_as is not none
+    :private => caller.signed_in_as == at + 1
+  }
+}
+
+// If I wrote a choice in the file, then just the callers that it names can read that attribute.
+pub proof fn choices_are_obeyed(text: [u8], at: Size, attribute: Text, caller: Caller) {
+  claim if json.decode_strict<File>(text) returns file
+      and parse(text) returns loaded
+      and file.entries.get(at)?.privacy.get(attribute) is some(choice) {
+    loaded.schema.find(attribute) is some(id)
+      and (loaded.entries[at + 1].profile.values_for(caller, id) is not none)
+        == is_open_to(caller, choice, at)
+  }
+}
