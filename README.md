@@ -54,7 +54,7 @@ Writes are refused. These are left out:
 
 ## How far it's checked
 Proved:
-- Two loaded directories that differ only in values hidden from a caller give that caller the same entries, attributes and values, the same size limit errors, and the same answers to compares.
+- Two files that load, and differ only in values hidden from a caller, give that caller the same entries, attributes and values, the same size limit errors, and the same answers to compares.
 - A file that loads gives each entry its own name, values and password hash, and each attribute the level that its member chose, or else the file's default. No choice is dropped, and no attribute in a name is hidden.
 - Any test on a hidden attribute is undefined, whether or not a value is stored, and so is its negation. And, or and not follow the RFC's three-valued rules.
 - The one function that reads stored values gives a private attribute only to its own member, gives anonymous callers only public ones, and gives members all of their own.

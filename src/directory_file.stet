@@ -1,9 +1,9 @@
 // Reads the directory's JSON file, whose format README.md describes. Anything doubtful is refused,
 // since a misspelled choice would otherwise show what a member meant to hide.
-part directory_file_meaning
+part directory_file_meaning, directory_file_secrecy
 
 import json { Json }
-import ./directory { Directory, stored_hash }
+import ./directory { Directory, look_alike, stored_hash }
 import ./name { Name, is_attribute_name }
 import ./password_hash { PasswordHash }
 import ./privacy { AttributeId, Caller, Field, Level, Value, stored_fields }
