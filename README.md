@@ -54,7 +54,7 @@ Writes are refused. These are left out:
 
 ## How far it's checked
 Proved:
-- Two files that load, and differ only in values hidden from a caller, give that caller the same entries, attributes and values, the same size limit errors, and the same answers to compares.
+- Two files that load, and differ only in values hidden from a caller, give that caller the same bytes in reply to any request but a bind, which reads no values. A large search may instead be turned away as busy.
 - A file that loads gives each entry its own name, values and password hash, and each attribute the level that its member chose, or else the file's default. No choice is dropped, and no attribute in a name is hidden.
 - Any test on a hidden attribute is undefined, whether or not a value is stored, and so is its negation. And, or and not follow the RFC's three-valued rules.
 - The one function that reads stored values gives a private attribute only to its own member, gives anonymous callers only public ones, and gives members all of their own.
@@ -73,8 +73,9 @@ Response times aren't checked, though a search never reads a value that's hidden
 | In src/ | What it does |
 |-|-|
 | privacy | keeps the values, and decides who sees them |
-| filter, search, compare | answer queries. search_secrecy has the main proof |
+| filter, search, compare | answer queries |
 | directory, schema, directory_file, password_hash | hold the entries, and load them |
 | name, matching | compare names and text |
 | ber, request, request_filter, response | read and write messages |
+| replies | says which bytes answer a request, and proves that they ignore hidden values |
 | main, session, sign_in | start the server, and serve a connection |

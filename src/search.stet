@@ -59,6 +59,10 @@ spec fn matches_among(count: Int, search: Search, directory: Directory, caller: 
 pub fn Search.find(self, directory: Directory, caller: Caller) -> Matches? {
   claim (result is none) == (directory.find(@base) is none)
   claim if result is some(found) {
+    every id in found.ids { id < directory.entries.size }
+  }
+
+  claim if result is some(found) {
     all = matches_among(directory.entries.size, self, directory, caller)
     if @size_limit is some(limit) and all.size > limit {
       found.exceeds_limit and found.ids == all[..limit]

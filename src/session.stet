@@ -8,9 +8,10 @@ import server/listener { Connection }
 import ./ber { Malformed }
 import ./directory { Directory }
 import ./privacy { Caller }
+import ./replies
 import ./request { Bind, Message }
-import ./response { Operation, Outcome }
-import ./search { Search }
+import ./response { Outcome }
+import ./search { Matches, Search }
 import ./sign_in
 
 const max_message_size = 256 << 10
@@ -32,26 +33,53 @@ pub fn handle_connection(edit connection: Connection, alumni: Directory) {
 }
 
 fn answer_requests(edit connection: Connection, alumni: Directory) {
+  claim never uses Connection.send except [answer]
+
   var caller = Caller.anonymous()
   loop {
     connection.mark_idle()  // A shutdown doesn't wait for a connection that is between requests.
-    Message { id, request: asked } = request.decode(read_message(edit connection), alumni.schema)
-    (operation, outcome) = match asked {
-      :bind(bind) => (Operation.bind, answer_bind(connection.socket, bind, alumni, edit caller))
-      :search(search) =>
-        (Operation.search, send_matches(edit connection, id, search, alumni, caller))
-      :compare(compare) =>
-        (Operation.compare, serving.yielding(() => compare.answer(alumni, caller)))
-      :refused(operation, outcome) => {
-        if operation is :bind { caller = Caller.anonymous() }
-        (operation, outcome)
-      }
-      :abandon => continue  // Every earlier request has been answered already.
-      :unbind => return
-    }
-
-    connection.send(response.done(id, operation, outcome))
+    message = request.decode(read_message(edit connection), alumni.schema)
+    if message.request is :unbind { return }
+    caller = answer(edit connection, message, alumni, caller)
   }
+}
+
+// Sends a request's replies, and returns who the caller is from now on.
+fn answer(
+  edit connection: Connection,
+  message: Message,
+  alumni: Directory,
+  caller: Caller,
+) -> Caller {
+  // Apart from a bind's reply, and a large search's being turned away, it sends just the bytes that
+  // replies.stet gives, and all of them.
+  claim before Connection.send(_, sent) {
+    message.request is :bind(_)
+      or find_in_turn failed _
+      or replies.reply(Connection.send.calls.size, message, alumni, caller) == sent
+  }
+
+  claim if succeeds and message.request is not :bind(_) and find_in_turn never failed {
+    replies.reply(Connection.send.calls.size, message, alumni, caller) is none
+  }
+
+  id = message.id
+  match message.request {
+    :bind(bind) => return answer_bind(edit connection, id, bind, alumni)
+    :search(search) => answer_search(edit connection, id, search, alumni, caller)
+    :compare(compare) => {
+      outcome = serving.yielding(() => compare.answer(alumni, caller))
+      prove outcome == compare.answer(alumni, caller)
+      connection.send(response.done(id, :compare, outcome))
+    }
+    :refused(operation, outcome) => {
+      connection.send(response.done(id, operation, outcome))
+      if operation is :bind { return Caller.anonymous() }
+    }
+    :abandon | :unbind => {}  // Every earlier request has been answered already.
+  }
+
+  caller
 }
 
 // Returns what's inside the next message's outer sequence.
@@ -62,41 +90,77 @@ fn read_message(edit connection: Connection) -> List<u8> {
   connection.read_exact(size)
 }
 
-fn answer_bind(socket: net.Conn, bind: Bind, alumni: Directory, edit caller: Caller) -> Outcome {
-  claim if result.code is not :success { caller.signed_in_as is none }
+fn answer_bind(edit connection: Connection, id: i32, bind: Bind, alumni: Directory) -> Caller {
+  claim if succeeds and result.signed_in_as is not none { sign_in.authenticate returned result }
+  claim never uses privacy.Profile.values_for
 
-  caller = Caller.anonymous()
-  caller = sign_in.authenticate(socket, bind, alumni) catch refusal { return refusal }
-  Outcome { code: :success }
+  caller = sign_in.authenticate(connection.socket, bind, alumni) catch refusal {
+    connection.send(response.done(id, :bind, refusal))
+    return Caller.anonymous()
+  }
+
+  connection.send(response.done(id, :bind, Outcome { code: :success }))
+  caller
 }
 
 // Sends the entries one at a time, so that a large result takes little memory.
-fn send_matches(
+fn answer_search(
   edit connection: Connection,
   id: i32,
   search: Search,
   alumni: Directory,
   caller: Caller,
-) -> Outcome {
-  // Large filters queue for the helper threads, which leaves this core free for other clients. The
-  // rest take turns here, so that they don't queue behind the large ones.
-  found = if search.filter.part_count() > max_quick_filter_parts {
-    cores.compute(() => search.find(alumni, caller))
-      else return Outcome { code: :busy, message: "the server can't search now" }
-  } else {
-    serving.yielding(() => search.find(alumni, caller))
+) {
+  claim before Connection.send(_, sent) {
+    if find_in_turn failed _ {
+      sent == response.done(id, :search, too_busy)
+    } else {
+      replies.search_reply(Connection.send.calls.size, id, search, alumni, caller) == sent
+    }
+  }
+
+  claim if succeeds and find_in_turn never failed {
+    replies.search_reply(Connection.send.calls.size, id, search, alumni, caller) is none
+  }
+
+  found = find_in_turn(search, alumni, caller) catch Busy(_) {
+    return connection.send(response.done(id, :search, too_busy))
   }
 
   matches = found else {
     matched_name = serving.yielding(() => alumni.nearest_above(search.base))
-    return Outcome { code: :no_such_object, matched_name }
+    prove matched_name == alumni.nearest_above(search.base)
+    return connection.send(response.done(id, :search, Outcome {
+      code: :no_such_object,
+      matched_name,
+    }))
   }
 
-  for entry in matches.ids {
+  for sent, entry in matches.ids {
+    invariant Connection.send.calls.size == sent
+
     connection.send(response.entry(id, search.show(entry, alumni, caller)))
   }
 
-  Outcome { code: if matches.exceeds_limit { :size_limit_exceeded } else { :success } }
+  outcome = Outcome { code: if matches.exceeds_limit { :size_limit_exceeded } else { :success } }
+  connection.send(response.done(id, :search, outcome))
+}
+
+data Busy {}
+
+const too_busy = Outcome { code: :busy, message: "the server can't search now" }
+
+// Large filters queue for the helper threads, which leaves this core free for other clients. The
+// rest take turns here, so that they don't queue behind the large ones.
+fn find_in_turn(search: Search, alumni: Directory, caller: Caller) -> Matches? fails Busy {
+  claim if succeeds { result == search.find(alumni, caller) }
+  claim if fails { search.filter.part_count() > max_quick_filter_parts }
+
+  if search.filter.part_count() > max_quick_filter_parts {
+    cores.compute(() => search.find(alumni, caller)) else fail Busy {}
+  } else {
+    serving.yielding(() => search.find(alumni, caller))
+  }
 }
 
 // The listener calls this whenever a connection ends, unless handle_connection returned normally.
