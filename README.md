@@ -61,11 +61,12 @@ Proved:
 - A search finds exactly the entries in scope whose filter is true, and reports the size limit exactly when there are more. The scopes are stated apart from the code, as the base, its children and its subtree. A test is true exactly when some value is there, is equal, or has the pieces in order. Splitting a name into its parts, and folding case and spaces, are only tested.
 - An entry comes back with exactly the attributes that were asked for, are filled in and may be seen, and a compare gives its filter's answer.
 - A bind makes the caller a member only if the password check passed, and only the member that it named. The check is given the password that was sent and that member's own hash, and a password that passes it is never refused. The check itself is the server library's.
+- A connection begins as anonymous, only a bind changes its caller, and a bind that fails leaves it anonymous and never reports success.
 - Decoding a message never panics, apart from running out of stack, which the limit on a filter's depth is there to prevent.
 
 Enforced by package.stet: the program can't write a file or connect anywhere, and only the sign-in module can read a hash or make a caller a member.
 
-Only tested: that a good file loads, BER and the responses' encoding, and the loop that joins these parts for a connection, including that a failed bind signs you out and that a malformed message ends only its own connection. One test runs the whole server on generated directories, compares its answers with a plain model's, and then requires the same bytes once the hidden values are changed. The scripts in test/ try OpenLDAP's client library, and the largest requests on 100,000 members. At that size the server takes about 230 MB, and a simple search about 3 ms.
+Only tested: that a good file loads, BER and the responses' encoding, and that a malformed message ends only its own connection. One test runs the whole server on generated directories, compares its answers with a plain model's, and then requires the same bytes once the hidden values are changed. The scripts in test/ try OpenLDAP's client library, and the largest requests on 100,000 members. At that size the server takes about 230 MB, and a simple search about 3 ms.
 
 Response times aren't checked, though a search never reads a value that's hidden from its caller.
 

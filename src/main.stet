@@ -27,6 +27,14 @@ fn main() {
 }
 
 fn serve(file: Path, address: net.Address) {
+  // Every connection is served from what the file loaded as.
+  claim before session.handle_connection(_, served) {
+    any directory_file.parse(text) returned loaded {
+      identical(served, loaded)
+        and any io.read(from, _) returned contents { from == file and contents == text }
+    }
+  }
+
   account.reserve_hash_memory()
   alumni = directory_file.parse(io.read(file))
   var recent_logins = account.MemoryLoginCache.new()

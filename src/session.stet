@@ -33,7 +33,24 @@ pub fn handle_connection(edit connection: Connection, alumni: Directory) {
 }
 
 fn answer_requests(edit connection: Connection, alumni: Directory) {
-  claim never uses Connection.send except [answer]
+  // A connection begins as anonymous, and each request is answered for whoever the last one left.
+  claim before answer(_, _, _, who) {
+    if answer called {
+      last answer returned previous and who == previous
+    } else {
+      who.signed_in_as is none
+    }
+  }
+
+  // What's answered is the message that was just read, and nothing else is sent.
+  claim before answer(_, asked, served, _) {
+    identical(served, alumni)
+      and last read_message returned bytes
+      and request.decode(bytes, alumni.schema) returns decoded
+      and identical(asked, decoded)
+  }
+
+  claim never uses network except [answer, read_message]
 
   var caller = Caller.anonymous()
   loop {
@@ -61,6 +78,15 @@ fn answer(
 
   claim if succeeds and message.request is not :bind(_) and find_in_turn never failed {
     replies.reply(Connection.send.calls.size, message, alumni, caller) is none
+  }
+
+  // Only a bind changes who the caller is, and nothing of the old caller outlasts one.
+  claim if succeeds {
+    match message.request {
+      :bind(bind) => result.signed_in_as is none or sign_in.authenticate(bind: bind) returned result
+      :refused(:bind, _) => result.signed_in_as is none
+      else => result == caller
+    }
   }
 
   id = message.id
@@ -91,7 +117,16 @@ fn read_message(edit connection: Connection) -> List<u8> {
 }
 
 fn answer_bind(edit connection: Connection, id: i32, bind: Bind, alumni: Directory) -> Caller {
-  claim if succeeds and result.signed_in_as is not none { sign_in.authenticate returned result }
+  claim if succeeds {
+    sign_in.authenticate(bind: bind) returned result
+      or (sign_in.authenticate failed _ and result.signed_in_as is none)
+  }
+
+  // A client is told of success just when there was one, and a bind reads no values.
+  claim before response.done(_, _, outcome) {
+    (outcome.code is :success) == (sign_in.authenticate returned _)
+  }
+
   claim never uses privacy.Profile.values_for
 
   caller = sign_in.authenticate(connection.socket, bind, alumni) catch refusal {

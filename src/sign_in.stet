@@ -18,6 +18,8 @@ pub fn authenticate(socket: net.Conn, bind: Bind, alumni: Directory) -> Caller f
   claim before credentials.wrap_password(_, password) { password == bind.password }
   claim before Directory.password_hash(_, id) { alumni.find(bind.name) == id }
 
+  claim if fails refusal { refusal.code is not :success }
+
   // A right password is never refused, and only an empty name and password need no check.
   claim if fails { account.authenticate_conn never returned :known(_) }
   claim (succeeds and result.signed_in_as is none)
