@@ -7,7 +7,7 @@ import ./ber
 import ./client {
   all_of, any_of, bind, describe, equals, like, message, negated, people, present, search, top,
 }
-import ./model { Query, World }
+import ./model { Person, Visit, World }
 
 const example: [u8] = embed "../example/alumni.json"
 
@@ -252,33 +252,32 @@ test "callers who act at once each get their own view" with scenarios {
   })
 }
 
-type SizeLimit = i32 where 0 <= it <= 3
-
+// The visits share one connection. The twin has other values wherever the last visit's caller can't
+// see them, though an earlier caller on that connection may have.
 test "answers match the model, and are the same bytes whatever the hidden values are" (
   world: World,
-  searches: [(Query, SizeLimit); 4],
+  visits: [Visit; 4],
 ) with scenarios {
+  var callers = List<Person?>()
+  for visit in visits {
+    callers.push(visit.bind.caller_after(callers.last() else none))
+  }
+
+  observer = callers[3]
+  twin = world.twin(observer)
+
   sim.fast_hashes()
-  hash = account.hash("password")
-  var requests = if world.caller is some(uid) {
-    bind("uid={uid},{people}", "password")
-  } else {
-    bind("", "")
-  }
-
-  var expected: List<Text> = ["bind 0"]
-  for (query, size_limit) in searches {
-    requests.append(search(query.encoded(), ["city", "employer"], size_limit: size_limit))
-    expected.append(world.answer(query, size_limit))
-  }
-
-  with_file(world.file(hash, is_twin: false), () => {
-    answers = write_bytes("first", requests, 1s).bytes()
-    expect describe(answers) == expected
-
-    scenarios.write_file("alumni.json", world.file(hash, is_twin: true))
+  hashes = model.passwords().map(password => account.hash(password))
+  with_file(world.file(hashes), () => {
+    answers = visits.map(visit => write_bytes("first", world.encode(visit), 1s).bytes())
+    scenarios.write_file("alumni.json", twin.file(hashes))
     scenarios.start([])
-    expect write_bytes("twin", requests, 1s).bytes() == answers
+    for at, visit in visits {
+      twins_answer = write_bytes("twin", world.encode(visit), 1s).bytes()
+      if callers[at] is none or callers[at] == observer { expect twins_answer == answers[at] }
+      expect describe(answers[at]) == world.answer(visit, callers[at])
+      expect describe(twins_answer) == twin.answer(visit, callers[at])
+    }
   })
 }
 
