@@ -359,10 +359,34 @@ test "a malformed message ends its own connection and no other" with scenarios {
   })
 }
 
-test "a damaged search panics nowhere, and leaves a member signed in" (changes: List<(u8, u8)>)
+test "a malformed filter ends its own connection and no other" with scenarios {
+  filter = each(
+    negated([]),
+    negated(present("cn") + present("cn")),
+    like("cn", "*"),                          // no pieces
+    hex("a40c 0402636e 3006 820161 800161"),  // the end piece before the start
+    ber.element(0xa3, ber.string("cn")),      // no value
+    any_of(present("cn") + ber.string("not a filter")),
+  )
+  with_server(() => {
+    expect send("ada", sign_in_as("ada")) == ["bind 0"]
+    expect send("bad", search(filter)) == ["notice 2", "closed"]
+    expect send("ada", details_of("ada")) == [adas_own_details, "search 0"]
+  })
+}
+
+type RequestKind = search | bind | compare
+
+test "a damaged request panics nowhere, and leaves a member signed in" (changes: List<(u8, u8)>)
     with scenarios {
   filter = all_of(like("cn", "a*d*n") + any_of(negated(present("mail")) + equals("city", "London")))
-  var damaged = client.with_control(search(filter, ["cn", "*"]), false)
+  request = match each(RequestKind.all) {
+    :search => search(filter, ["cn", "*"])
+    :bind => bind("uid=\\61da,{people}", "a guess")
+    :compare => client.compare("uid=ada,{people}", "city", "Zürich")
+  }
+
+  var damaged = client.with_control(request, false)
   for (at, byte) in changes.first_items(3) { damaged[at % damaged.size] = byte }
   with_server(() => {
     expect send("ada", sign_in_as("ada")) == ["bind 0"]
@@ -370,6 +394,27 @@ test "a damaged search panics nowhere, and leaves a member signed in" (changes: 
     _ = send("bad", damaged)
     expect send("ada", details_of("ada")) == [adas_own_details, "search 0"]
     expect not since.was_logged("panic")
+  })
+}
+
+test "a message may have 256 KiB and no more" with scenarios {
+  with_server(() => {
+    // The id and the delete's own tag and length take eight bytes.
+    name = "a".repeat((256 << 10) - 8)
+    expect send("a", message(0x4a, name)) == ["delete 53"]
+    expect send("a", message(0x4a, name + "a").first_items(100)) == ["notice 2", "closed"]
+  })
+}
+
+test "a connection is closed after 60 s of silence, and the next one is anonymous" with scenarios {
+  with_server(() => {
+    expect send("a", sign_in_as("ada")) == ["bind 0"]
+    wait(58s)
+    expect send("a", []) == []
+    wait(2s)
+    expect send("a", []) == ["closed"]
+    close("a")
+    expect send("a", details_of("ada")) == [adas_public_details, "search 0"]
   })
 }
 

@@ -46,6 +46,12 @@ def contains(attribute, *pieces):
     return element(0xA4, string(attribute) + element(0x30, encoded))
 
 
+def nested(query, depth):
+    """Puts a filter inside that many nots."""
+    headers = [b"\xa2\x84" + (len(query) + 6 * inside).to_bytes(4, "big") for inside in range(depth)]
+    return b"".join(reversed(headers)) + query
+
+
 class Client:
     def __init__(self):
         self.socket = socket.create_connection(("127.0.0.1", PORT), timeout=120)
@@ -114,6 +120,7 @@ def check_largest_requests():
     nobody = equals("uid", "nobody")
     check("every entry", search(element(0x87, "objectClass")), (MEMBERS + 1, 0))
     check("the most parts", search(element(0xA1, contains("cn", "e", "e", "ez") * 999)), (0, 0))
+    check("the deepest filter", search(nested(nobody, room // 6 - 10)), (0, 11))
     check("the most pieces", search(contains("cn", *["e"] * (room // 3))), (0, 0))
     check("the longest piece", search(contains("cn", "e" * room)), (0, 0))
     check("a value that expands", search(equals("cn", "\ufdfa" * (room // 3))), (0, 0))
