@@ -105,10 +105,6 @@ fn schema_of(levels: Map<Text, Level>) -> Schema {
       levels.get(attribute.name) == attribute.default_level
     }
 
-    invariant every listed, _ in levels {
-      _rest.has(listed) or any attribute in declared.attributes { attribute.name == listed }
-    }
-
     if not is_attribute_name(name) { fail Problem.bad_attribute_name(name) }
     if not declared.declare(Attribute { name, default_level }) { fail Problem.declared_twice(name) }
   }

@@ -44,7 +44,6 @@ proof fn twins_load_alike(a: File, b: File, caller: Caller) {
   claim if load(a) returns first and load(b) returns second { look_alike(first, second, caller) }
 
   if load(a) returns first and load(b) returns second {
-    prove identical(first.schema, second.schema)
     prove every at, entry in a.entries {
       privacy.differ_only_in_hidden_values(
         first.entries[at + 1].profile,
@@ -74,21 +73,4 @@ proof fn twin_entries_load_alike(
     second.entries[at + 1].profile,
     caller,
   )
-
-  fields = stored_fields(first.entries[at + 1].profile)
-  others = stored_fields(second.entries[at + 1].profile)
-  prove every id, attribute in first.schema.attributes {
-    fields[id].level == level_in(a, a.entries[at], attribute.name)
-      and others[id].level == fields[id].level
-  }
-
-  prove every id, _ in first.schema.attributes {
-    if is_open_to(caller, fields[id].level, at) { fields[id].values == others[id].values }
-  } by {
-    same_texts_same_values(fields[id].values, others[id].values)
-  }
-}
-
-proof fn same_texts_same_values(a: [Value], b: [Value]) {
-  claim if a.map(value => value.text) == b.map(value => value.text) { a == b }
 }

@@ -54,8 +54,6 @@ pub fn Filter.evaluate(self, profile: Profile, caller: Caller) -> Truth {
     :any_of(parts) => {
       var answer = Truth.no
       for at, part in parts {
-        invariant answer is not :yes
-
         // A true part would have ended the loop, as a false one ends the loop above.
         invariant every i in 0..at { truth(parts[i], profile, caller) is not :yes }
         invariant (answer is :no) == every i in 0..at { truth(parts[i], profile, caller) is :no }

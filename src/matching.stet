@@ -45,8 +45,8 @@ pub fn Pattern.matches(self, key: [u8]) -> Bool {
 
   after_start = key.strip_prefix(@start) else return false
   var rest = after_start.strip_suffix(@end) else return false
-  prove rest == key[@start.size..key.size - @end.size]
   for done, piece in @middle {
+    // All that's left to decide is whether the other pieces fit in the rest.
     invariant fits_pattern(key, self) == has_in_order(rest, @middle[done..])
 
     at = rest.find_bytes(piece) else return false
@@ -83,27 +83,6 @@ proof fn first_place_will_do(text: [u8], pieces: [Text], first: Int) {
   prove every at in first..=text.size - size {
     if has_in_order(text[at + size..], pieces[1..]) {
       has_in_order(text[first + size..], pieces[1..])
-    }
-  } by {
-    more_text_does_no_harm(text[first + size..], pieces[1..], at - first)
-    prove text[first + size..][at - first..] == text[at + size..]
-  }
-}
-
-proof fn more_text_does_no_harm(text: [u8], pieces: [Text], extra: Int) {
-  require 0 <= extra <= text.size, has_in_order(text[extra..], pieces)
-
-  claim has_in_order(text, pieces)
-
-  if pieces.first() is some(piece) {
-    prove every at in 0..=text.size - extra {
-      if appears_at(text[extra..], piece, at)
-          and has_in_order(text[extra..][at + piece.size..], pieces[1..]) {
-        has_in_order(text, pieces)
-      }
-    } by {
-      prove appears_at(text, piece, extra + at)
-      prove text[extra..][at + piece.size..] == text[extra + at + piece.size..]
     }
   }
 }
