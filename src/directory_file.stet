@@ -60,7 +60,11 @@ fn EntryProblem.describe(self) -> LogLine {
   }
 }
 
-pub fn parse(text: [u8]) -> Directory { load(json.decode_strict<File>(text)) }
+pub fn parse(text: [u8]) -> Directory {
+  claim if succeeds { identical(result, load(json.decode_strict<File>(text))) }
+
+  load(json.decode_strict<File>(text))
+}
 
 fn load(file: File) -> Directory {
   // The root comes first, and has no password. The file's entries follow, in order.

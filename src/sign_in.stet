@@ -20,7 +20,12 @@ pub fn authenticate(socket: net.Conn, bind: Bind, alumni: Directory) -> Caller f
 
   claim if fails refusal { refusal.code is not :success }
 
-  // A right password is never refused, and only an empty name and password need no check.
+  // A member's password is always checked, and is never refused if it passes. Only an empty name
+  // and password succeed with no check.
+  claim if alumni.find(bind.name) is not none and not bind.password.is_empty() {
+    account.authenticate_conn called
+  }
+
   claim if fails { account.authenticate_conn never returned :known(_) }
   claim (succeeds and result.signed_in_as is none)
     == (bind.name.depth() == 0 and bind.password.is_empty())
