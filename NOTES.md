@@ -4,9 +4,10 @@
 - **Are a member's choices secret too?** The spec only protects values, and its rule for filters lets a caller see that an attribute is hidden: `(|(city=*)(!(city=*)))` finds just those who show it.
 - **May a member be unlisted?** Today every entry's name is public, so a caller can list all the members. If names are sensitive, use ids such as `uid=1042`.
 - **Should a wrong password close the connection?** Today it stays open and anonymous, as RFC 4511 describes, though the server library suggests closing it. Guesses are limited by address and entry either way.
+- **Should hashes from other tools load?** Today only hash-password's exact form and cost do, so that a bad hash stops the start and doesn't lock a member out. Moving members from another system would need more forms.
 
 ## Rules that must always hold
-1. **Nobody learns what I've hidden.** Two directories that differ only in values hidden from a caller give that caller identical answers, including result counts and size limit errors.
+1. **Nobody learns what I've hidden.** My choice in the file decides who sees an attribute. Two directories that differ only in values hidden from a caller give that caller identical answers, including result counts and size limit errors.
 2. **Nobody can even tell whether I filled it in.** A test on an attribute that's hidden from the caller is undefined, whether or not a value is stored, and so is its negation.
 3. **A search finds the people that I asked for.** It returns exactly the entries in scope whose filter is true, and says so when the size limit left some out.
 4. **I see my own hidden details, and only my password makes someone me.** After a failed sign-in, a connection is anonymous.
@@ -23,7 +24,7 @@
 - A compare on a hidden attribute gets insufficientAccessRights, whether or not a value is stored.
 - A bind with a name and no password gets unwillingToPerform, as do add, delete, modify and rename.
 - After five wrong passwords for an entry, binds to it from that address get busy, apart from one every 1.5 s, and later every 30 s. Behind a proxy, all clients share one address.
-- A hash that another tool made only loads if it has hash-password's form and cost. One that has that form but a mistyped character can't be detected, and matches no password.
+- A hash that has the right form but a mistyped character still loads, and matches no password.
 - hash-password refuses a password that's common or under 8 characters.
 - A critical control gets unavailableCriticalExtension, and any other is ignored.
 - A filter may have 1,000 parts, nested 100 deep. A larger one gets adminLimitExceeded.

@@ -53,20 +53,21 @@ Writes are refused. These are left out:
 - schema discovery, binary values, and an attribute's other names, options and OID
 
 ## How far it's checked
-Proved:
-- Two files that load, and differ only in values hidden from a caller, give that caller the same bytes in reply to any request but a bind, which reads no values. A large search may instead be turned away as busy.
-- A file that loads gives each entry its own name, values and password hash, and each attribute the level that its member chose, or else the file's default. No choice is dropped, and no attribute in a name is hidden.
-- Any test on a hidden attribute is undefined, whether or not a value is stored, and so is its negation. And, or and not follow the RFC's three-valued rules.
-- The one function that reads stored values gives a private attribute only to its own member, gives anonymous callers only public ones, and gives members all of their own.
-- A search finds exactly the entries in scope whose filter is true, and reports the size limit exactly when there are more. The scopes are stated apart from the code, as the base, its children and its subtree. A test is true exactly when some value is there, is equal, or has the pieces in order. Splitting a name into its parts, and folding case and spaces, are only tested.
-- An entry comes back with exactly the attributes that were asked for, are filled in and may be seen, and a compare gives its filter's answer.
-- A bind makes the caller a member only if the password check passed, and only the member that it named. The check is given the password that was sent and that member's own hash, and a password that passes it is never refused. The check itself is the server library's.
-- A connection begins as anonymous, only a bind changes its caller, and a bind that fails leaves it anonymous and never reports success.
-- Decoding a message never panics, apart from running out of stack, which the limit on a filter's depth is there to prevent.
+The proofs are about calls that return, so they say nothing of running out of memory or time. They take Stet's own libraries as given, such as its JSON reader and its password check.
 
-Enforced by package.stet: the program can't write a file or connect anywhere, and only the sign-in module can read a hash or make a caller a member.
+| Rule | Proved | Only tested |
+|-|-|-|
+| Nobody learns what I've hidden | If two files load, and differ only in values hidden from a caller, that caller is sent the same bytes in reply to any request but a bind. That includes counts, size limit errors, refusals and missing names. The exception is that a search with over 20 parts may be turned away as busy. A bind never calls the function that reads values | That such a twin of a good file loads too, and that a bind's reply and a notice of disconnection don't depend on hidden values |
+| My choices are obeyed | If a file loads, each attribute has the level that its member chose, or else the file's default. No choice is dropped, and no attribute in the entry's name is hidden. A private attribute can be read by just its own member, one for members by just those who have signed in, and a public one by anyone | That a good file loads, that a doubtful one is refused, and finding the attributes in a name |
+| Nobody can tell whether I filled it in | Any test on a hidden attribute is undefined, whether or not a value is stored, and so is its negation. And, or and not follow the RFC's three-valued rules | |
+| A search finds what I asked for | Once it's decoded, a search finds exactly the entries in scope whose filter is true, and reports the size limit exactly when there are more. Each comes with the file's values for the attributes that were asked for and may be seen, and no others. A compare gives its filter's answer. Scopes, and when a value passes a test, are stated apart from the code | That requests are decoded and replies encoded as the RFC says, splitting a name into its parts, folding case and spaces in values and pieces, the root's values, and which name is given as nearest to a missing one |
+| Only my password makes someone me | A connection begins as anonymous, and only a bind changes that. It makes the caller the member that it named, exactly when the check of the password that it sent passes against the hash that the file gives that member. Any other bind leaves the caller anonymous, and a failed check is never reported as a success | That a bind which is refused as it's decoded, such as one for LDAPv2, is recognized as a bind, and the limits on guessing |
+| No caller can change the directory | The compiler ensures it: a connection can only read the directory, and package.stet lets the program neither write a file nor connect anywhere | The result code that a write gets |
+| A malformed message disturbs nobody else | Decoding a message never panics, apart from running out of stack, which the limit on a filter's depth is there to prevent | That only its own connection ends, and that others are answered meanwhile |
 
-Only tested: that a good file loads, BER and the responses' encoding, and that a malformed message ends only its own connection. One test runs the whole server on generated directories, compares its answers with a plain model's, and then requires the same bytes once the hidden values are changed. The scripts in test/ try OpenLDAP's client library, and the largest requests on 100,000 members. At that size the server takes about 230 MB, and a simple search about 3 ms.
+package.stet also lets only the sign-in module read a hash or make a caller a member. The form of each `password_hash` is checked as the file is read.
+
+One test runs the whole server on generated trees, with searches, compares and changes of caller on one connection. It compares the answers with a plain model's, and then requires the same bytes once the hidden values are changed. The scripts in test/ try OpenLDAP's client library with real hashes, and the largest requests on 100,000 members. At that size the server takes about 230 MB, and a simple search about 3 ms.
 
 Response times aren't checked, though a search never reads a value that's hidden from its caller.
 
@@ -75,8 +76,8 @@ Response times aren't checked, though a search never reads a value that's hidden
 |-|-|
 | privacy | keeps the values, and decides who sees them |
 | filter, search, compare | answer queries |
-| directory, schema, directory_file, password_hash | hold the entries, and load them |
+| directory, schema, directory_file, password_hash | hold the entries, and load them. directory_file_meaning says what a file means |
 | name, matching | compare names and text |
 | ber, request, request_filter, response | read and write messages |
-| replies | says which bytes answer a request, and proves that they ignore hidden values |
+| replies | says which bytes answer a request, and proves that they ignore hidden values, from the lemmas in directory_file_secrecy and search_secrecy |
 | main, session, sign_in | start the server, and serve a connection |
