@@ -52,6 +52,9 @@ def nested(query, depth):
     return b"".join(reversed(headers)) + query
 
 
+LOOKUP = search(equals("uid", "m7"), base=f"uid=m7,{TOP}", scope=0)
+
+
 class Client:
     def __init__(self):
         self.socket = socket.create_connection(("127.0.0.1", PORT), timeout=120)
@@ -96,8 +99,8 @@ def write_directory():
 def check(what, request, expected, repeats=1, clients=1):
     """Sends heavy requests, and checks that another client is answered while they run."""
     # That client connects first, since the listener keeps new ones in line while it's overloaded.
-    other, lookup = Client(), search(equals("uid", "m7"), base=f"uid=m7,{TOP}", scope=0)
-    assert other.ask(lookup) == (1, 0)
+    other = Client()
+    assert other.ask(LOOKUP) == (1, 0)
 
     started, longest_wait, answers = time.monotonic(), 0, []
     with ThreadPoolExecutor(2 * clients) as pool:
@@ -106,7 +109,7 @@ def check(what, request, expected, repeats=1, clients=1):
             answers.append(pool.submit(heavy.answers, repeats))
         while not all(answer.done() for answer in answers):
             asked = time.monotonic()
-            assert other.ask(lookup) == (1, 0), what
+            assert other.ask(LOOKUP) == (1, 0), what
             longest_wait = max(longest_wait, time.monotonic() - asked)
             time.sleep(0.01)
 
@@ -133,6 +136,32 @@ def check_largest_requests():
     check("a message that's too long", search(equals("cn", "e" * MAX_MESSAGE)), (0, 2))
 
 
+def check_burst(what, request, expected):
+    """Has many clients finish sending a request at one moment, and checks that another isn't kept waiting."""
+    other, *senders = [Client() for _ in range(61)]
+    for client in [other, *senders]:
+        assert client.ask(LOOKUP) == (1, 0)
+    for sender in senders:
+        sender.socket.sendall(request[:-1])
+    time.sleep(0.2)
+
+    started = time.monotonic()
+    for sender in senders:
+        sender.socket.sendall(request[-1:])
+    assert other.ask(LOOKUP) == (1, 0), what
+    wait = time.monotonic() - started
+    assert all(sender.answer() == expected for sender in senders), what
+    total = time.monotonic() - started
+
+    print(f"a burst of {what}: {total:.2f} s, and another client waited {wait:.2f} s")
+    assert wait < max(0.5, total / 2), what
+
+
+def check_bursts():
+    text = "\ufdfa" * (MAX_MESSAGE // 3 - 50)  # Each of these folds to four words.
+    check_burst("malformed filters", search(element(0xA1, equals("cn", text) + string("not a filter"))), (0, 2))
+
+
 def check_members_at_once():
     def visit(n):
         client = Client()
@@ -150,6 +179,7 @@ with subprocess.Popen(command, stdout=subprocess.PIPE, text=True) as server:
     try:
         assert server.stdout.readline().startswith("listening on")
         check_largest_requests()
+        check_bursts()
         check_members_at_once()
         check("many heavy searches", search(element(0xA1, contains("cn", "ez") * 200)), (0, 0), clients=16)
     finally:
