@@ -37,6 +37,10 @@ def search(query, base=TOP, attributes=b"", scope=2):
     return message(0x63, string(base) + options + query + element(0x30, attributes))
 
 
+def compare(name, attribute, value):
+    return message(0x6E, string(name) + element(0x30, string(attribute) + string(value)))
+
+
 def equals(attribute, value):
     return element(0xA3, string(attribute) + string(value))
 
@@ -158,8 +162,15 @@ def check_burst(what, request, expected):
 
 
 def check_bursts():
+    """Puts the text that's slowest to decode in each place where a request has text."""
     text = "\ufdfa" * (MAX_MESSAGE // 3 - 50)  # Each of these folds to four words.
     check_burst("malformed filters", search(element(0xA1, equals("cn", text) + string("not a filter"))), (0, 2))
+    check_burst("values", search(equals("cn", text), scope=0), (0, 0))
+    check_burst("pieces", search(contains("cn", text), scope=0), (0, 0))
+    check_burst("bases", search(equals("cn", "x"), base=f"cn={text}"), (0, 32))
+    check_burst("bind names", bind(f"cn={text}", "a guess"), (0, 49))
+    check_burst("compared names", compare(f"cn={text}", "cn", "x"), (0, 32))
+    check_burst("compared values", compare(TOP, "cn", text), (0, 5))
 
 
 def check_members_at_once():
