@@ -11,10 +11,12 @@ import ./privacy { Caller }
 import ./replies
 import ./request { Bind, Message }
 import ./response { Outcome }
+import ./schema { Schema }
 import ./search { Matches, Search }
 import ./sign_in
 
 const max_message_size = 256 << 10
+const max_small_message_size = 4 << 10
 const max_quick_filter_parts = 20
 
 pub const options: listener.Options = listener.Options {
@@ -55,7 +57,7 @@ fn answer_requests(edit connection: Connection, alumni: Directory) {
   var caller = Caller.anonymous()
   loop {
     connection.mark_idle()  // A shutdown doesn't wait for a connection that is between requests.
-    message = request.decode(read_message(edit connection), alumni.schema)
+    message = decode_in_turn(read_message(edit connection), alumni.schema)
     if message.request is :unbind { return }
     caller = answer(edit connection, message, alumni, caller)
   }
@@ -114,6 +116,18 @@ fn read_message(edit connection: Connection) -> List<u8> {
   size = ber.decode_length(first, connection.read_exact(ber.extra_length_bytes(first)))
   if size > max_message_size { fail listener.EndReason.too_long }
   connection.read_exact(size)
+}
+
+// Folding a large message's text can take a tenth of a second, so that's left to a helper thread.
+fn decode_in_turn(bytes: [u8], schema: Schema) -> Message {
+  claim if succeeds {
+    request.decode(bytes, schema) returns decoded and identical(result, decoded)
+  }
+
+  if bytes.size <= max_small_message_size { return request.decode(bytes, schema) }
+
+  // Only a shutdown cancels this.
+  cores.compute(() => request.decode(bytes, schema)) else fail listener.EndReason.draining
 }
 
 fn answer_bind(edit connection: Connection, id: i32, bind: Bind, alumni: Directory) -> Caller {
