@@ -1,5 +1,6 @@
 #!/usr/bin/env python3
 """Runs the built server on 100,000 members, with the largest requests and many clients at once."""
+import contextlib
 import json
 import os
 import socket
@@ -56,6 +57,7 @@ def nested(query, depth):
     return b"".join(reversed(headers)) + query
 
 
+ANYONE = element(0x87, "objectClass")
 LOOKUP = search(equals("uid", "m7"), base=f"uid=m7,{TOP}", scope=0)
 
 
@@ -125,7 +127,7 @@ def check(what, request, expected, repeats=1, clients=1):
 def check_largest_requests():
     room = MAX_MESSAGE - 100
     nobody = equals("uid", "nobody")
-    check("every entry", search(element(0x87, "objectClass")), (MEMBERS + 1, 0))
+    check("every entry", search(ANYONE), (MEMBERS + 1, 0))
     check("the most parts", search(element(0xA1, contains("cn", "e", "e", "ez") * 999)), (0, 0))
     check("the deepest filter", search(nested(nobody, room // 6 - 10)), (0, 11))
     check("the most pieces", search(contains("cn", *["e"] * (room // 3))), (0, 0))
@@ -184,15 +186,37 @@ def check_members_at_once():
         list(pool.map(visit, range(100)))
 
 
+def check_hoarders(what, request):
+    """Has many clients send a request and read nothing, and checks that an earlier one is still served."""
+    with server(STET_MEMORY="400M"), contextlib.ExitStack() as hoarders:
+        other = Client()
+        assert other.ask(LOOKUP) == (1, 0)
+        for _ in range(300):
+            hoarder = hoarders.enter_context(socket.create_connection(("127.0.0.1", PORT), timeout=120))
+            with contextlib.suppress(ConnectionError):  # A full server turns it away.
+                hoarder.sendall(request)
+            time.sleep(0.005)
+        time.sleep(1)
+        assert other.ask(bind(f"uid=m1,{TOP}", "a long password")) == (0, 0), what
+        assert other.ask(search(ANYONE)) == (MEMBERS + 1, 0), what
+
+
+@contextlib.contextmanager
+def server(**settings):
+    command = [PROGRAM, "serve", "--directory", "alumni.json", "--listen", f"127.0.0.1:{PORT}"]
+    with subprocess.Popen(command, stdout=subprocess.PIPE, text=True, env=os.environ | settings) as process:
+        try:
+            assert process.stdout.readline().startswith("listening on")
+            yield
+        finally:
+            process.terminate()
+    assert process.returncode == 0
+
+
 write_directory()
-command = [PROGRAM, "serve", "--directory", "alumni.json", "--listen", f"127.0.0.1:{PORT}"]
-with subprocess.Popen(command, stdout=subprocess.PIPE, text=True) as server:
-    try:
-        assert server.stdout.readline().startswith("listening on")
-        check_largest_requests()
-        check_bursts()
-        check_members_at_once()
-        check("many heavy searches", search(element(0xA1, contains("cn", "ez") * 200)), (0, 0), clients=16)
-    finally:
-        server.terminate()
-assert server.returncode == 0
+with server():
+    check_largest_requests()
+    check_bursts()
+    check_members_at_once()
+    check("many heavy searches", search(element(0xA1, contains("cn", "ez") * 200)), (0, 0), clients=16)
+check_hoarders("unread results", search(ANYONE))
