@@ -7,9 +7,11 @@ import socket
 import subprocess
 import time
 from concurrent.futures import ThreadPoolExecutor
+from pathlib import Path
 
 MEMBERS = 100_000
 MAX_MESSAGE = 256 * 1024
+EXPANDING_TEXT = "\ufdfa" * (MAX_MESSAGE // 3 - 50)  # Each of these folds to four words.
 TOP = "dc=example"
 PROGRAM, PORT = os.environ["PROGRAM"], int(os.environ["PORT"])
 
@@ -165,7 +167,7 @@ def check_burst(what, request, expected):
 
 def check_bursts():
     """Puts the text that's slowest to decode in each place where a request has text."""
-    text = "\ufdfa" * (MAX_MESSAGE // 3 - 50)  # Each of these folds to four words.
+    text = EXPANDING_TEXT
     check_burst("malformed filters", search(element(0xA1, equals("cn", text) + string("not a filter"))), (0, 2))
     check_burst("values", search(equals("cn", text), scope=0), (0, 0))
     check_burst("pieces", search(contains("cn", text), scope=0), (0, 0))
@@ -204,13 +206,18 @@ def check_hoarders(what, request):
 @contextlib.contextmanager
 def server(**settings):
     command = [PROGRAM, "serve", "--directory", "alumni.json", "--listen", f"127.0.0.1:{PORT}"]
-    with subprocess.Popen(command, stdout=subprocess.PIPE, text=True, env=os.environ | settings) as process:
+    with open("log", "w") as log:
+        process = subprocess.Popen(command, stdout=subprocess.PIPE, stderr=log, text=True, env=os.environ | settings)
+    with process:
         try:
             assert process.stdout.readline().startswith("listening on")
             yield
         finally:
             process.terminate()
-    assert process.returncode == 0
+
+    # The runtime logs each connection that it ends for a lack of memory.
+    logged = Path("log").read_text()
+    assert process.returncode == 0 and "task stopped" not in logged, logged
 
 
 write_directory()
@@ -220,3 +227,5 @@ with server():
     check_members_at_once()
     check("many heavy searches", search(element(0xA1, contains("cn", "ez") * 200)), (0, 0), clients=16)
 check_hoarders("unread results", search(ANYONE))
+check_hoarders("unread results of a large filter", search(element(0xA1, ANYONE + equals("cn", EXPANDING_TEXT))))
+check_hoarders("unfinished messages", search(equals("cn", EXPANDING_TEXT))[:-1])
