@@ -42,7 +42,7 @@ fn serve(file: Path, address: net.Address) {
     has_listened = listener.serve(
       address.host,
       address.port,
-      session.options,
+      session.options(alumni),
       port => Console.line("listening on {address.line_with_port(port)}"),
       connection => session.handle_connection(edit connection, alumni),
       session.send_goodbye,

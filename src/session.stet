@@ -5,6 +5,7 @@ import serving
 import tasks
 import server/account
 import server/listener { Connection }
+import server/slots
 import ./ber { Malformed }
 import ./directory { Directory }
 import ./privacy { Caller }
@@ -19,11 +20,15 @@ const max_message_size = 256 << 10
 const max_small_message_size = 4 << 10
 const max_quick_filter_parts = 20
 
-pub const options: listener.Options = listener.Options {
-  files_per_connection: 0,
-  request_read_timeout: 30s,
-  shutdown_timeout: 4s,
-  limits: tasks.Limits { cpu: :per_slice(10s), memory: (64 << 20) + account.hash_memory_bytes },
+pub fn options(alumni: Directory) -> listener.Options {
+  listener.Options {
+    files_per_connection: 0,
+    // A connection holds a message and its buffers, and a growing list of its search's matches.
+    memory_per_connection: 2 * max_message_size + 12 * alumni.entries.size,
+    request_read_timeout: 30s,
+    shutdown_timeout: 4s,
+    limits: tasks.Limits { cpu: :per_slice(10s), memory: (64 << 20) + account.hash_memory_bytes },
+  }
 }
 
 pub fn handle_connection(edit connection: Connection, alumni: Directory) {
@@ -57,10 +62,28 @@ fn answer_requests(edit connection: Connection, alumni: Directory) {
   var caller = Caller.anonymous()
   loop {
     connection.mark_idle()  // A shutdown doesn't wait for a connection that is between requests.
-    message = decode_in_turn(read_message(edit connection), alumni.schema)
-    if message.request is :unbind { return }
-    caller = answer(edit connection, message, alumni, caller)
+    bytes = read_message(edit connection)
+    next = with_room_for(bytes.size, alumni, () => {
+      message = decode_in_turn(bytes, alumni.schema)
+      if message.request is :unbind { return none }
+      answer(edit connection, message, alumni, caller)
+    })
+
+    caller = next else return
   }
+}
+
+// A message can grow many times over as it's decoded, and is kept until its replies have been read.
+// So large ones share as much room as a small one on every connection would take.
+inline fn with_room_for<E>(
+  size: Size,
+  alumni: Directory,
+  work: fn() -> Caller? fails E,
+) -> Caller? {
+  if size <= max_small_message_size { return work() }
+  room = options(alumni).effective_max_connections() * max_small_message_size
+  slots.run_when_free_by_size("large messages", size, room, 30s, max_per_tenant: room / 2, work)
+    else fail listener.EndReason.full
 }
 
 // Sends a request's replies, and returns who the caller is from now on.

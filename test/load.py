@@ -226,6 +226,8 @@ with server():
     check_bursts()
     check_members_at_once()
     check("many heavy searches", search(element(0xA1, contains("cn", "ez") * 200)), (0, 0), clients=16)
+with server(STET_MEMORY="400M"):
+    check("large requests in little memory", search(equals("cn", EXPANDING_TEXT)), (0, 0), clients=50)
 check_hoarders("unread results", search(ANYONE))
 check_hoarders("unread results of a large filter", search(element(0xA1, ANYONE + equals("cn", EXPANDING_TEXT))))
 check_hoarders("unfinished messages", search(equals("cn", EXPANDING_TEXT))[:-1])
