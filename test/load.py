@@ -61,6 +61,7 @@ def nested(query, depth):
 
 ANYONE = element(0x87, "objectClass")
 LOOKUP = search(equals("uid", "m7"), base=f"uid=m7,{TOP}", scope=0)
+HEAVY_SEARCH = search(element(0xA1, contains("cn", "ez") * 200))
 
 
 class Client:
@@ -188,6 +189,14 @@ def check_members_at_once():
         list(pool.map(visit, range(100)))
 
 
+def check_answers_are_not_held_back():
+    client, started = Client(), time.monotonic()
+    assert client.ask(LOOKUP + HEAVY_SEARCH) == (1, 0)
+    wait = time.monotonic() - started
+    assert client.answer() == (0, 0)
+    assert wait < (time.monotonic() - started) / 2, "a quick answer waited for the search after it"
+
+
 def check_hoarders(what, request):
     """Has many clients send a request and read nothing, and checks that an earlier one is still served."""
     with server(STET_MEMORY="400M"), contextlib.ExitStack() as hoarders:
@@ -225,7 +234,8 @@ with server():
     check_largest_requests()
     check_bursts()
     check_members_at_once()
-    check("many heavy searches", search(element(0xA1, contains("cn", "ez") * 200)), (0, 0), clients=16)
+    check_answers_are_not_held_back()
+    check("many heavy searches", HEAVY_SEARCH, (0, 0), clients=16)
 with server(STET_MEMORY="400M"):
     check("large requests in little memory", search(equals("cn", EXPANDING_TEXT)), (0, 0), clients=50)
 check_hoarders("unread results", search(ANYONE))
