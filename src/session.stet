@@ -49,7 +49,7 @@ fn answer_requests(edit connection: Connection, alumni: Directory) {
     }
   }
 
-  // What's answered is the message that was just read, and nothing else is sent.
+  // What's answered is the message that was just read.
   claim before answer(_, asked, served, _) {
     identical(served, alumni)
       and last read_message returned bytes
@@ -57,7 +57,13 @@ fn answer_requests(edit connection: Connection, alumni: Directory) {
       and identical(asked, decoded)
   }
 
-  claim never uses network except [answer, read_message]
+  // No reply is held back while the next request is worked on.
+  claim before read_message(_) {
+    after Connection.send(_, _) returned _ { Connection.flush returned _ }
+  }
+
+  // Nothing else is sent.
+  claim never uses network except [answer, read_message, Connection.flush]
 
   var caller = Caller.anonymous()
   loop {
