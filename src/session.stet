@@ -76,6 +76,7 @@ fn answer_requests(edit connection: Connection, alumni: Directory) {
     })
 
     caller = next else return
+    connection.flush()
   }
 }
 
