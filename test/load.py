@@ -62,6 +62,7 @@ def nested(query, depth):
 ANYONE = element(0x87, "objectClass")
 LOOKUP = search(equals("uid", "m7"), base=f"uid=m7,{TOP}", scope=0)
 HEAVY_SEARCH = search(element(0xA1, contains("cn", "ez") * 200))
+HEAVIEST_SEARCH = search(element(0xA1, contains("cn", "e", "e", "ez") * 999))
 
 
 class Client:
@@ -131,7 +132,7 @@ def check_largest_requests():
     room = MAX_MESSAGE - 100
     nobody = equals("uid", "nobody")
     check("every entry", search(ANYONE), (MEMBERS + 1, 0))
-    check("the most parts", search(element(0xA1, contains("cn", "e", "e", "ez") * 999)), (0, 0))
+    check("the most parts", HEAVIEST_SEARCH, (0, 0))
     check("the deepest filter", search(nested(nobody, room // 6 - 10)), (0, 11))
     check("the most pieces", search(contains("cn", *["e"] * (room // 3))), (0, 0))
     check("the longest piece", search(contains("cn", "e" * room)), (0, 0))
@@ -197,6 +198,23 @@ def check_answers_are_not_held_back():
     assert wait < (time.monotonic() - started) / 2, "a quick answer waited for the search after it"
 
 
+def time_a_visit():
+    client, started = Client(), time.monotonic()
+    assert client.ask(bind(f"uid=m2,{TOP}", "a long password")) == (0, 0)
+    assert client.ask(HEAVY_SEARCH) == (0, 0)
+    return time.monotonic() - started
+
+
+def check_leavers(what, leave):
+    """Has many clients start the heaviest search and leave, and checks that the server soon recovers."""
+    usual = time_a_visit()
+    for _ in range(200):
+        with socket.create_connection(("127.0.0.1", PORT)) as leaver:
+            leaver.sendall(HEAVIEST_SEARCH)
+            leave(leaver)
+    assert time_a_visit() < 3 + 5 * usual, what
+
+
 def check_hoarders(what, request):
     """Has many clients send a request and read nothing, and checks that an earlier one is still served."""
     with server(STET_MEMORY="400M"), contextlib.ExitStack() as hoarders:
@@ -236,6 +254,7 @@ with server():
     check_members_at_once()
     check_answers_are_not_held_back()
     check("many heavy searches", HEAVY_SEARCH, (0, 0), clients=16)
+    check_leavers("a close", lambda leaver: None)
 with server(STET_MEMORY="400M"):
     check("large requests in little memory", search(equals("cn", EXPANDING_TEXT)), (0, 0), clients=50)
 check_hoarders("unread results", search(ANYONE))
