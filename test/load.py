@@ -4,6 +4,7 @@ import contextlib
 import json
 import os
 import socket
+import struct
 import subprocess
 import time
 from concurrent.futures import ThreadPoolExecutor
@@ -215,6 +216,13 @@ def check_leavers(what, leave):
     assert time_a_visit() < 3 + 5 * usual, what
 
 
+def check_half_closed_client():
+    client = Client()
+    client.socket.sendall(search(element(0xA1, equals("uid", "m7") * 25)) * 2)
+    client.socket.shutdown(socket.SHUT_WR)
+    assert client.answers(2) == [(1, 0)] * 2
+
+
 def check_hoarders(what, request):
     """Has many clients send a request and read nothing, and checks that an earlier one is still served."""
     with server(STET_MEMORY="400M"), contextlib.ExitStack() as hoarders:
@@ -255,6 +263,9 @@ with server():
     check_answers_are_not_held_back()
     check("many heavy searches", HEAVY_SEARCH, (0, 0), clients=16)
     check_leavers("a close", lambda leaver: None)
+    check_leavers("an unbind", lambda leaver: leaver.sendall(message(0x42, b"")))
+    check_leavers("a reset", lambda leaver: leaver.setsockopt(socket.SOL_SOCKET, socket.SO_LINGER, struct.pack("ii", 1, 0)))
+    check_half_closed_client()
 with server(STET_MEMORY="400M"):
     check("large requests in little memory", search(equals("cn", EXPANDING_TEXT)), (0, 0), clients=50)
 check_hoarders("unread results", search(ANYONE))
