@@ -25,6 +25,7 @@ pub fn options(alumni: Directory) -> listener.Options {
     files_per_connection: 0,
     // A connection holds a message and its buffers, and a growing list of its search's matches.
     memory_per_connection: 2 * max_message_size + 12 * alumni.entries.size,
+    queues_new_callers: false,  // They would wait behind clients that have already left.
     request_read_timeout: 30s,
     shutdown_timeout: 4s,
     limits: tasks.Limits { cpu: :per_slice(10s), memory: (64 << 20) + account.hash_memory_bytes },
@@ -202,7 +203,7 @@ fn answer_search(
     replies.search_reply(Connection.send.calls.size, id, search, alumni, caller) is none
   }
 
-  found = find_in_turn(search, alumni, caller) catch Busy(_) {
+  found = find_in_turn(connection.socket, search, alumni, caller) catch Busy(_) {
     return connection.send(response.done(id, :search, too_busy))
   }
 
@@ -231,15 +232,25 @@ const too_busy = Outcome { code: :busy, message: "the server can't search now" }
 
 // Large filters queue for the helper threads, which leaves this core free for other clients. The
 // rest take turns here, so that they don't queue behind the large ones.
-fn find_in_turn(search: Search, alumni: Directory, caller: Caller) -> Matches? fails Busy {
+fn find_in_turn(socket: net.Conn, search: Search, alumni: Directory, caller: Caller) -> Matches?
+    fails Busy {
   claim if succeeds { result == search.find(alumni, caller) }
   claim if fails { search.filter.part_count() > max_quick_filter_parts }
 
   if search.filter.part_count() > max_quick_filter_parts {
-    cores.compute(() => search.find(alumni, caller)) else fail Busy {}
+    tasks.cancel_when(
+      () => cores.compute(() => search.find(alumni, caller)),
+      () => wait_until_gone(socket),
+    ) else fail Busy {}
   } else {
     serving.yielding(() => search.find(alumni, caller))
   }
+}
+
+// A client that has only closed its sending side looks the same, so it gets a second for its
+// answer.
+fn wait_until_gone(socket: net.Conn) {
+  if Net.wait_for_close(socket) is :closed { _ = tasks.sleep(1s) }
 }
 
 // The listener calls this whenever a connection ends, unless handle_connection returned normally.
