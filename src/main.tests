@@ -52,6 +52,14 @@ test "an anonymous bind succeeds, and an unbind closes the connection" with scen
   })
 }
 
+test "a first message may have any id, even one that makes it look like STUN" with scenarios {
+  id: i32 = each(0x7f, 0x80, 0x8000, 0x2112_a442, 0x7fff_ffff)
+  with_server(() => {
+    reply = write_bytes("a", message(0x60, hex("020103 0400 8000"), id), 1s)
+    expect reply.bytes() == message(0x61, hex("0a0100 0400 0400"), id)
+  })
+}
+
 // The names that an anonymous search of `people` finds.
 fn found_by(filter: [u8]) -> Text {
   lines = send("anonymous", search(filter))
