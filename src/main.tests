@@ -367,6 +367,17 @@ test "a malformed message ends its own connection and no other" with scenarios {
   })
 }
 
+test "nothing is answered after what a web page can make a browser send" with scenarios {
+  opening = each(
+    copy "POST / HTTP/1.1\r\nHost: a\r\n\r\n".bytes,
+    hex("160301 0004 01000000"),                         // TLS
+    hex("0001 0000 2112a442 000000000000000000000000"),  // STUN
+  )
+  with_server(() => {
+    expect send("page", opening + details_of("ada")) == ["notice 2", "closed"]
+  })
+}
+
 test "a malformed filter ends its own connection and no other" with scenarios {
   filter = each(
     negated([]),

@@ -25,6 +25,7 @@ pub fn options(alumni: Directory) -> listener.Options {
     files_per_connection: 0,
     // A connection holds a message and its buffers, and a growing list of its search's matches.
     memory_per_connection: 2 * max_message_size + 12 * alumni.entries.size,
+    http: true,  // The listener would take some LDAP for STUN. read_message turns browsers away.
     queues_new_callers: false,  // They would wait behind clients that have already left.
     request_read_timeout: 30s,
     shutdown_timeout: 4s,
