@@ -298,8 +298,9 @@ test "hash-password wants one line with a good password" with scenarios {
 }
 
 test "what hash-password prints loads, and signs its member in" with scenarios {
+  input = each("", "\u{feff}") + "a long password" + each("", "\n", "\r\n")
   scenarios.run(main, autostart: false, settings: serve_command, () => {
-    printed = scenarios.run_command("hash-password", "a long password\n").stdout.trim()
+    printed = scenarios.run_command("hash-password", input).stdout.trim()
     adas_hash = json.parse(example).at("entries").item(2).at("password_hash").text()
     scenarios.write_file("alumni.json", example.replace(adas_hash, printed))
     scenarios.start([])
