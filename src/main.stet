@@ -53,6 +53,9 @@ fn serve(file: Path, address: net.Address) {
 
 fn hash_password() {
   input = io.read_stdin().into_text() else fail error.other("the password isn't UTF-8")
-  [password] = input.lines() else fail error.other("give one line, with the password")
+
+  // Some Windows tools begin their text with a byte-order mark.
+  [password] =
+    input.trim_prefix("\u{feff}").lines() else fail error.other("give one line, with the password")
   Console.print(account.check_and_hash(password, account.PasswordRules {}))
 }
