@@ -6,6 +6,7 @@ import tasks
 import server/account
 import server/listener
 import ./directory_file
+import ./privacy
 import ./session
 
 // A read-only LDAP server for an alumni directory.
@@ -17,6 +18,9 @@ data Options {
   directory: cli.File,  // the JSON file of entries and privacy choices
   listen: net.Address,  // where clients connect
 }
+
+// Values are only read to answer a request, so no notice or log line has them.
+claim never uses privacy.Profile.values_for except [session.answer]
 
 // The exit code is 2 for a bad option, and 1 for any other failure.
 fn main() {

@@ -59,6 +59,15 @@ fn answer_requests(edit connection: Connection, alumni: Directory) {
       and identical(asked, decoded)
   }
 
+  // No request is skipped, so a bind that was read takes effect before the next request.
+  claim before read_message(_) {
+    after read_message(_) returned _ { answer returned _ }
+  }
+
+  claim if succeeds {
+    last decode_in_turn returned final and final.request is :unbind
+  }
+
   // No reply is held back while the next request is worked on.
   claim before read_message(_) {
     after Connection.send(_, _) returned _ { Connection.flush returned _ }
@@ -117,11 +126,13 @@ fn answer(
   // Only a bind changes who the caller is, and nothing of the old caller outlasts one.
   claim if succeeds {
     match message.request {
-      :bind(bind) => result.signed_in_as is none or sign_in.authenticate(bind: bind) returned result
+      :bind(bind) => follows_check(result, bind)
       :refused(:bind, _) => result.signed_in_as is none
       else => result == caller
     }
   }
+
+  claim before sign_in.authenticate(_, _, checked) { identical(checked, alumni) }
 
   id = message.id
   match message.request {
@@ -162,15 +173,27 @@ fn decode_in_turn(bytes: [u8], schema: Schema) -> Message {
   cores.compute(() => request.decode(bytes, schema)) else fail listener.EndReason.draining
 }
 
+// The caller is whoever the bind's check gave, or else is anonymous because the check failed.
+spec fn follows_check(caller: Caller, bind: Bind) -> Bool {
+  sign_in.authenticate.calls.size == 1
+    and (sign_in.authenticate(bind: bind) returned caller
+      or (sign_in.authenticate(bind: bind) failed _ and caller.signed_in_as is none))
+}
+
 fn answer_bind(edit connection: Connection, id: i32, bind: Bind, alumni: Directory) -> Caller {
   claim if succeeds {
-    sign_in.authenticate(bind: bind) returned result
-      or (sign_in.authenticate failed _ and result.signed_in_as is none)
+    follows_check(result, bind) and Connection.send.calls.size == 1
   }
 
   // A client is told of success just when there was one, and a bind reads no values.
-  claim before response.done(_, _, outcome) {
-    (outcome.code is :success) == (sign_in.authenticate returned _)
+  claim before Connection.send(_, sent) {
+    if sign_in.authenticate returned _ {
+      sent == response.done(id, :bind, Outcome { code: :success })
+    } else {
+      any sign_in.authenticate(_, _, _) failed refusal {
+        refusal.code is not :success and sent == response.done(id, :bind, refusal)
+      }
+    }
   }
 
   claim never uses privacy.Profile.values_for
