@@ -5,6 +5,9 @@
 - **May a member be unlisted?** Today every entry's name is public, so a caller can list all the members. If names are sensitive, use ids such as `uid=1042`.
 - **Should a wrong password close the connection?** Today it stays open and anonymous, as RFC 4511 describes, though the server library suggests closing it. Guesses are limited by address and entry either way.
 - **Should hashes from other tools load?** Today only hash-password's exact form and cost do, so that a bad hash stops the start and doesn't lock a member out. Moving members from another system would need more forms.
+- **Will it run behind a proxy?** The server shares its work out by address, and a proxy gives everyone the same one. One client's flood of wrong passwords then delays every sign-in by up to 30 s, and its large searches or messages delay everyone else's large ones. The proxy would have to limit each client, or the server would need TLS of its own.
+- **Should a search have a time limit?** Today it has none, so that a slow machine gives the same answers. The heaviest takes seconds on 100,000 members, so a few anonymous clients can keep every core busy.
+- **Should the value in a name count as an attribute?** Today `uid=ada` loads with no `uid` among its attributes, and `(uid=ada)` then doesn't find it. The loader could add the value, or refuse the file.
 
 ## Rules that must always hold
 1. **Nobody learns what I've hidden.** My choice in the file decides who sees an attribute. Two directories that differ only in values hidden from a caller give that caller identical answers, including result counts and size limit errors.
@@ -18,17 +21,19 @@
 - Entries come back in the file's order, and attributes in the order that they're declared. A hidden attribute is left out just as an empty one is.
 - The server has no size limit of its own on results.
 - A test on an undeclared attribute, or with a value that isn't UTF-8, is undefined. An approximate match is equality. An empty and is true, and an empty or is false.
-- Accents count in a match, so "Zurich" doesn't find "Zürich".
+- Accents count in a match, so "Zurich" doesn't find "Zürich", nor "Istanbul" "İstanbul".
 - objectClass needn't be declared, and is then public. An entry that has none gets "top".
 - A search of the empty name returns the root entry for the base scope, and the whole tree for the subtree scope.
 - A compare on a hidden attribute gets insufficientAccessRights, whether or not a value is stored.
 - A bind with a name and no password gets unwillingToPerform, as do add, delete, modify and rename.
 - After five wrong passwords for an entry, binds to it from that address get busy, apart from one every 1.5 s, and later every 30 s. Behind a proxy, all clients share one address.
 - A hash that has the right form but a mistyped character still loads, and matches no password.
-- hash-password refuses a password that's common or under 8 characters.
+- hash-password refuses a password that's common or under 8 characters, and ignores a byte-order mark before it.
 - A critical control gets unavailableCriticalExtension, and any other is ignored.
 - A filter may have 1,000 parts, nested 100 deep. A larger one gets adminLimitExceeded.
 - A message that's malformed or over 256 KiB gets a notice of disconnection, and its connection is closed.
 - A connection is closed after 60 s of silence, or if a message takes over 30 s to arrive.
 - A connection's requests are answered in order, so an abandon does nothing.
-- While heavy searches overload the server, new connections may have to wait, or be turned away as busy.
+- A search with over 20 parts gets busy if it's still running a second after its client has closed the connection, or just its sending side.
+- The server admits only as many connections as fit in memory, and turns the rest away as busy.
+- Messages over 4 KiB share a limited amount of memory, of which one address may hold half. One that has waited 30 s for room gets a notice that the server is busy, and its connection is closed.

@@ -57,17 +57,17 @@ The proofs are about calls that return, so they say nothing of running out of me
 
 | Rule | Proved | Only tested |
 |-|-|-|
-| Nobody learns what I've hidden | If two files load, and differ only in values hidden from a caller, that caller is sent the same bytes in reply to any request but a bind. That includes counts, size limit errors, refusals and missing names. The exception is that a search with over 20 parts may be turned away as busy. A bind never calls the function that reads values | That such a twin of a good file loads too, and that a bind's reply and a notice of disconnection don't depend on hidden values |
+| Nobody learns what I've hidden | If two files load, and differ only in values hidden from a caller, that caller is sent the same bytes in reply to any request but a bind. That includes counts, size limit errors, refusals and missing names. The exceptions are that a search with over 20 parts may be turned away as busy, and that a connection may end early, as when the server is full. The function that reads values is only called to answer a request, and never to answer a bind | That such a twin of a good file loads too, and that a bind's reply and a notice of disconnection don't depend on hidden values |
 | My choices are obeyed | If a file loads, each attribute has the level that its member chose, or else the file's default. No choice is dropped, and no attribute in the entry's name is hidden. A private attribute can be read by just its own member, one for members by just those who have signed in, and a public one by anyone | That a good file loads, that a doubtful one is refused, and finding the attributes in a name |
 | Nobody can tell whether I filled it in | Any test on a hidden attribute is undefined, whether or not a value is stored, and so is its negation. And, or and not follow the RFC's three-valued rules | |
 | A search finds what I asked for | Once it's decoded, a search finds exactly the entries in scope whose filter is true, and reports the size limit exactly when there are more. Each comes with the file's values for the attributes that were asked for and may be seen, and no others. A compare gives its filter's answer. Scopes, and when a value passes a test, are stated apart from the code | That requests are decoded and replies encoded as the RFC says, splitting a name into its parts, folding case and spaces in values and pieces, the root's values, and which name is given as nearest to a missing one |
-| Only my password makes someone me | A connection begins as anonymous, and only a bind changes that. It makes the caller the member that it named, exactly when the check of the password that it sent passes against the hash that the file gives that member. Any other bind leaves the caller anonymous, and a failed check is never reported as a success | That a bind which is refused as it's decoded, such as one for LDAPv2, is recognized as a bind, and the limits on guessing |
+| Only my password makes someone me | A connection begins as anonymous, and only a bind changes that. It makes the caller the member that it named, exactly when the check of the password that it sent passes against the hash that the file gives that member. Any other bind leaves the caller anonymous. The reply reports a success only if the check passed or the bind was anonymous | That a bind which is refused as it's decoded, such as one for LDAPv2, is recognized as a bind and gets an error, and the limits on guessing |
 | No caller can change the directory | The compiler ensures it: a connection can only read the directory, and package.stet lets the program neither write a file nor connect anywhere | The result code that a write gets |
 | A malformed message disturbs nobody else | Decoding a message never panics, apart from running out of stack, which the limit on a filter's depth is there to prevent | That only its own connection ends, and that others are answered meanwhile |
 
 package.stet also lets only the sign-in module read a hash or make a caller a member. The form of each `password_hash` is checked as the file is read.
 
-One test runs the whole server on generated trees, with searches, compares and changes of caller on one connection. It compares the answers with a plain model's, and then requires the same bytes once the hidden values are changed. The scripts in test/ try OpenLDAP's client library with real hashes, and the largest requests on 100,000 members. At that size the server takes about 230 MB, and a simple search about 3 ms.
+One test runs the whole server on generated trees, with searches, compares and changes of caller on one connection. It compares the answers with a plain model's, and then requires the same bytes once the hidden values are changed. The scripts in test/ try OpenLDAP's client library with real hashes, and the largest requests on 100,000 members, from clients that send them in bursts, read nothing or leave. At that size the server takes about 230 MB, and a simple search about 3 ms. Give it at least 400 MB. It admits about 300 connections for each GB of its limit, which is `STET_MEMORY`, or else the container's or the machine's memory.
 
 Response times aren't checked, though a search never reads a value that's hidden from its caller.
 
