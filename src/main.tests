@@ -244,6 +244,56 @@ test "guessing is slowed down, however the name is spelled" with scenarios {
   })
 }
 
+// A file of these entries, below a top entry named dc=example.
+fn file_of(entries: [Text]) -> Text {
+  all = [entry("dc=example", [("dc", ["example"])])] + entries
+  levels = `{"dc": "public", "uid": "public", "cn": "public"}`
+  "\{\"attributes\": {levels}, \"entries\": [{all.join(",")}]}"
+}
+
+fn entry(name: Str, attributes: [(Text, List<Text>)], password_hash: Text? = none) -> Text {
+  json.object()
+    .put("name", name)
+    .put("attributes", Map.of_pairs(attributes))
+    .put("password_hash", password_hash)
+    .finish()
+}
+
+fn member_name(number: Int) -> Text { "uid=m{number},dc=example" }
+
+// The members are numbered from 1, and all have the same password.
+fn file_of_members(count: Size) -> Text {
+  sim.fast_hashes()
+  hash = account.hash("a long password")
+  file_of(List.filled_by(count, i => entry(member_name(i + 1), [("uid", ["m{i + 1}"])], hash)))
+}
+
+// Tries a password on `count` members in turn, and waits for all the answers, which may be queued.
+fn try_password(connection: Str, password: Str, first: Int, count: Size = 1) -> List<Text> {
+  binds = List.filled_by(count, i => bind(member_name(first + i), password)).join([])
+  reply = scenarios.write_bytes_until(connection, binds, 5m, so_far => {
+    (describe(so_far.bytes()).size catch _ { 0 }) == count
+  })
+
+  describe(reply.bytes())
+}
+
+const flood_warning = "account: there have been more than 200 wrong passwords"
+
+test "20 s of wrong passwords are warned of once, and a member can still sign in" with scenarios {
+  with_file(file_of_members(1000), () => {
+    since = checkpoint()
+    var guessed = 0
+    while checkpoint().at - since.at < 20_000 {
+      expect try_password("guesser", "a guess", guessed + 1, 20) == List<Text>.filled(20, "bind 49")
+      guessed += 20
+    }
+
+    expect since.log_lines().count(line => line.starts_with(flood_warning)) == 1
+    expect guessed < 1000 and try_password("member", "a long password", 1000) == ["bind 0"]
+  })
+}
+
 test "callers who act at once each get their own view" with scenarios {
   requests: List<List<u8>> = [
     sign_in_as("ada") + details_of("ada"),
