@@ -294,6 +294,48 @@ test "20 s of wrong passwords are warned of once, and a member can still sign in
   })
 }
 
+type Seconds = Int where 0 <= it <= 70
+type Guessers = Int where 1 <= it <= 3
+
+// After a pause, the guessers send 210 wrong passwords between them, at the same time.
+data Flood { pause: Seconds, guessers: Guessers }
+
+test "however wrong passwords come, no line is logged twice within a minute" (floods: [Flood; 3])
+    with scenarios {
+  with_file(file_of_members(630), () => {
+    var logged_after = Map<Text, Int>()
+    for at, flood in floods {
+      wait(Duration.from_seconds(flood.pause))
+      since = checkpoint()
+      share = 210 / flood.guessers
+      answers = tasks.map_index(flood.guessers, i => {
+        try_password("guesser-{at}-{i}", "a guess", 210 * at + share * i + 1, share)
+      })
+
+      expect answers.join([]) == List<Text>.filled(210, "bind 49")
+      if at == 0 or flood.pause >= 60 { expect since.was_logged(flood_warning) }
+      for line in since.log_lines() {
+        if logged_after.get(line) is some(earlier) { expect checkpoint().at - earlier >= 60_000 }
+        logged_after[line] = since.at
+      }
+    }
+  })
+}
+
+test "a flood that goes on is warned of at once, and again after a minute" with scenarios {
+  with_file(file_of_members(1000), () => {
+    since = checkpoint()
+    _ = try_password("guesser", "a guess", 1, 220)
+    expect since.was_logged(flood_warning)
+
+    // From here on, eight guesses are answered each second.
+    _ = try_password("guesser", "a guess", 221, 8 * 55)
+    expect since.log_lines().size == 1
+    _ = try_password("guesser", "a guess", 661, 8 * 5)
+    expect since.log_lines().map(line => line.starts_with(flood_warning)) == [true, true]
+  })
+}
+
 test "callers who act at once each get their own view" with scenarios {
   requests: List<List<u8>> = [
     sign_in_as("ada") + details_of("ada"),
