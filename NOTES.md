@@ -16,6 +16,7 @@
 4. **I see my own hidden details, and only my password makes someone me.** After a failed sign-in, a connection is anonymous.
 5. **No caller can change the directory.**
 6. **Someone else's malformed message never disturbs my connection.**
+7. **However many wrong passwords are sent, the same line isn't logged twice within a minute.**
 
 ## Other rules that a user would notice
 - Entries come back in the file's order, and attributes in the order that they're declared. A hidden attribute is left out just as an empty one is.

@@ -13,6 +13,8 @@ Any LDAP client will do, such as curl. Ada and Cleo both live in London, but Cle
 
 **There's no encryption,** so passwords and results cross the network as plain text. Listen on loopback or a network that you trust, or put a TLS proxy in front.
 
+The log goes to standard error. While the server runs, any one line is written at once and then at most once a minute, and never holds back a different line. Only the runtime's own reports, such as that of a panic, bypass this.
+
 ## The directory file
 The file is JSON, and is read once, at the start. example/alumni.json is a whole one.
 
@@ -64,6 +66,7 @@ The proofs are about calls that return, so they say nothing of running out of me
 | Only my password makes someone me | A connection begins as anonymous, and only a bind changes that. It makes the caller the member that it named, exactly when the check of the password that it sent passes against the hash that the file gives that member. Any other bind leaves the caller anonymous. The reply reports a success only if the check passed or the bind was anonymous | That a bind which is refused as it's decoded, such as one for LDAPv2, is recognized as a bind and gets an error, and the limits on guessing |
 | No caller can change the directory | The compiler ensures it: a connection can only read the directory, and package.stet lets the program neither write a file nor connect anywhere | The result code that a write gets |
 | A malformed message disturbs nobody else | Decoding a message never panics, apart from running out of stack, which the limit on a filter's depth is there to prevent | That only its own connection ends, and that others are answered meanwhile |
+| Wrong passwords can't flood the log | The function that decides holds a line back exactly when it let that same line through less than a minute before | That the server's lines all go through it, and that those it lets through are written |
 
 package.stet also lets only the sign-in module read a hash or make a caller a member. The form of each `password_hash` is checked as the file is read.
 
@@ -81,3 +84,4 @@ Response times aren't checked, though a search never reads a value that's hidden
 | ber, request, request_filter, response | read and write messages |
 | replies | says which bytes answer a request, and proves that they ignore hidden values, from the lemmas in directory_file_secrecy and search_secrecy |
 | main, session, sign_in | start the server, and serve a connection |
+| quiet_log | keeps repeated lines out of the log |

@@ -7,6 +7,7 @@ import server/account
 import server/listener
 import ./directory_file
 import ./privacy
+import ./quiet_log { QuietLog }
 import ./session
 
 // A read-only LDAP server for an alumni directory.
@@ -42,7 +43,7 @@ fn serve(file: Path, address: net.Address) {
   account.reserve_hash_memory()
   alumni = directory_file.parse(io.read(file))
   var recent_logins = account.MemoryLoginCache.new()
-  with account.LoginCache = edit recent_logins {
+  with Log = QuietLog(), account.LoginCache = edit recent_logins {
     has_listened = listener.serve(
       address.host,
       address.port,
