@@ -539,6 +539,61 @@ test "a bad directory file stops the server from starting" with scenarios {
   })
 }
 
+// Starts the server on a file that it has to refuse, and returns the error.
+fn refusal_of(file: Str) -> Text {
+  var stderr = ""
+  scenarios.run(main, autostart: false, files: [("alumni.json", file)], () => {
+    since = checkpoint()
+    ended = scenarios.run_command(serve_command.join(" "))
+    expect ended.exit_code == 1 and ended.stdout == "" and not since.was_logged("listening")
+    stderr = ended.stderr
+  })
+
+  stderr
+}
+
+test "an entry that lacks the value in its name stops the server from starting" with scenarios {
+  attributes: List<(Text, List<Text>)> = each([], [("uid", [])], [("uid", ["ada2"])])
+  stderr = refusal_of(file_of([entry("uid=ada,dc=example", attributes)]))
+  expect stderr.contains("uid=ada,dc=example") and stderr.contains(" uid ")
+  expect not stderr.contains("ada2")
+}
+
+test "the top entry needs the value in its name too" with scenarios {
+  stderr = refusal_of(file_of([]).replace(`["example"]`, `["other"]`))
+  expect stderr.contains("dc=example") and stderr.contains(" dc ") and not stderr.contains("other")
+}
+
+fn search_top(filter: [u8], attributes: [Str] = ["1.1"], size_limit: i32 = 0) -> List<Text> {
+  send("anonymous", search(filter, attributes, base: "dc=example", size_limit: size_limit))
+}
+
+test "the value in a name may be any of the entry's, in any spelling" with scenarios {
+  with_file(file_of([entry("uid=ada,dc=example", [("uid", ["lovelace", " ADA"])])]), () => {
+    expect search_top(equals("uid", "ada"), ["uid", "dc"])
+      == ["uid=ada,dc=example uid=lovelace| ADA", "search 0"]
+  })
+}
+
+const byron = `cn=Byron\2C Ada+uid=ada,dc=example`
+
+test "each pair in a name finds its entry, once its escapes are read" with scenarios {
+  with_file(file_of([entry(byron, [("cn", ["byron, ada"]), ("uid", ["ada"])])]), () => {
+    expect search_top(equals("cn", "Byron, Ada")) == [byron, "search 0"]
+    expect search_top(equals("uid", "ada")) == [byron, "search 0"]
+  })
+}
+
+test "a name with two pairs is refused for the one that has no value" with scenarios {
+  (member, lacking, other) = each(
+    (entry(byron, [("cn", ["Ada Byron"]), ("uid", ["ada"])]), " cn ", " uid "),
+    (entry(byron, [("cn", ["byron, ada"])]), " uid ", " cn "),
+  )
+  stderr = refusal_of(file_of([member]))
+  expect stderr.contains(lacking) and not stderr.contains(other)
+  expect not stderr.contains("Ada Byron") and not stderr.contains("byron, ada")
+}
+
 test "a client that stalls or leaves partway through a message holds nobody up" with scenarios {
   with_server(() => {
     expect send("stalls", hex("300c 0201")) == []
