@@ -4,10 +4,11 @@ part directory_file_meaning, directory_file_secrecy
 
 import json { Json }
 import ./directory { Directory, look_alike, stored_hash }
-import ./name { Name, is_attribute_name }
+import ./name { Name, Pair, is_attribute_name }
 import ./password_hash { PasswordHash }
 import ./privacy { AttributeId, Caller, Field, Level, Value, stored_fields }
 import ./schema { Attribute, Schema, is_same_attribute }
+import ./search { Search }
 
 const object_class = "objectClass"
 const naming_contexts = "namingContexts"

@@ -1,10 +1,12 @@
+import ./matching
+
 const example: [u8] = embed "../example/alumni.json"
 
 // Parses a file that has a top entry, and then this one.
 fn parse_with(name: Str, attributes: Str = "", privacy: Str = "") -> Directory {
   parse(concat([
     `{"attributes": {"dc": "public", "uid": "public", "city": "members"}, "entries": [`,
-    `{"name": "dc=example", "attributes": {}}, {"name": `,
+    `{"name": "dc=example", "attributes": {"dc": ["example"]}}, {"name": `,
     json.quote(name),
     `, "attributes": {`,
     attributes,
@@ -86,4 +88,55 @@ test "a hash that hash-password didn't print is refused, by its place and not it
   message = "{parse(example.replace(adas_hash, "$nonsense")).entries.size}" catch e { "{e}" }
   expect message.contains("entries[2].password_hash") and message.contains("hash-password printed")
   expect not message.contains("nonsense")
+}
+
+// Each has a spelling for a name, and another for the entry's values.
+table Word  | in_name: Str   | stored: Str {
+  ada       | "Ada"          | " aDA "
+  ada_byron | `ada\20 byron` | "Ada Byron"
+  adabyron  | "adabyron"     | "AdaByron"
+  signs     | `a\+b\2C=%41`  | "A+B,=%41"
+  zurich    | `Z\c3\bcrich`  | "ZU\u{308}RICH"
+  blank     | ""             | " "
+}
+
+type Naming = uid | dc
+data NamePair { attribute: Naming, word: Word }
+
+// `kept` says whether the entry has that pair's value, besides the `others`.
+test "a file loads just when its names' values are there, and anyone then finds each entry by them" (
+  pairs: [NamePair; 3],
+  kept: [Bool; 3],
+  others: [NamePair],
+) {
+  named = pairs[..each(1..=3)]
+  var stored = copy others.first_items(3)
+  for at, pair in named {
+    if kept[at] { stored.push(pair) }
+  }
+
+  own = named.map(pair => "{pair.attribute.name.upper_ascii()}={pair.word.in_name}").join("+")
+  values = Naming.all.map(attribute => {
+    words = stored.filter(pair => pair.attribute == attribute).map(pair => copy pair.word.stored)
+    "{json.quote(attribute.name)}: {json.encode(words)}"
+  })
+
+  loaded = parse_with("{own},dc=example", values.join(",")) catch _ {
+    expect not named.all(pair => stored.has(pair))
+    return
+  }
+
+  for pair in named {
+    attribute = loaded.schema.find(pair.attribute.name) else panic("not declared")
+    asked = Search {
+      base: Name.parse("dc=example") else panic("not a name"),
+      scope: :children,
+      filter: :item(attribute, :equals(matching.key(pair.word.stored))),
+      size_limit: none,
+      attributes: [],
+      omits_values: false,
+    }
+
+    expect asked.find(loaded, Caller.anonymous())?.ids == [2]
+  }
 }

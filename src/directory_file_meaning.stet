@@ -51,6 +51,14 @@ spec fn holds_entry(loaded: Directory, id: Int, entry: FileEntry) -> Bool {
     and every name in stored.name.attributes() {
       loaded.schema.find(name) is some(at) and stored_fields(stored.profile)[at].level is :public
     }
+    and every pair in stored.name.own_pairs() {
+      loaded.schema.find(pair.attribute) is some(at)
+        and is_public_value(pair.key, stored_fields(stored.profile)[at])
+    }
+}
+
+spec fn is_public_value(key: Str, field: Field) -> Bool {
+  field.level is :public and any value in field.values { value.key == key }
 }
 
 // Entries may have been added, but nothing that was there has changed.
@@ -79,5 +87,26 @@ pub proof fn choices_are_obeyed(text: [u8], at: Size, attribute: Text, caller: C
     loaded.schema.find(attribute) is some(id)
       and (loaded.entries[at + 1].profile.values_for(caller, id) is not none)
         == is_open_to(caller, choice, at)
+  }
+}
+
+// Anyone can find each entry by an equality search for any value in its name's first component.
+pub proof fn entries_are_found_by_name(
+  text: [u8],
+  id: Size,
+  pair: Pair,
+  asked: Search,
+  caller: Caller,
+) {
+  claim if parse(text) returns loaded
+      and loaded.entries.get(id) is some(entry)
+      and entry.name.own_pairs().has(pair) {
+    loaded.schema.find(pair.attribute) is some(attribute)
+      and if asked.filter == :item(attribute, :equals(pair.key))
+          and asked.base == Name.root()
+          and asked.scope is :subtree
+          and asked.size_limit is none {
+            asked.find(loaded, caller) is some(found) and found.ids.has(id)
+          }
   }
 }

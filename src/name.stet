@@ -91,3 +91,16 @@ pub fn Name.is_within(self, base: Name) -> Bool {
 pub fn Name.attributes(self) -> List<Text> {
   @components.flat_map(component => component.split('+').map(pair => copy pair.cut('=').0))
 }
+
+// `key` is the value's matching.key.
+pub data Pair { attribute: Text, key: Text }
+
+// The pairs in the component that's written first, which names the entry among its siblings.
+pub fn Name.own_pairs(self) -> List<Pair> {
+  own = @components.last() else return []
+  own.split('+').map(pair => {
+    (attribute, encoded) = pair.cut('=')
+    words = encoded?.percent_decode() else panic("read_pair spelled it")
+    Pair { attribute, key: " {words} " }
+  })
+}

@@ -35,4 +35,6 @@ test "a name lists its attributes from the top down" {
 test "any text can be a value, once it's escaped" (value: Text) {
   escaped = value.bytes.map(byte => "\\{codec.hex([byte])}").join("")
   expect named("cn={escaped},dc=example").attributes() == ["dc", "cn"]
+  expect named("cn={escaped},dc=example").own_pairs()
+    == [Pair { attribute: "cn", key: matching.key(value) }]
 }
