@@ -7,7 +7,6 @@
 - **Should hashes from other tools load?** Today only hash-password's exact form and cost do, so that a bad hash stops the start and doesn't lock a member out. Moving members from another system would need more forms.
 - **Will it run behind a proxy?** The server shares its work out by address, and a proxy gives everyone the same one. One client's flood of wrong passwords then delays every sign-in by up to 30 s, and its large searches or messages delay everyone else's large ones. The proxy would have to limit each client, or the server would need TLS of its own.
 - **Should a search have a time limit?** Today it has none, so that a slow machine gives the same answers. The heaviest takes seconds on 100,000 members, so a few anonymous clients can keep every core busy.
-- **Should the value in a name count as an attribute?** Today `uid=ada` loads with no `uid` among its attributes, and `(uid=ada)` then doesn't find it. The loader could add the value, or refuse the file.
 
 ## Rules that must always hold
 1. **Nobody learns what I've hidden.** My choice in the file decides who sees an attribute. Two directories that differ only in values hidden from a caller give that caller identical answers, including result counts and size limit errors.
@@ -17,13 +16,14 @@
 5. **No caller can change the directory.**
 6. **Someone else's malformed message never disturbs my connection.**
 7. **However many wrong passwords are sent, the same line isn't logged twice within a minute.**
+8. **If a file loads, anyone can find each of its entries** by an equality search for a value in the first component of its name.
 
 ## Other rules that a user would notice
 - Entries come back in the file's order, and attributes in the order that they're declared. A hidden attribute is left out just as an empty one is.
 - The server has no size limit of its own on results.
 - A test on an undeclared attribute, or with a value that isn't UTF-8, is undefined. An approximate match is equality. An empty and is true, and an empty or is false.
 - Accents count in a match, so "Zurich" doesn't find "Zürich", nor "Istanbul" "İstanbul".
-- objectClass needn't be declared, and is then public. An entry that has none gets "top".
+- objectClass needn't be declared, and is then public. An entry that has none gets "top", which will do for a name that begins `objectClass=top`.
 - A search of the empty name returns the root entry for the base scope, and the whole tree for the subtree scope.
 - A compare on a hidden attribute gets insufficientAccessRights, whether or not a value is stored.
 - A bind with a name and no password gets unwillingToPerform, as do add, delete, modify and rename.

@@ -40,8 +40,9 @@ The first `attributes` declares every attribute, with its level for those who ha
 
 - The first entry is the top of the tree, and each other one comes after its parent.
 - **Every entry's name is public,** so the attributes in it have to be public too.
+- An entry needs each value in the first component of its name, as an equality filter compares them. So `uid=ada,dc=example` needs "ada" among its `uid` values, and needs no `dc`.
 - An entry that has a `password_hash` can sign in, by its name. To make one: `echo 'a long password' | tmp/main hash-password`
-- The server won't start if the file has an undeclared attribute, an unknown field, a repeated choice, or a `password_hash` that isn't in the form that `hash-password` prints.
+- The server won't start if the file has an undeclared attribute, an unknown field, a repeated choice, an entry that lacks a value in its name, or a `password_hash` that isn't in the form that `hash-password` prints.
 
 ## What it supports
 It has anonymous and simple binds, compare, the root entry, and search with all three scopes, size limits and a choice of attributes. Filters can use equality, substrings, presence, and, or and not. Values are text, and match without regard to case or extra spaces.
@@ -63,6 +64,7 @@ The proofs are about calls that return, so they say nothing of running out of me
 | My choices are obeyed | If a file loads, each attribute has the level that its member chose, or else the file's default. No choice is dropped, and no attribute in the entry's name is hidden. A private attribute can be read by just its own member, one for members by just those who have signed in, and a public one by anyone | That a good file loads, that a doubtful one is refused, and finding the attributes in a name |
 | Nobody can tell whether I filled it in | Any test on a hidden attribute is undefined, whether or not a value is stored, and so is its negation. And, or and not follow the RFC's three-valued rules | |
 | A search finds what I asked for | Once it's decoded, a search finds exactly the entries in scope whose filter is true, and reports the size limit exactly when there are more. Each comes with the file's values for the attributes that were asked for and may be seen, and no others. A compare gives its filter's answer. Scopes, and when a value passes a test, are stated apart from the code | That requests are decoded and replies encoded as the RFC says, splitting a name into its parts, folding case and spaces in values and pieces, the root's values, and which name is given as nearest to a missing one |
+| Anyone can find me by the value in my name | If a file loads, an equality search of the whole tree with no size limit, for any value in the first component of an entry's name, finds that entry for every caller | Reading those values from the name, and that a file which has them loads |
 | Only my password makes someone me | A connection begins as anonymous, and only a bind changes that. It makes the caller the member that it named, exactly when the check of the password that it sent passes against the hash that the file gives that member. Any other bind leaves the caller anonymous. The reply reports a success only if the check passed or the bind was anonymous | That a bind which is refused as it's decoded, such as one for LDAPv2, is recognized as a bind and gets an error, and the limits on guessing |
 | No caller can change the directory | The compiler ensures it: a connection can only read the directory, and package.stet lets the program neither write a file nor connect anywhere | The result code that a write gets |
 | A malformed message disturbs nobody else | Decoding a message never panics, apart from running out of stack, which the limit on a filter's depth is there to prevent | That only its own connection ends, and that others are answered meanwhile |

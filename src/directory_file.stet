@@ -39,6 +39,7 @@ pub type EntryProblem =
   | undeclared(attribute: Text)
   | repeated(attribute: Text)
   | hidden_but_in_name(attribute: Text)
+  | lacks_value_in_name(attribute: Text)
 
 Problem is Shown {
   fn text(self) -> LogLine {
@@ -58,6 +59,7 @@ fn EntryProblem.describe(self) -> LogLine {
     :undeclared(attribute) => "has the attribute {attribute}, which isn't declared"
     :repeated(attribute) => "has the attribute {attribute} twice"
     :hidden_but_in_name(attribute) => "can't hide {attribute}, which everyone can read in its name"
+    :lacks_value_in_name(attribute) => "needs the value in its name among its {attribute} values"
   }
 }
 
@@ -158,8 +160,29 @@ fn add_entry(edit loaded: Directory, entry: FileEntry, is_top: Bool) {
     }
   }
 
+  lacking = lacking_value(name, fields, loaded.schema)
   id = loaded.add(name, entry.name, fields) else fail EntryProblem.name_taken
+  if lacking is some(attribute) { fail EntryProblem.lacks_value_in_name(attribute) }
   if entry.password_hash is some(hash) { loaded.set_password_hash(id, hash) }
+}
+
+// Returns an attribute that lacks the value that the name's first component gives it. Apps find
+// whom to sign in by searching for that value.
+fn lacking_value(name: Name, fields: [Field], declared: Schema) -> Text? {
+  claim if succeeds and result is none {
+    every pair in name.own_pairs() {
+      declared.find(pair.attribute) is some(id) and has_key(fields[id], pair.key)
+    }
+  }
+
+  for pair in name.own_pairs() {
+    id = id_of(pair.attribute, declared)
+    if not fields[id].values.any(value => value.key == pair.key) {
+      return declared.attributes[id].name
+    }
+  }
+
+  none
 }
 
 fn fields_of(entry: FileEntry, declared: Schema) -> List<Field> {

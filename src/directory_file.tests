@@ -60,6 +60,27 @@ test "an attribute can't be hidden if any part of the entry's name gives it away
   )
 }
 
+test "a hidden attribute in a name is refused for being hidden, whatever the entry's values" {
+  values = each("", `"city": ["Rome"]`, `"city": ["Oslo"]`, `"city": ["Rome"], "uid": ["ada"]`)
+  name = each("uid=ada+city=Rome,dc=example", "dc=lacking+city=Rome,dc=example")
+  expect parse_with(name, values) fails Problem.in_entry(_, :hidden_but_in_name("city"))
+}
+
+test "a name's value has to be under its own attribute, which the error spells as it's declared" {
+  expect parse_with("uid=ada,dc=example", `"dc": ["ada"]`) fails Problem.in_entry(
+    _,
+    :lacks_value_in_name("uid"),
+  )
+  expect parse_with("objectclass=person,dc=example") fails Problem.in_entry(
+    _,
+    :lacks_value_in_name("objectClass"),
+  )
+}
+
+test "the objectClass that an entry is given counts as one of its values" {
+  expect parse_with("objectClass=top,dc=example").entries.size == 3
+}
+
 test "the entries have to make one tree" {
   expect parse_with(each("", "ada")) fails Problem.in_entry(_, :bad_name)
   expect parse_with(each("uid=ada,dc=elsewhere", "dc=other")) fails Problem.in_entry(_, :no_parent)
@@ -121,7 +142,10 @@ test "a file loads just when its names' values are there, and anyone then finds 
     "{json.quote(attribute.name)}: {json.encode(words)}"
   })
 
-  loaded = parse_with("{own},dc=example", values.join(",")) catch _ {
+  loaded = parse_with("{own},dc=example", values.join(",")) catch Problem.in_entry(
+    _,
+    :lacks_value_in_name(_),
+  ) {
     expect not named.all(pair => stored.has(pair))
     return
   }

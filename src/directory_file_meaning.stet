@@ -51,14 +51,16 @@ spec fn holds_entry(loaded: Directory, id: Int, entry: FileEntry) -> Bool {
     and every name in stored.name.attributes() {
       loaded.schema.find(name) is some(at) and stored_fields(stored.profile)[at].level is :public
     }
+    // The values in its own part of the name are among its public values.
     and every pair in stored.name.own_pairs() {
       loaded.schema.find(pair.attribute) is some(at)
-        and is_public_value(pair.key, stored_fields(stored.profile)[at])
+        and stored_fields(stored.profile)[at].level is :public
+        and has_key(stored_fields(stored.profile)[at], pair.key)
     }
 }
 
-spec fn is_public_value(key: Str, field: Field) -> Bool {
-  field.level is :public and any value in field.values { value.key == key }
+spec fn has_key(field: Field, key: Str) -> Bool {
+  any value in field.values { value.key == key }
 }
 
 // Entries may have been added, but nothing that was there has changed.
@@ -108,5 +110,9 @@ pub proof fn entries_are_found_by_name(
           and asked.size_limit is none {
             asked.find(loaded, caller) is some(found) and found.ids.has(id)
           }
+  }
+
+  if parse(text) returns loaded and id < loaded.entries.size {
+    search.match_is_found(id, asked, loaded, caller)
   }
 }

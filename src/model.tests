@@ -79,6 +79,13 @@ fn World.name(self, person: Person) -> Text {
   "uid={elders},{@name(parent)}"
 }
 
+// The attribute and value that the person's name begins with.
+fn World.own_pair(self, person: Person) -> (Text, Text) {
+  name = @name(person)
+  (attribute, value) = name.cut(',').0.cut('=')
+  (attribute, value else panic("not a pair"))
+}
+
 fn World.name_of(self, target: Target) -> Text {
   match target {
     :top => @name(0)
@@ -126,6 +133,8 @@ pub fn World.file(self, hashes: [Text]) -> Text {
   var entries = List<Text>()
   for person, member in @members {
     var attributes = Map<Text, List<Text>>(), privacy = Map<Text, Text>()
+    (own_attribute, own_value) = @own_pair(person)
+    attributes[own_attribute] = [own_value]
     for topic in Topic.all {
       detail = member.details[Int(topic)]
       key = if member.shouts { topic.attribute.upper_ascii() } else { copy topic.attribute }
@@ -249,6 +258,11 @@ fn score_values(values: List<Text>?, passes: fn(Str) -> Bool) -> Int {
 
 fn World.describe(self, person: Person, search: Search, caller: Person?) -> Text {
   var line = @name(person)
+  if search.wanted is :star | :unsaid {
+    (attribute, value) = @own_pair(person)
+    line.add(" {attribute}={if search.omits_values { "" } else { value }}")
+  }
+
   for topic in Topic.all {
     is_wanted = match search.wanted {
       :star | :unsaid => true

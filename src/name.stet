@@ -97,6 +97,8 @@ pub data Pair { attribute: Text, key: Text }
 
 // The pairs in the component that's written first, which names the entry among its siblings.
 pub fn Name.own_pairs(self) -> List<Pair> {
+  claim every pair in result { @attributes().has(pair.attribute) }
+
   own = @components.last() else return []
   own.split('+').map(pair => {
     (attribute, encoded) = pair.cut('=')

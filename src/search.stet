@@ -121,6 +121,19 @@ proof fn matches_only_grow(
     .is_prefix_of(matches_among(to, search, directory, caller))
 }
 
+// With no size limit, a search returns each entry that matches.
+pub proof fn match_is_found(id: Size, search: Search, directory: Directory, caller: Caller) {
+  require id < directory.entries.size
+
+  claim if search.size_limit is none
+      and is_match(search, directory.entries[id], caller)
+      and search.find(directory, caller) is some(found) {
+    found.ids.has(id)
+  }
+
+  matches_only_grow(id + 1, directory.entries.size, search, directory, caller)
+}
+
 pub data ShownAttribute { name: Text, values: List<Text> }
 
 pub data ShownEntry { name: Text, attributes: List<ShownAttribute> }

@@ -97,7 +97,7 @@ class Client:
 
 def write_directory():
     password_hash = subprocess.check_output([PROGRAM, "hash-password"], input="a long password", text=True)
-    entries = [{"name": TOP, "attributes": {}}]
+    entries = [{"name": TOP, "attributes": {"dc": ["example"]}}]
     for n in range(MEMBERS):
         attributes = {"uid": [f"m{n}"], "cn": [f"Member Number {n}"], "city": [f"City {n % 100}"]}
         attributes["employer"] = ["Secret Works"]
