@@ -594,6 +594,18 @@ test "a name with two pairs is refused for the one that has no value" with scena
   expect not stderr.contains("Ada Byron") and not stderr.contains("byron, ada")
 }
 
+test "a substring filter's pieces have to come in its order" with scenarios {
+  file = file_of([
+    entry("uid=a,dc=example", [("uid", ["a"]), ("cn", ["Ada Mary King"])]),
+    entry("uid=b,dc=example", [("uid", ["b"]), ("cn", ["Mary Ada King"])]),
+  ])
+
+  with_file(file, () => {
+    expect search_top(like("cn", "*ada*mary*")) == ["uid=a,dc=example", "search 0"]
+    expect search_top(like("cn", "*mary*ada*")) == ["uid=b,dc=example", "search 0"]
+  })
+}
+
 test "a client that stalls or leaves partway through a message holds nobody up" with scenarios {
   with_server(() => {
     expect send("stalls", hex("300c 0201")) == []
