@@ -606,6 +606,21 @@ test "a substring filter's pieces have to come in its order" with scenarios {
   })
 }
 
+test "Jo Anne and Joanne are different members" with scenarios {
+  sim.fast_hashes()
+  file = file_of([
+    entry("cn=Jo Anne,dc=example", [("cn", ["Jo Anne"])], account.hash("a long password")),
+    entry("cn=Joanne,dc=example", [("cn", ["Joanne"])]),
+  ])
+
+  with_file(file, () => {
+    expect send("a", bind("cn=jo  anne,dc=example", "a long password")) == ["bind 0"]
+    expect send("a", bind("cn=Joanne,dc=example", "a long password")) == ["bind 49"]
+    expect send("a", search(present("cn"), ["cn"], base: "cn=Joanne,dc=example", scope: 0))
+      == ["cn=Joanne,dc=example cn=Joanne", "search 0"]
+  })
+}
+
 test "a client that stalls or leaves partway through a message holds nobody up" with scenarios {
   with_server(() => {
     expect send("stalls", hex("300c 0201")) == []

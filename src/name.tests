@@ -32,9 +32,57 @@ test "a name lists its attributes from the top down" {
   expect named("SN=Byron+cn=Ada,dc=example").attributes() == ["dc", "cn", "sn"]
 }
 
+fn escape(value: Str) -> Text { value.bytes.map(byte => "\\{codec.hex([byte])}").join("") }
+
 test "any text can be a value, once it's escaped" (value: Text) {
-  escaped = value.bytes.map(byte => "\\{codec.hex([byte])}").join("")
+  escaped = escape(value)
   expect named("cn={escaped},dc=example").attributes() == ["dc", "cn"]
   expect named("cn={escaped},dc=example").own_pairs()
     == [Pair { attribute: "cn", key: matching.key(value) }]
+}
+
+test "one character makes a different name, wherever it is and however long the value" {
+  padding = "x".repeat(each(0, 2000))
+  (before, after) = each(("jo", "anne"), ("", "joanne"), ("joanne", ""))
+
+  // Capitals are left out, and so is a space at either end, since those don't count.
+  var insertions: List<Text> = ["", "é", "è", "ø", "ж", "李", "’", "\u{301}"]
+  if not before.is_empty() and not after.is_empty() { insertions.push(" ") }
+  for byte in u8('!')..=u8('~') {
+    if byte is not 'A'..='Z' { insertions.push("{Char(byte)}") }
+  }
+
+  names = insertions.map(inserted => {
+    named("cn={escape("{padding}{before}{inserted}{after}{padding}")},dc=example")
+  })
+
+  expect Set.of(names).size == insertions.size
+}
+
+table Kind   | attribute: Str {
+  plain      | "cn"
+  hyphenated | "c-n"
+  numbered   | "cn2"
+}
+
+data Written { kind: Kind, value: Text }
+
+// Two names can only be confused if reading one loses something, besides what a match ignores.
+test "a name keeps every pair of every component" (components: [(Written, List<Written>)]) {
+  written = components.first_items(4).map(((first, others)) => [first] + others.first_items(3))
+  var name = named(
+    written
+      .map(pairs => {
+        pairs.map(pair => "{pair.kind.attribute}={escape(pair.value)}").join("+")
+      })
+      .join(",")
+  )
+
+  for pairs in written {
+    expect name.own_pairs().map(pair => (pair.attribute, pair.key)).sorted()
+      == pairs.map(pair => (copy pair.kind.attribute, matching.key(pair.value))).sorted()
+    name = name.parent() else panic("a component was lost")
+  }
+
+  expect name == Name.root()
 }
