@@ -22,13 +22,14 @@ pub fn search(
   scope: i32 = 1,
   size_limit: i32 = 0,
   types_only: Bool = false,
+  time_limit: i32 = 0,
 ) -> List<u8> {
   message(0x63, concat([
     ber.string(base),
     ber.integer(scope, 0x0a),
     ber.integer(0, 0x0a),
     ber.integer(size_limit),
-    ber.integer(0),
+    ber.integer(time_limit),
     boolean(types_only),
     filter,
     ber.sequence(attributes.flat_map(attribute => ber.string(attribute))),

@@ -621,6 +621,17 @@ test "Jo Anne and Joanne are different members" with scenarios {
   })
 }
 
+test "a size limit in the hundreds gives the first entries, and says if there are more"
+    with scenarios {
+  everyone = List.filled_by(300, i => member_name(i + 1))
+  with_file(file_of_members(300), () => {
+    expect search_top(present("uid"), size_limit: 128) == everyone[..128] + ["search 4"]
+    expect search_top(present("uid"), size_limit: 299) == everyone[..299] + ["search 4"]
+    expect search_top(present("uid"), size_limit: 300) == everyone + ["search 0"]
+    expect search_top(present("uid"), size_limit: 2_147_483_647) == everyone + ["search 0"]
+  })
+}
+
 test "a client that stalls or leaves partway through a message holds nobody up" with scenarios {
   with_server(() => {
     expect send("stalls", hex("300c 0201")) == []

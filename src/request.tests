@@ -63,3 +63,24 @@ test "a piece's text reaches its pattern unchanged" (start: Text, middle: List<T
   pattern = Pattern(start, middle.map(piece => piece[..]), end)
   expect decoded(client.search(filter)).filter == :item(0, :substrings(pattern))
 }
+
+type Limit = i32 where it >= 0
+
+fn size_limit_of(size_limit: Limit, time_limit: Limit = 0) -> Size? {
+  decoded(
+    client.search(client.present("cn"), size_limit: size_limit, time_limit: time_limit)
+  ).size_limit
+}
+
+test "a search has the size limit that was sent, and 0 is none" (size: Limit, time: Limit) {
+  expect size_limit_of(size, time) == if size == 0 { none } else { Size(size) }
+}
+
+test "every size limit up to 10,000 is kept, and so are those around each power of two" {
+  for limit in 1..=10_000 { expect size_limit_of(Limit(limit)) == limit }
+  for bits in 1..=31 {
+    for limit in (1 << bits) - 1..=min((1 << bits) + 1, 2_147_483_647) {
+      expect size_limit_of(Limit(limit)) == limit
+    }
+  }
+}
