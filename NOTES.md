@@ -1,12 +1,7 @@
 # Notes
 
 ## Open questions
-- **Are a member's choices secret too?** The spec only protects values, and its rule for filters lets a caller see that an attribute is hidden: `(|(city=*)(!(city=*)))` finds just those who show it.
-- **May a member be unlisted?** Today every entry's name is public, so a caller can list all the members. If names are sensitive, use ids such as `uid=1042`.
-- **Should a wrong password close the connection?** Today it stays open and anonymous, as RFC 4511 describes, though the server library suggests closing it. Guesses are limited by address and entry either way.
-- **Should hashes from other tools load?** Today only hash-password's exact form and cost do, so that a bad hash stops the start and doesn't lock a member out. Moving members from another system would need more forms.
-- **Will it run behind a proxy?** The server shares its work out by address, and a proxy gives everyone the same one. One client's flood of wrong passwords then delays every sign-in by up to 30 s, and its large searches or messages delay everyone else's large ones. The proxy would have to limit each client, or the server would need TLS of its own.
-- **Should a search have a time limit?** Today it has none, so that a slow machine gives the same answers. The heaviest takes seconds on 100,000 members, so a few anonymous clients can keep every core busy.
+- **Should a file be refused if a value in a name is too long to search for?** A message may have 256 KiB, so no client can send a longer value. Today such a file loads, which is the one exception to rule 8.
 
 ## Rules that must always hold
 1. **Nobody learns what I've hidden.** My choice in the file decides who sees an attribute. Two directories that differ only in values hidden from a caller give that caller identical answers, including result counts and size limit errors.
@@ -19,6 +14,7 @@
 8. **If a file loads, anyone can find each of its entries** by an equality search for a value in the first component of its name.
 
 ## Other rules that a user would notice
+- Only values are secret. A caller may be able to tell that an attribute is hidden, as `(|(city=*)(!(city=*)))` finds just those who show it.
 - Entries come back in the file's order, and attributes in the order that they're declared. A hidden attribute is left out just as an empty one is.
 - The server has no size limit of its own on results.
 - A test on an undeclared attribute, or with a value that isn't UTF-8, is undefined. An approximate match is equality. An empty and is true, and an empty or is false.
@@ -27,7 +23,8 @@
 - A search of the empty name returns the root entry for the base scope, and the whole tree for the subtree scope.
 - A compare on a hidden attribute gets insufficientAccessRights, whether or not a value is stored.
 - A bind with a name and no password gets unwillingToPerform, as do add, delete, modify and rename.
-- After five wrong passwords for an entry, binds to it from that address get busy, apart from one every 1.5 s, and later every 30 s. Behind a proxy, all clients share one address.
+- A wrong password leaves the connection open and anonymous.
+- After five wrong passwords for an entry, binds to it from that address get busy, apart from one every 1.5 s, and later every 30 s.
 - A hash that has the right form but a mistyped character still loads, and matches no password.
 - hash-password refuses a password that's common or under 8 characters, and ignores a byte-order mark before it.
 - A critical control gets unavailableCriticalExtension, and any other is ignored.

@@ -11,7 +11,9 @@ Any LDAP client will do, such as curl. Ada and Cleo both live in London, but Cle
     curl "ldap://127.0.0.1:3890/$people?cn,city?one?(city=london)"
     curl "ldap://127.0.0.1:3890/$people?cn,city?one?(city=london)" -u "uid=cleo,$people:cleo-example-password"
 
-**There's no encryption,** so passwords and results cross the network as plain text. Listen on loopback or a network that you trust, or put a TLS proxy in front.
+**There's no encryption,** so passwords and results cross the network as plain text. Listen on loopback or a network that you trust, or put a TLS proxy in front. Behind a proxy, all clients share one address, so one of them can delay the others' sign-ins and large searches. The proxy has to limit each client.
+
+A search has no time limit, so heavy searches can keep every core busy.
 
 The log goes to standard error. While the server runs, any one line is written at once and then at most once a minute, and never holds back a different line. Only the runtime's own reports, such as that of a panic, bypass this.
 
