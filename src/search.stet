@@ -130,8 +130,6 @@ pub proof fn match_is_found(id: Size, search: Search, directory: Directory, call
       and search.find(directory, caller) is some(found) {
     found.ids.has(id)
   }
-
-  matches_only_grow(id + 1, directory.entries.size, search, directory, caller)
 }
 
 pub data ShownAttribute { name: Text, values: List<Text> }
