@@ -66,7 +66,7 @@ The proofs are about calls that return, so they say nothing of running out of me
 | My choices are obeyed | If a file loads, each attribute has the level that its member chose, or else the file's default. No choice is dropped, and no attribute in the entry's name is hidden. A private attribute can be read by just its own member, one for members by just those who have signed in, and a public one by anyone | That a good file loads, that a doubtful one is refused, and finding the attributes in a name |
 | Nobody can tell whether I filled it in | Any test on a hidden attribute is undefined, whether or not a value is stored, and so is its negation. And, or and not follow the RFC's three-valued rules | |
 | A search finds what I asked for | Once it's decoded, a search finds exactly the entries in scope whose filter is true, and reports the size limit exactly when there are more. Each comes with the file's values for the attributes that were asked for and may be seen, and no others. A compare gives its filter's answer. Scopes, and when a value passes a test, are stated apart from the code | That requests are decoded and replies encoded as the RFC says, splitting a name into its parts, folding case and spaces in values and pieces, the root's values, and which name is given as nearest to a missing one |
-| Anyone can find me by the value in my name | If a file loads, an equality search of the whole tree with no size limit, for any value in the first component of an entry's name, finds that entry for every caller | Reading those values from the name, and that a file which has them loads |
+| Anyone can find me by the value in my name | If a file loads, an equality search of the whole tree with no size limit, for any value in the first component of an entry's name, finds that entry for every caller, once the search is decoded | Decoding the search, reading those values from the name, and that a file which has them loads |
 | Only my password makes someone me | A connection begins as anonymous, and only a bind changes that. It makes the caller the member that it named, exactly when the check of the password that it sent passes against the hash that the file gives that member. Any other bind leaves the caller anonymous. The reply reports a success only if the check passed or the bind was anonymous | That a bind which is refused as it's decoded, such as one for LDAPv2, is recognized as a bind and gets an error, and the limits on guessing |
 | No caller can change the directory | The compiler ensures it: a connection can only read the directory, and package.stet lets the program neither write a file nor connect anywhere | The result code that a write gets |
 | A malformed message disturbs nobody else | Decoding a message never panics, apart from running out of stack, which the limit on a filter's depth is there to prevent | That only its own connection ends, and that others are answered meanwhile |

@@ -160,6 +160,7 @@ fn add_entry(edit loaded: Directory, entry: FileEntry, is_top: Bool) {
     }
   }
 
+  // A taken name is reported first, since correcting it may supply the value too.
   lacking = lacking_value(name, fields, loaded.schema)
   id = loaded.add(name, entry.name, fields) else fail EntryProblem.name_taken
   if lacking is some(attribute) { fail EntryProblem.lacks_value_in_name(attribute) }
