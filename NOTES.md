@@ -1,8 +1,5 @@
 # Notes
 
-## Open questions
-- **Should a file be refused if a value in a name is too long to search for?** A message may have 256 KiB, so no client can send a longer value. Today such a file loads, which is the one exception to rule 8.
-
 ## Rules that must always hold
 1. **Nobody learns what I've hidden.** My choice in the file decides who sees an attribute. Two directories that differ only in values hidden from a caller give that caller identical answers, including result counts and size limit errors.
 2. **Nobody can even tell whether I filled it in.** A test on an attribute that's hidden from the caller is undefined, whether or not a value is stored, and so is its negation.
@@ -11,7 +8,12 @@
 5. **No caller can change the directory.**
 6. **Someone else's malformed message never disturbs my connection.**
 7. **However many wrong passwords are sent, the same line isn't logged twice within a minute.**
-8. **If a file loads, anyone can find each of its entries** by an equality search for a value in the first component of its name.
+8. **If a file loads, anyone can find each of its entries** by an equality search for a value in the first component of its name. The one exception is a value that's too long for a message of 256 KiB, which still loads.
+9. **Once the server says ok, nothing that I've withdrawn in that file is shown in answer to a later request.** No answer mixes two files.
+10. **A reload never makes a connection someone else, or leaves it signed in on a password that's gone.**
+11. **A refused file changes no answer and no sign-in.**
+12. **The reason for refusing a file never has a hash, or a stored value other than in an entry's name.**
+13. **Memory doesn't grow with the number of reloads,** whatever clients do.
 
 ## Other rules that a user would notice
 - Only values are secret. A caller may be able to tell that an attribute is hidden, as `(|(city=*)(!(city=*)))` finds just those who show it.
@@ -24,7 +26,7 @@
 - A compare on a hidden attribute gets insufficientAccessRights, whether or not a value is stored.
 - A bind with a name and no password gets unwillingToPerform, as do add, delete, modify and rename.
 - A wrong password leaves the connection open and anonymous.
-- After five wrong passwords for an entry, binds to it from that address get busy, apart from one every 1.5 s, and later every 30 s.
+- After five wrong passwords for a member's name, binds to it from that address get busy, apart from one every 1.5 s, and later every 30 s. A reload neither resets that count nor moves it to someone else.
 - A hash that has the right form but a mistyped character still loads, and matches no password.
 - hash-password refuses a password that's common or under 8 characters, and ignores a byte-order mark before it.
 - A critical control gets unavailableCriticalExtension, and any other is ignored.
@@ -35,3 +37,5 @@
 - A search with over 20 parts gets busy if it's still running a second after its client has closed the connection, or just its sending side.
 - The server admits only as many connections as fit in memory, and turns the rest away as busy.
 - Messages over 4 KiB share a limited amount of memory, of which one address may hold half. One that has waited 30 s for room gets a notice that the server is busy, and its connection is closed.
+- A connection stays signed in only while every file that's taken up has an entry of that name with the same `password_hash`. After that it's anonymous until it binds again, even if its bind was under way at the reload.
+- A request is under way from when the server starts to answer it until the client's machine has received all of its replies. If one from the old file still is 10 s after the ok line, its connection is reset. The next reload waits for that.
