@@ -5,7 +5,7 @@ part directory_file_meaning, directory_file_secrecy
 import json { Json }
 import ./directory { Directory, look_alike, stored_hash }
 import ./name { Name, Pair, is_attribute_name }
-import ./password_hash { PasswordHash }
+import ./password_hash { PasswordHash, redact }
 import ./privacy { AttributeId, Caller, Field, Level, Value, stored_fields }
 import ./schema { Attribute, Schema, is_same_attribute }
 import ./search { Search }
@@ -40,13 +40,15 @@ pub type EntryProblem =
   | repeated(attribute: Text)
   | hidden_but_in_name(attribute: Text)
   | lacks_value_in_name(attribute: Text)
+  | bad_level(attribute: Text)
+  | bad_values(attribute: Text)
 
 Problem is Shown {
   fn text(self) -> LogLine {
     match self {
-      :bad_attribute_name(attribute) => "{attribute} can't be the name of an attribute"
+      :bad_attribute_name(attribute) => "{redact(attribute)} can't be the name of an attribute"
       :declared_twice(attribute) => "the attribute {attribute} is declared already"
-      :in_entry(name, problem) => "the entry {name} {problem.describe()}"
+      :in_entry(name, problem) => "the entry {redact(name)} {problem.describe()}"
     }
   }
 }
@@ -56,17 +58,49 @@ fn EntryProblem.describe(self) -> LogLine {
     :bad_name => "doesn't have a valid name"
     :name_taken => "has the same name as an earlier one"
     :no_parent => "has to come after its parent"
-    :undeclared(attribute) => "has the attribute {attribute}, which isn't declared"
+    :undeclared(attribute) => "has the attribute {redact(attribute)}, which isn't declared"
     :repeated(attribute) => "has the attribute {attribute} twice"
     :hidden_but_in_name(attribute) => "can't hide {attribute}, which everyone can read in its name"
     :lacks_value_in_name(attribute) => "needs the value in its name among its {attribute} values"
+    :bad_level(attribute) => "needs public, members or private as its level for {redact(attribute)}"
+    :bad_values(attribute) => "needs a list of strings as its {redact(attribute)} values"
   }
 }
 
 pub fn parse(text: [u8]) -> Directory {
   claim if succeeds { identical(result, load(json.decode_strict<File>(text))) }
 
-  load(json.decode_strict<File>(text))
+  file = json.decode_strict<File>(text) catch error {
+    check_levels_and_values(text)
+    fail error
+  }
+
+  load(file)
+}
+
+// The decoder's errors give an entry by its number, and leave the attribute out. So this reads a
+// file that it has refused, and fails with a problem that names both, if it finds one.
+fn check_levels_and_values(text: [u8]) {
+  options = json.Options { allow_duplicates: true, keep_deeper_raw: true }
+  document = json.parse_with(text, options)
+  for entry in document.at("entries").as_list() else json.no_items {
+    if first_that_is_not<Level>(entry.at("privacy")) is some(attribute) {
+      fail Problem.in_entry(entry.at("name").text(), :bad_level(attribute))
+    }
+
+    if first_that_is_not<List<Text>>(entry.at("attributes")) is some(attribute) {
+      fail Problem.in_entry(entry.at("name").text(), :bad_values(attribute))
+    }
+  }
+}
+
+// Returns the name of the object's first member that isn't a T.
+fn first_that_is_not<T: Json + Owned>(object: json.Node) -> Text? {
+  for member in try object.as_object() {
+    _ = member.value.decode_strict<T>() catch _ { return member.name }
+  }
+
+  none
 }
 
 fn load(file: File) -> Directory {

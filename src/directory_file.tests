@@ -41,7 +41,7 @@ test "a choice that's misspelled or ambiguous is refused" {
     :repeated("City"),
   )
   expect parse_with(ada, privacy: `"city": "private", "city": "public"`) fails json.Error { .. }
-  expect parse_with(ada, privacy: `"city": "secret"`) fails json.Error { .. }
+  expect parse_with(ada, privacy: `"city": "secret"`) fails Problem.in_entry(_, :bad_level("city"))
   expect parse(example.replace(`"privacy"`, `"privcy"`)) fails json.Error { .. }
 }
 
@@ -109,6 +109,69 @@ test "a hash that hash-password didn't print is refused, by its place and not it
   message = "{parse(example.replace(adas_hash, "$nonsense")).entries.size}" catch e { "{e}" }
   expect message.contains("entries[2].password_hash") and message.contains("hash-password printed")
   expect not message.contains("nonsense")
+}
+
+fn reason_for(text: [u8]) -> Text {
+  _ = parse(text) catch e { return "{e}" }
+  panic("the file loaded")
+}
+
+test "a level that isn't one is refused by its entry and attribute" {
+  level = each(`"privat"`, `"London"`, `"Private"`, `["London"]`, `{"London": 1}`, "null", "3")
+  expect reason_for(example.replace(`"city": "public"`, `"city": ` + level))
+    == `the entry "uid=ada,ou=people,dc=alumni,dc=example" `
+      + "needs public, members or private as its level for city"
+}
+
+test "values that aren't a list of strings are refused by their entry and attribute" {
+  values = each(
+    `"ben@rail.example"`,
+    `["ben@rail.example", 42]`,
+    `[["ben@rail.example"]]`,
+    `["ben@rail.example", null]`,
+    `["ben@rail.example\ud800"]`,
+    `{"ben@rail.example": 1, "ben@rail.example": 2}`,
+    "null",
+    "[".repeat(200) + "]".repeat(200),
+  )
+  expect reason_for(example.replace(`["ben@rail.example"]`, values))
+    == `the entry "uid=ben,ou=people,dc=alumni,dc=example" needs a list of strings as its mail values`
+}
+
+test "an entry is named even if its name comes last" {
+  file = `{"attributes": {}, "entries": [{"privacy": {"city": "privat"}, "name": "dc=example"}]}`
+  expect parse(file) fails Problem.in_entry("dc=example", :bad_level("city"))
+}
+
+test "a hash that's pasted in place of a name isn't repeated" {
+  hash = json.quote(json.parse(example).at("entries").item(2).at("password_hash").text())
+  (name, pasted) = each(
+    (`"uid=ben,ou=people,dc=alumni,dc=example"`, hash),
+    (`"mail": "private"`, "{hash}: \"private\""),
+    (`"mail": "members"`, "{hash}: \"members\""),
+    (`"mail": "members"`, "{hash}: 1"),
+    (`"mail": ["ben@rail.example"]`, "{hash}: 1"),
+    (`"password_hash"`, hash),
+  )
+  expect not reason_for(example.replace(name, pasted)).contains("argon2")
+}
+
+test "wherever a file is damaged, the reason has no hash or stored value" (at: u16, byte: u8) {
+  var damaged = copy example
+  position = at % example.size
+  match each(0..3) {
+    0 => damaged[position] = byte
+    1 => _ = damaged.remove(position)
+    else => damaged.truncate(position)
+  }
+
+  _ = parse(damaged) catch e {
+    for secret in ["argon2", "dxrz", "5wFb", "Okafor", "2009", "London", "Alpine", "ben@rail"] {
+      expect not "{e}".contains(secret)
+    }
+
+    return
+  }
 }
 
 // Each has a spelling for a name, and another for the entry's values.

@@ -17,3 +17,9 @@ fn is_well_formed(text: Str) -> Bool {
 fn decoded_size(base64: Str) -> Size? {
   codec.from_base64_exact(base64, codec.Base64Options { url: false, padded: false })?.size
 }
+
+// Cuts a name short where a hash begins, in case one was pasted into the wrong place in the file.
+pub fn redact(name: Str) -> Text {
+  (before, rest) = name.cut_text("$argon2")
+  if rest is none { name } else { "{before}..." }
+}

@@ -1,8 +1,9 @@
 // Who may see what. The stored values are private to this module, and Profile.values_for is the
 // only way to read them, so keep the module small.
+import json { Json }
 import ./matching
 
-pub type Level =
+pub type Level is Json =
   | public   // anyone, even an anonymous caller
   | members  // anyone who has signed in
   | private  // only the entry's own member
