@@ -78,6 +78,9 @@ pub fn parse(text: [u8]) -> Directory {
   load(file)
 }
 
+// What's said of a file that loads. The root isn't one of its entries.
+pub fn summary(loaded: Directory) -> LogLine { "ok, entries: {loaded.entries.size - 1}" }
+
 // The decoder's errors give an entry by its number, and leave the attribute out. So this reads a
 // file that it has refused, and fails with a problem that names both, if it finds one.
 fn check_levels_and_values(text: [u8]) {

@@ -12,12 +12,17 @@ import ./session
 
 // A read-only LDAP server for an alumni directory.
 type Command is cli.Cli =
-  | serve(Options)  // answer LDAP clients
-  | hash_password   // read a password from standard input, and print its hash for the file
+  | serve(Options)       // answer LDAP clients
+  | check(CheckOptions)  // say whether the server would accept a file
+  | hash_password        // read a password from standard input, and print its hash for the file
 
 data Options {
   directory: cli.File,  // the JSON file of entries and privacy choices
   listen: net.Address,  // where clients connect
+}
+
+data CheckOptions {
+  directory: cli.File,  // the JSON file to check
 }
 
 // Values are only read to answer a request, so no notice or log line has them.
@@ -27,6 +32,7 @@ claim never uses privacy.Profile.values_for except [session.answer]
 fn main() {
   match cli.read<Command>("alumni") {
     :serve(options) => serve(options.directory.path(), options.listen)
+    :check(options) => check(options.directory.path())
     :hash_password => hash_password()
   }
 }
@@ -54,6 +60,10 @@ fn serve(file: Path, address: net.Address) {
     )
     if not has_listened { tasks.quit(1) }
   }
+}
+
+fn check(file: Path) {
+  Console.line(directory_file.summary(directory_file.parse(io.read(file))))
 }
 
 fn hash_password() {

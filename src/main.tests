@@ -539,17 +539,33 @@ test "a bad directory file stops the server from starting" with scenarios {
   })
 }
 
-// Starts the server on a file that it has to refuse, and returns the error.
+// Starts the server on a file that it has to refuse, and returns the error. A check has to give the
+// same one.
 fn refusal_of(file: Str) -> Text {
   var stderr = ""
   scenarios.run(main, autostart: false, files: [("alumni.json", file)], () => {
     since = checkpoint()
     ended = scenarios.run_command(serve_command.join(" "))
     expect ended.exit_code == 1 and ended.stdout == "" and not since.was_logged("listening")
+    expect scenarios.run_command("check --directory alumni.json") == ended
     stderr = ended.stderr
   })
 
   stderr
+}
+
+test "check counts a good file's entries" with scenarios {
+  (file, count) = each((example.utf8_lossy(), 5), (`{"attributes": {}, "entries": []}`, 0))
+  scenarios.run(main, autostart: false, files: [("alumni.json", file)], () => {
+    ended = scenarios.run_command("check --directory alumni.json")
+    expect ended == scenarios.CommandResult { stdout: "ok, entries: {count}\n" }
+  })
+}
+
+test "check and serve name the entry and attribute whose values aren't a list" with scenarios {
+  stderr = refusal_of(example_file().replace(`["ben@rail.example"]`, `"ben@rail.example"`))
+  expect stderr.contains("uid=ben,{people}") and stderr.contains(" mail ")
+  expect not stderr.contains("ben@rail.example")
 }
 
 test "an entry that lacks the value in its name stops the server from starting" with scenarios {
