@@ -259,6 +259,20 @@ fn entry(name: Str, attributes: [(Text, List<Text>)], password_hash: Text? = non
     .finish()
 }
 
+test "members whose names are nearly the same have their own counts of wrong passwords"
+    with scenarios {
+  long = "a".repeat(5000)
+  (guessed, other) = each(("{long}1{long}", "{long}2{long}"), ("é", "è"), ("a b", "ab"))
+  sim.fast_hashes()
+  hash = account.hash("a long password")
+  members = [guessed, other].map(uid => entry("uid={uid},dc=example", [("uid", [uid])], hash))
+  with_file(file_of(members), () => {
+    guesses = List.filled_by(6, i => bind("uid={guessed},dc=example", "guess {i}")).join([])
+    expect send("a", guesses) == List<Text>.filled(5, "bind 49") + ["bind 51"]
+    expect send("a", bind("uid={other},dc=example", "a long password")) == ["bind 0"]
+  })
+}
+
 fn member_name(number: Int) -> Text { "uid=m{number},dc=example" }
 
 // The members are numbered from 1, and all have the same password.

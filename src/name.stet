@@ -71,6 +71,9 @@ fn read_escape(edit input: scan.Scanner) -> u8? {
   u8(16 * high + low)
 }
 
+// Two names have the same standard spelling just when they're equal.
+pub fn Name.standard_spelling(self) -> Text { @components.reversed().join(",") }
+
 // How many components the name has.
 pub fn Name.depth(self) -> Size { @components.size }
 

@@ -57,6 +57,7 @@ test "one character makes a different name, wherever it is and however long the 
   })
 
   expect Set.of(names).size == insertions.size
+  expect Set.of(names.map(name => name.standard_spelling())).size == insertions.size
 }
 
 table Kind   | attribute: Str {

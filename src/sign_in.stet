@@ -1,5 +1,7 @@
 // Simple binds (RFC 4513, section 5.1). This is the only module that can make a caller a member.
+import codec
 import net
+import sha256
 import server/account
 import server/credentials
 import ./directory { Directory }
@@ -40,8 +42,9 @@ pub fn authenticate(socket: net.Conn, bind: Bind, alumni: Directory) -> Caller f
   // Names are public, so a quick refusal of an unknown one reveals nothing.
   id = alumni.find(bind.name) else fail Outcome { code: :invalid_credentials }
 
-  // Wrong attempts are counted by the entry's id, so respelling its name doesn't get more of them.
-  user = "{id}"
+  // Wrong attempts are counted by this, so neither respelling a name nor moving its entry in the
+  // file gets more of them. It's a digest because the library turns long names away.
+  user = codec.hex(sha256.sha256(bind.name.standard_spelling()))
   password = credentials.wrap_password(user, bind.password)
   verdict = account.authenticate_conn(socket, password, _ => {
     claim succeeds and result?.1 == alumni.password_hash(id)
