@@ -67,6 +67,14 @@ pub fn Directory.password_hash(self, id: EntryId) -> Text? {
   @password_hashes.get(id)
 }
 
+// Returns the entry's id in the other directory, if that has its name with the same hash.
+pub fn Directory.same_member_in(self, other: Directory, id: EntryId) -> EntryId? {
+  require id < @entries.size
+
+  other_id = try other.find(@entries[id].name)
+  if @password_hashes.get(id) == other.password_hashes.get(other_id) { other_id } else { none }
+}
+
 // This is for claims, since package.stet only lets sign_in read a hash.
 pub spec fn stored_hash(directory: Directory, id: Int) -> Text? {
   directory.password_hashes.get(id)

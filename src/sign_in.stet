@@ -5,6 +5,8 @@ import sha256
 import server/account
 import server/credentials
 import ./directory { Directory }
+import ./edition { Edition }
+import ./name { Name }
 import ./privacy { Caller }
 import ./request { Bind }
 import ./response { Outcome }
@@ -57,4 +59,26 @@ pub fn authenticate(socket: net.Conn, bind: Bind, alumni: Directory) -> Caller f
     :unknown | :bad | :expired | :bad_with_reason(_) => fail Outcome { code: :invalid_credentials }
     :down | :failed(_) => fail Outcome { code: :busy, message: "try to sign in again later" }
   }
+}
+
+// Who a connection is between requests. An entry's id only means something in one edition, so this
+// has the member's name, and an edition in which they were signed in.
+pub type Identity = anonymous | member(Member)
+
+pub type Member { name: Name, edition: Int }
+
+pub fn identity_of(caller: Caller, edition: Edition) -> Identity {
+  id = caller.signed_in_as else return :anonymous
+  :member(Member { name: edition.alumni.entries[id].name, edition: edition.number })
+}
+
+// A member is still signed in if every edition since has had their name with the same hash.
+pub fn Identity.caller_in(self, edition: Edition) -> Caller {
+  if self is :member(member)
+      and edition.alumni.find(member.name) is some(id)
+      and edition.password_since[id] <= member.edition {
+    return Caller.member(id)
+  }
+
+  Caller.anonymous()
 }

@@ -1,0 +1,25 @@
+// The directory as one file had it, and how long each member has had their password.
+import ./directory { Directory }
+
+// Editions are numbered from 0, in the order that the server takes them up.
+pub type Edition {
+  pub readonly number: Int,
+  pub readonly alumni: Directory,
+  // For each entry, the first of the editions that have all had its name with this hash.
+  pub readonly password_since: List<Int>,
+}
+  claim @password_since.size == @alumni.entries.size
+  claim every since in @password_since { since <= @number }
+
+pub fn Edition.first(take alumni: Directory) -> Edition {
+  Edition { number: 0, password_since: List.filled(alumni.entries.size, 0), alumni }
+}
+
+pub fn Edition.followed_by(self, take alumni: Directory) -> Edition {
+  number = @number + 1
+  password_since = List.filled_by(alumni.entries.size, id => {
+    if alumni.same_member_in(@alumni, id) is some(was) { @password_since[was] } else { number }
+  })
+
+  Edition { number, alumni, password_since }
+}
