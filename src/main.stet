@@ -6,8 +6,11 @@ import tasks
 import server/account
 import server/listener
 import ./directory_file
+import ./edition { Edition }
+import ./live { Live }
 import ./privacy
 import ./quiet_log { QuietLog }
+import ./reload
 import ./session
 
 // A read-only LDAP server for an alumni directory.
@@ -38,25 +41,22 @@ fn main() {
 }
 
 fn serve(file: Path, address: net.Address) {
-  // Every connection is served from what the file loaded as.
-  claim before session.handle_connection(_, served) {
-    any directory_file.parse(text) returned loaded {
-      identical(served, loaded)
-        and any io.read(from, _) returned contents { from == file and contents == text }
-    }
-  }
-
   account.reserve_hash_memory()
-  alumni = directory_file.parse(io.read(file))
+
+  // A signal that arrives while the file is first read causes a reload.
+  signals_handled = reload.count_signals()
+  first = Frozen.of(Edition.first(directory_file.parse(io.read(file))))
+  options = session.options(first.alumni)
   var recent_logins = account.MemoryLoginCache.new()
-  with Log = QuietLog(), account.LoginCache = edit recent_logins {
+  with Log = QuietLog(), account.LoginCache = edit recent_logins, Live = live.State(take first) {
     has_listened = listener.serve(
       address.host,
       address.port,
-      session.options(alumni),
+      options,
       port => Console.line("listening on {address.line_with_port(port)}"),
-      connection => session.handle_connection(edit connection, alumni),
+      connection => session.handle_connection(edit connection),
       session.send_goodbye,
+      background: () => reload.on_each_signal(file, signals_handled),
     )
     if not has_listened { tasks.quit(1) }
   }

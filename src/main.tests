@@ -60,12 +60,14 @@ test "a first message may have any id, even one that makes it look like STUN" wi
   })
 }
 
-// The names that an anonymous search of `people` finds.
-fn found_by(filter: [u8]) -> Text {
-  lines = send("anonymous", search(filter))
+// The names that a search of `people` finds on this connection.
+fn found_on(connection: Str, filter: [u8]) -> Text {
+  lines = send(connection, search(filter))
   expect lines.last() == "search 0"
   lines[..lines.size - 1].map(line => copy line.trim_prefix("uid=")).join(" ")
 }
+
+fn found_by(filter: [u8]) -> Text { found_on("anonymous", filter) }
 
 test "each kind of filter finds its entries" with scenarios {
   with_server(() => {
@@ -682,5 +684,152 @@ test "a shutdown tells an idle client, and doesn't wait for it" with scenarios {
     expect since.exit_codes() == [0]
     expect checkpoint().at - since.at < 1000
     expect send("a", []) == ["notice 52", "closed"]
+  })
+}
+
+// Sends SIGHUP, and returns the line that the reload ends with.
+fn reload_as_it_is() -> Text {
+  since = checkpoint()
+  scenarios.reload_config([])
+  scenarios.wait_for(15s, () => since.was_logged("reload "))
+  [line] = since.log_lines() else panic("it logged {since.log_lines()}")
+  line
+}
+
+fn reload_with(file: [u8]) -> Text {
+  scenarios.write_file("alumni.json", file)
+  reload_as_it_is()
+}
+
+// The example's entries are the top, people, Ada, Ben and Cleo.
+fn with_entries(file: Str, order: [Int]) -> Text {
+  document = json.parse(file)
+  entries = order.map(at => document.at("entries").item(at).json())
+  json.object()
+    .raw("attributes", document.at("attributes").json())
+    .raw_list("entries", entries)
+    .finish()
+}
+
+fn with_new_password(file: Str, entry: Int) -> Text {
+  old_hash = json.parse(file).at("entries").item(entry).at("password_hash").text()
+  file.replace(old_hash, account.hash("a new password"))
+}
+
+test "a city that's made private is hidden from the reload on, and not before" with scenarios {
+  file = example_file()
+  london = equals("city", "london")
+  with_file(file, () => {
+    expect send("ada", sign_in_as("ada")) == ["bind 0"]
+    expect found_on("anonymous", london) == "ada" and found_on("ada", london) == "ada"
+    scenarios.write_file("alumni.json", file.replace(`"city": "public"`, `"city": "private"`))
+    wait(30s)
+    expect found_on("anonymous", london) == "ada" and found_on("ada", london) == "ada"
+
+    expect reload_as_it_is() == "reload 1: ok, entries: 5"
+    expect found_on("anonymous", london) == "" and found_on("anonymous", negated(london)) == ""
+    expect send("anonymous", client.compare("uid=ada,{people}", "city", "London")) == ["compare 50"]
+    expect found_on("ada", london) == "ada"
+  })
+}
+
+test "members stay themselves when entries and attributes move, and one who has left is anonymous"
+    with scenarios {
+  file = example_file()
+  declared = json.parse(file).at("attributes")
+  backward =
+    declared.entries().map(pair => "{json.quote(pair.name)}:{pair.value.json()}").reversed()
+  changed = with_entries(file, [0, 1, 4, 3])
+    .replace("uid=cleo", "UID=Cleo")
+    .replace(declared.json(), "\{{backward.join(",")}}")
+  with_file(file, () => {
+    for uid in ["ada", "ben", "cleo"] { expect send(uid, sign_in_as(uid)) == ["bind 0"] }
+    expect reload_with(changed) == "reload 1: ok, entries: 4"
+    expect found_on("ada", present("city")) == ""
+    expect found_on("ben", present("city")) == "ben"
+    expect found_on("cleo", present("city")) == "UID=Cleo ben"
+    expect send("cleo", search(equals("uid", "cleo"), ["cn", "city"]))
+      == ["UID=Cleo city=London cn=Cleo Tanaka", "search 0"]
+  })
+}
+
+test "a new password signs its member out, and putting the old one back signs nobody in"
+    with scenarios {
+  file = example_file()
+  mail = present("mail")
+  with_file(file, () => {
+    for connection in ["first", "second"] {
+      expect send(connection, sign_in_as("ben")) == ["bind 0"]
+      expect found_on(connection, mail) == "ben"
+    }
+
+    expect reload_with(with_new_password(file, 3)) == "reload 1: ok, entries: 5"
+    expect found_on("first", mail) == ""
+    expect send("third", sign_in_as("ben")) == ["bind 49"]
+    expect send("third", bind("uid=ben,{people}", "a new password")) == ["bind 0"]
+    expect found_on("third", mail) == "ben"
+
+    expect reload_with(file) == "reload 2: ok, entries: 5"
+    for connection in ["first", "second", "third"] { expect found_on(connection, mail) == "" }
+    expect send("second", sign_in_as("ben")) == ["bind 0"]
+    expect found_on("second", mail) == "ben"
+  })
+}
+
+test "a reload neither resets a count of wrong passwords nor moves it" with scenarios {
+  file = example_file()
+  swapped = with_entries(file, [0, 1, 3, 2, 4])
+  changed = if each(false, true) { with_new_password(swapped, 3) } else { swapped }
+  with_file(file, () => {
+    started = checkpoint().at
+    guesses = List.filled_by(5, i => bind("uid=ada,{people}", "guess {i}")).join([])
+    expect send("a", guesses) == List<Text>.filled(5, "bind 49")
+    expect reload_with(changed) == "reload 1: ok, entries: 5"
+    expect checkpoint().at - started < 1000
+    expect send("a", bind("uid=ada,{people}", "guess 5")) == ["bind 51"]
+    expect send("a", sign_in_as("ben")) == ["bind 0"]
+  })
+}
+
+test "a refused file changes no answer and no sign-in" with scenarios {
+  file = example_file()
+  misspelled = with_entries(file.replace(`"city": "public"`, `"city": "privat"`), [0, 1, 2, 3])
+  london = equals("city", "london")
+  with_file(file, () => {
+    expect send("cleo", sign_in_as("cleo")) == ["bind 0"]
+    expect found_on("cleo", london) == "ada cleo"
+    line = reload_with(misspelled)
+    expect line.starts_with("reload 1: refused: ") and line.contains("uid=ada,{people}")
+    expect line.contains("city") and not line.contains("London")
+    expect found_on("cleo", london) == "ada cleo"
+
+    scenarios.remove_file("alumni.json")
+    expect reload_as_it_is().starts_with("reload 2: refused: ")
+    expect found_on("cleo", london) == "ada cleo"
+    for at, broken in ["", file.first_bytes(file.size / 2)] {
+      expect reload_with(broken).starts_with("reload {at + 3}: refused: ")
+      expect found_on("cleo", london) == "ada cleo"
+    }
+
+    expect reload_with(file) == "reload 5: ok, entries: 5"
+    expect reload_with(file) == "reload 6: ok, entries: 5"
+    expect found_on("cleo", london) == "ada cleo"
+  })
+}
+
+test "a reload gives the same reason as a check" with scenarios {
+  broken: Text? = each(
+    none,
+    "",
+    example_file().replace(`"privacy"`, `"privcy"`),
+    example_file().replace(`["2014"]`, "2014"),
+    example_file().replace("uid=ben,", "uid=ben\\n{"e".repeat(2000)},"),
+  )
+  with_server(() => {
+    scenarios.remove_file("alumni.json")
+    if broken is some(text) { scenarios.write_file("alumni.json", text) }
+    checked = scenarios.run_command("check --directory alumni.json")
+    expect checked.exit_code == 1 and checked.stdout == ""
+    expect "{reload_as_it_is()}\n" == checked.stderr.replace("error: ", "reload 1: refused: ")
   })
 }

@@ -8,13 +8,14 @@ import server/listener { Connection }
 import server/slots
 import ./ber { Malformed }
 import ./directory { Directory }
+import ./live { Live }
 import ./privacy { Caller }
 import ./replies
 import ./request { Bind, Message }
 import ./response { Outcome }
 import ./schema { Schema }
 import ./search { Matches, Search }
-import ./sign_in
+import ./sign_in { Identity }
 
 const max_message_size = 256 << 10
 const max_small_message_size = 4 << 10
@@ -33,30 +34,30 @@ pub fn options(alumni: Directory) -> listener.Options {
   }
 }
 
-pub fn handle_connection(edit connection: Connection, alumni: Directory) {
+// How many connections fit in memory, with the directory at its present size.
+fn max_connections() -> Int { options(Live.current().alumni).effective_max_connections() }
+
+pub fn handle_connection(edit connection: Connection) {
   // After a malformed message, nothing says where the next one begins.
-  answer_requests(edit connection, alumni) catch Malformed(_) {
+  answer_requests(edit connection) catch Malformed(_) {
     outcome = Outcome { code: :protocol_error, message: "the message is malformed" }
     connection.send(response.disconnection(outcome))
   }
 }
 
-fn answer_requests(edit connection: Connection, alumni: Directory) {
+fn answer_requests(edit connection: Connection) {
   // A connection begins as anonymous, and each request is answered for whoever the last one left.
-  claim before answer(_, _, _, who) {
-    if answer called {
-      last answer returned previous and who == previous
+  claim before answer_from_current(_, _, who) {
+    if answer_from_current called {
+      last answer_from_current returned previous and who == previous
     } else {
-      who.signed_in_as is none
+      who is :anonymous
     }
   }
 
   // What's answered is the message that was just read.
-  claim before answer(_, asked, served, _) {
-    identical(served, alumni)
-      and last read_message returned bytes
-      and request.decode(bytes, alumni.schema) returns decoded
-      and identical(asked, decoded)
+  claim before answer_from_current(_, asked, _) {
+    last read_message returned bytes and asked == bytes
   }
 
   // No request is skipped, so a bind that was read takes effect before the next request.
@@ -76,30 +77,40 @@ fn answer_requests(edit connection: Connection, alumni: Directory) {
   // Nothing else is sent.
   claim never uses network except [answer, read_message, Connection.flush]
 
-  var caller = Caller.anonymous()
+  var identity = Identity.anonymous
   loop {
     connection.mark_idle()  // A shutdown doesn't wait for a connection that is between requests.
     bytes = read_message(edit connection)
-    next = with_room_for(bytes.size, alumni, () => {
-      message = decode_in_turn(bytes, alumni.schema)
-      if message.request is :unbind { return none }
-      answer(edit connection, message, alumni, caller)
-    })
-
-    caller = next else return
+    next = with_room_for(bytes.size, () => answer_from_current(edit connection, bytes, identity))
+    identity = next else return
     connection.flush()
   }
 }
 
+// Returns who the connection is from now on, or none for an unbind. An edition is only held here,
+// so a connection that's waiting for a message or for room keeps no old one in memory.
+fn answer_from_current(edit connection: Connection, bytes: [u8], identity: Identity) -> Identity? {
+  // One edition decodes the request, says who the caller is, and answers.
+  claim before answer(_, asked, served, who) {
+    last Live.current returned current
+      and identical(served, current.alumni)
+      and who == identity.caller_in(current.value)
+      and request.decode(bytes, served.schema) returns decoded
+      and identical(asked, decoded)
+  }
+
+  edition = Live.current()
+  message = decode_in_turn(bytes, edition.alumni.schema)
+  if message.request is :unbind { return none }
+  caller = answer(edit connection, message, edition.alumni, identity.caller_in(edition.value))
+  sign_in.identity_of(caller, edition.value)
+}
+
 // A message can grow many times over as it's decoded, and is kept until its replies have been read.
 // So large ones share as much room as a small one on every connection would take.
-inline fn with_room_for<E>(
-  size: Size,
-  alumni: Directory,
-  work: fn() -> Caller? fails E,
-) -> Caller? {
+inline fn with_room_for<E>(size: Size, work: fn() -> Identity? fails E) -> Identity? {
   if size <= max_small_message_size { return work() }
-  room = options(alumni).effective_max_connections() * max_small_message_size
+  room = max_connections() * max_small_message_size
   slots.run_when_free_by_size("large messages", size, room, 30s, max_per_tenant: room / 2, work)
     else fail listener.EndReason.full
 }
