@@ -833,3 +833,75 @@ test "a reload gives the same reason as a check" with scenarios {
     expect "{reload_as_it_is()}\n" == checked.stderr.replace("error: ", "reload 1: refused: ")
   })
 }
+
+// Everyone's cn is the same word, many times over. All of them together are far more than a
+// connection can hold.
+fn file_of_long_names(word: Str) -> Text {
+  file_of(List.filled_by(300, i => {
+    entry(member_name(i + 1), [("uid", ["m{i + 1}"]), ("cn", [word.repeat(300)])])
+  }))
+}
+
+fn ask_for_names(filter: [u8]) -> List<u8> { search(filter, ["cn"], base: "dc=example") }
+
+// Sends a request, and reads nothing.
+fn send_only(connection: Str, bytes: [u8]) {
+  expect write_bytes(connection, bytes, 0s).bytes().is_empty()
+  wait(100ms)
+}
+
+test "a request that's under way finishes from the old file, and the next is from the new one"
+    with scenarios {
+  with_file(file_of_long_names("Old"), () => {
+    send_only("slow", ask_for_names(present("uid")) + ask_for_names(equals("uid", "m7")))
+    expect reload_with(file_of_long_names("New")) == "reload 1: ok, entries: 301"
+    wait(9500ms)
+    expect send("slow", [])
+      == List.filled_by(300, i => "{member_name(i + 1)} cn={"Old".repeat(300)}")
+        + ["search 0", "{member_name(7)} cn={"New".repeat(300)}", "search 0"]
+    wait(5s)
+    expect send("slow", bind("", "")) == ["bind 0"]
+  })
+}
+
+test "a request that's still under way 10 s after a reload loses its connection, and no other does"
+    with scenarios {
+  with_file(file_of_long_names("Old"), () => {
+    lookup = ask_for_names(equals("uid", "m7"))
+    expect send("idle", lookup).size == 2 and send("partway", lookup[..10]) == []
+    send_only("slow", ask_for_names(present("uid")) + lookup)
+    expect reload_with(file_of_long_names("New")) == "reload 1: ok, entries: 301"
+    send_only("later", ask_for_names(present("uid")))
+    wait(10_200ms)
+
+    cut_short = write_bytes("slow", [], 1s)
+    expect cut_short.is_closed() and cut_short.bytes().size < 100_000
+    expect not cut_short.bytes().contains("New")
+    new_answer = ["{member_name(7)} cn={"New".repeat(300)}", "search 0"]
+    expect send("idle", lookup) == new_answer and send("partway", lookup[10..]) == new_answer
+    expect send("later", []).size == 301
+  })
+}
+
+test "the next reload waits for a slow reader, so that old files don't pile up" with scenarios {
+  file = file_of_long_names("Old")
+  with_file(file, () => {
+    send_only("slow", ask_for_names(present("uid")))
+    since = checkpoint()
+    expect reload_with(file) == "reload 1: ok, entries: 301"
+    expect reload_with(file) == "reload 2: ok, entries: 301"
+    expect 10_000 <= checkpoint().at - since.at < 10_500
+  })
+}
+
+test "a slow reader that leaves doesn't hold up the next reload" with scenarios {
+  file = file_of_long_names("Old")
+  with_file(file, () => {
+    send_only("slow", ask_for_names(present("uid")))
+    since = checkpoint()
+    expect reload_with(file) == "reload 1: ok, entries: 301"
+    close("slow")
+    expect reload_with(file) == "reload 2: ok, entries: 301"
+    expect checkpoint().at - since.at < 1000
+  })
+}

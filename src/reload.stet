@@ -3,9 +3,12 @@ import cores
 import io
 import net { Reload }
 import tasks
+import ./delivery
 import ./directory_file
 import ./edition { Edition }
 import ./live { Live }
+
+const time_to_finish = 10s
 
 // Returns how many SIGHUPs there have been. Until it's first called, one ends the process.
 pub fn count_signals() -> Int {
@@ -19,6 +22,7 @@ pub fn on_each_signal(file: Path, signals_handled: Int) {
     handled = count
     number += 1
     reload(file, number)
+    end_old_requests()
   }
 }
 
@@ -27,6 +31,21 @@ fn reload(file: Path, number: Int) {
   next = read_next(file) catch reason { return Log.line("reload {number}: refused: {reason}") }
   Live.replace(next)
   Log.line("reload {number}: {directory_file.summary(next.alumni)}")
+}
+
+// Returns once nothing holds the old edition, so there are never more than two in memory.
+fn end_old_requests() {
+  if not delivery.poll_while(time_to_finish, () => not late_readers().is_empty()) { return }
+  for reader in late_readers() {
+    Net.cancel_holder(reader.socket)
+    net.reset(reader.socket)  // After an ordinary close, the system would go on delivering.
+  }
+
+  _ = delivery.poll_while(forever, () => not late_readers().is_empty())
+}
+
+fn late_readers() -> List<live.Reader> {
+  Live.behind().filter(reader => reader.is_being_answered or delivery.is_pending(reader.socket))
 }
 
 // Callers are answered meanwhile, and a file that's too large for the memory doesn't end the

@@ -7,6 +7,7 @@ import server/account
 import server/listener { Connection }
 import server/slots
 import ./ber { Malformed }
+import ./delivery
 import ./directory { Directory }
 import ./live { Live }
 import ./privacy { Caller }
@@ -29,6 +30,7 @@ pub fn options(alumni: Directory) -> listener.Options {
     http: true,  // The listener would take some LDAP for STUN. read_message turns browsers away.
     queues_new_callers: false,  // They would wait behind clients that have already left.
     request_read_timeout: 30s,
+    write_timeout: delivery.stall_time,
     shutdown_timeout: 4s,
     limits: tasks.Limits { cpu: :per_slice(10s), memory: (64 << 20) + account.hash_memory_bytes },
   }
@@ -38,12 +40,22 @@ pub fn options(alumni: Directory) -> listener.Options {
 fn max_connections() -> Int { options(Live.current().alumni).effective_max_connections() }
 
 pub fn handle_connection(edit connection: Connection) {
-  // After a malformed message, nothing says where the next one begins.
-  answer_requests(edit connection) catch Malformed(_) {
-    outcome = Outcome { code: :protocol_error, message: "the message is malformed" }
-    connection.send(response.disconnection(outcome))
+  _visit = live.Visit(connection.socket)
+
+  // A connection stays open until its replies have arrived, so that a reload can still stop them.
+  answer_requests(edit connection) catch e {
+    if e is not listener.EndReason(:aborted) { delivery.wait_for(connection.socket) }
+    match e {
+      listener.EndReason(reason) => fail reason
+      // After a malformed message, nothing says where the next one begins.
+      Malformed(_) => return connection.send(response.disconnection(malformed))
+    }
   }
+
+  delivery.wait_for(connection.socket)
 }
+
+const malformed = Outcome { code: :protocol_error, message: "the message is malformed" }
 
 fn answer_requests(edit connection: Connection) {
   // A connection begins as anonymous, and each request is answered for whoever the last one left.
@@ -75,7 +87,13 @@ fn answer_requests(edit connection: Connection) {
   }
 
   // Nothing else is sent.
-  claim never uses network except [answer, read_message, Connection.flush]
+  claim never uses network except [
+    answer,
+    read_message,
+    Connection.flush,
+    Net.unacked_bytes,
+    Net.peek,
+  ]
 
   var identity = Identity.anonymous
   loop {
@@ -84,6 +102,7 @@ fn answer_requests(edit connection: Connection) {
     next = with_room_for(bytes.size, () => answer_from_current(edit connection, bytes, identity))
     identity = next else return
     connection.flush()
+    Live.end_request(connection.socket)
   }
 }
 
@@ -92,14 +111,16 @@ fn answer_requests(edit connection: Connection) {
 fn answer_from_current(edit connection: Connection, bytes: [u8], identity: Identity) -> Identity? {
   // One edition decodes the request, says who the caller is, and answers.
   claim before answer(_, asked, served, who) {
-    last Live.current returned current
+    last Live.begin_request returned current
       and identical(served, current.alumni)
       and who == identity.caller_in(current.value)
       and request.decode(bytes, served.schema) returns decoded
       and identical(asked, decoded)
   }
 
-  edition = Live.current()
+  // An older edition's replies arrive first, so that a reload can tell whose are still on the way.
+  if Live.is_behind(connection.socket) { delivery.wait_for(connection.socket) }
+  edition = Live.begin_request(connection.socket)
   message = decode_in_turn(bytes, edition.alumni.schema)
   if message.request is :unbind { return none }
   caller = answer(edit connection, message, edition.alumni, identity.caller_in(edition.value))
@@ -180,7 +201,7 @@ fn decode_in_turn(bytes: [u8], schema: Schema) -> Message {
 
   if bytes.size <= max_small_message_size { return request.decode(bytes, schema) }
 
-  // Only a shutdown cancels this.
+  // Only a shutdown cancels this, or a reload that has reset the connection.
   cores.compute(() => request.decode(bytes, schema)) else fail listener.EndReason.draining
 }
 
