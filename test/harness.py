@@ -1,0 +1,106 @@
+"""What the scripts share: a small LDAP client, a large directory, and the built server."""
+import contextlib
+import json
+import os
+import socket
+import subprocess
+from pathlib import Path
+
+MEMBERS = 100_000
+TOP = "dc=example"
+PROGRAM, PORT = os.environ["PROGRAM"], int(os.environ["PORT"])
+
+
+def element(tag, contents):
+    contents = contents.encode() if isinstance(contents, str) else contents
+    size = len(contents)
+    length = bytes([size]) if size < 128 else b"\x84" + size.to_bytes(4, "big")
+    return bytes([tag]) + length + contents
+
+
+def string(text):
+    return element(0x04, text)
+
+
+def message(tag, fields):
+    return element(0x30, element(0x02, b"\x01") + element(tag, fields))
+
+
+def bind(name, password):
+    return message(0x60, element(0x02, b"\x03") + string(name) + element(0x80, password))
+
+
+def search(query, base=TOP, attributes=b"", scope=2):
+    options = element(0x0A, bytes([scope])) + bytes.fromhex("0a0100 020100 020100 010100")  # no limits
+    return message(0x63, string(base) + options + query + element(0x30, attributes))
+
+
+def compare(name, attribute, value):
+    return message(0x6E, string(name) + element(0x30, string(attribute) + string(value)))
+
+
+def equals(attribute, value):
+    return element(0xA3, string(attribute) + string(value))
+
+
+def contains(attribute, *pieces):
+    encoded = b"".join(element(0x81, piece) for piece in pieces)
+    return element(0xA4, string(attribute) + element(0x30, encoded))
+
+
+class Client:
+    def __init__(self):
+        self.socket = socket.create_connection(("127.0.0.1", PORT), timeout=120)
+        self.input = self.socket.makefile("rb")
+
+    def read_header(self):
+        tag, size = self.input.read(2)
+        return tag, size if size < 128 else int.from_bytes(self.input.read(size - 128), "big")
+
+    def answer(self):
+        """Returns the number of entries and the result code."""
+        entries = 0
+        while True:
+            self.read_header()
+            self.input.read(3)  # the message's id
+            tag, size = self.read_header()
+            body = self.input.read(size)
+            if tag != 0x64:
+                return entries, body[2]
+            entries += 1
+
+    def answers(self, count):
+        return [self.answer() for _ in range(count)]
+
+    def ask(self, request):
+        self.socket.sendall(request)
+        return self.answer()
+
+
+def write_directory():
+    password_hash = subprocess.check_output([PROGRAM, "hash-password"], input="a long password", text=True)
+    entries = [{"name": TOP, "attributes": {"dc": ["example"]}}]
+    for n in range(MEMBERS):
+        attributes = {"uid": [f"m{n}"], "cn": [f"Member Number {n}"], "city": [f"City {n % 100}"]}
+        attributes["employer"] = ["Secret Works"]
+        entries.append({"name": f"uid=m{n},{TOP}", "password_hash": password_hash.strip(), "attributes": attributes})
+    levels = {"dc": "public", "uid": "public", "cn": "public", "city": "members", "employer": "private"}
+    with open("alumni.json", "w") as file:
+        json.dump({"attributes": levels, "entries": entries}, file)
+
+
+@contextlib.contextmanager
+def server(**settings):
+    command = [PROGRAM, "serve", "--directory", "alumni.json", "--listen", f"127.0.0.1:{PORT}"]
+    with open("log", "w") as log:
+        process = subprocess.Popen(command, stdout=subprocess.PIPE, stderr=log, text=True, env=os.environ | settings)
+    with process:
+        try:
+            assert process.stdout.readline().startswith("listening on")
+            yield
+        finally:
+            process.terminate()
+
+    # The runtime logs each connection that it ends for a lack of memory.
+    logged = Path("log").read_text()
+    assert process.returncode == 0 and "task stopped" not in logged, logged
