@@ -53,7 +53,7 @@ fn late_readers() -> List<live.Reader> {
 fn read_next(file: Path) -> Frozen<Edition> {
   current = Live.current()
   tasks.isolated(() => {
-    text = io.read(file)
+    text = cores.without_blocking(() => io.read(file))
     cores.compute(() => Frozen.of(current.followed_by(directory_file.parse(text))))
       else fail ShuttingDown {}
   })

@@ -30,8 +30,9 @@ def bind(name, password):
     return message(0x60, element(0x02, b"\x03") + string(name) + element(0x80, password))
 
 
-def search(query, base=TOP, attributes=b"", scope=2):
-    options = element(0x0A, bytes([scope])) + bytes.fromhex("0a0100 020100 020100 010100")  # no limits
+def search(query, base=TOP, attributes=b"", scope=2, size_limit=0):
+    limit = element(0x02, size_limit.to_bytes(size_limit.bit_length() // 8 + 1, "big"))
+    options = element(0x0A, bytes([scope])) + bytes.fromhex("0a0100") + limit + bytes.fromhex("020100 010100")
     return message(0x63, string(base) + options + query + element(0x30, attributes))
 
 
@@ -57,9 +58,9 @@ class Client:
         tag, size = self.input.read(2)
         return tag, size if size < 128 else int.from_bytes(self.input.read(size - 128), "big")
 
-    def answer(self):
-        """Returns the number of entries and the result code."""
-        entries = 0
+    def results(self):
+        """Returns each entry's bytes, and the result code."""
+        entries = []
         while True:
             self.read_header()
             self.input.read(3)  # the message's id
@@ -67,7 +68,12 @@ class Client:
             body = self.input.read(size)
             if tag != 0x64:
                 return entries, body[2]
-            entries += 1
+            entries.append(body)
+
+    def answer(self):
+        """Returns the number of entries and the result code."""
+        entries, code = self.results()
+        return len(entries), code
 
     def answers(self, count):
         return [self.answer() for _ in range(count)]
@@ -77,30 +83,32 @@ class Client:
         return self.answer()
 
 
-def write_directory():
+def write_directory(path="alumni.json", public_city=None, members=MEMBERS):
     password_hash = subprocess.check_output([PROGRAM, "hash-password"], input="a long password", text=True)
     entries = [{"name": TOP, "attributes": {"dc": ["example"]}}]
-    for n in range(MEMBERS):
-        attributes = {"uid": [f"m{n}"], "cn": [f"Member Number {n}"], "city": [f"City {n % 100}"]}
+    for n in range(members):
+        attributes = {"uid": [f"m{n}"], "cn": [f"Member Number {n}"], "city": [public_city or f"City {n % 100}"]}
         attributes["employer"] = ["Secret Works"]
         entries.append({"name": f"uid=m{n},{TOP}", "password_hash": password_hash.strip(), "attributes": attributes})
     levels = {"dc": "public", "uid": "public", "cn": "public", "city": "members", "employer": "private"}
-    with open("alumni.json", "w") as file:
+    if public_city:
+        levels["city"] = "public"
+    with open(path, "w") as file:
         json.dump({"attributes": levels, "entries": entries}, file)
 
 
 @contextlib.contextmanager
-def server(**settings):
+def server(runs_out_of_memory=False, **settings):
     command = [PROGRAM, "serve", "--directory", "alumni.json", "--listen", f"127.0.0.1:{PORT}"]
     with open("log", "w") as log:
         process = subprocess.Popen(command, stdout=subprocess.PIPE, stderr=log, text=True, env=os.environ | settings)
     with process:
         try:
             assert process.stdout.readline().startswith("listening on")
-            yield
+            yield process
         finally:
             process.terminate()
 
-    # The runtime logs each connection that it ends for a lack of memory.
+    # The runtime logs each connection or reload that it ends for a lack of memory.
     logged = Path("log").read_text()
-    assert process.returncode == 0 and "task stopped" not in logged, logged
+    assert process.returncode == 0 and logged.count("task stopped") == int(runs_out_of_memory), logged

@@ -1,0 +1,166 @@
+#!/usr/bin/env python3
+"""Reloads 100,000 members into the built server, while clients search or read slowly."""
+import contextlib
+import os
+import re
+import select
+import shutil
+import signal
+import socket
+import threading
+import time
+from concurrent.futures import ThreadPoolExecutor
+from pathlib import Path
+
+from harness import MEMBERS, PORT, TOP, Client, bind, element, equals, message, search, server, string, write_directory
+
+MEMORY = "1G"  # what README.md asks for
+OK = f"ok, entries: {MEMBERS + 1}"
+HAS_CITY = element(0x87, "city")
+LOOKUP = search(equals("uid", "m7"), attributes=string("city"))
+
+
+def put_in_place(city):
+    shutil.copy(f"{city}.json", "next.json")
+    os.rename("next.json", "alumni.json")
+
+
+def outcomes():
+    found = re.findall(r"^reload (\d+): (.*)\n", Path("log").read_text(), re.MULTILINE)
+    assert [int(number) for number, _ in found] == list(range(1, len(found) + 1)), found
+    return [outcome for _, outcome in found]
+
+
+def wait_until(condition):
+    deadline = time.monotonic() + 60
+    while not condition():
+        assert time.monotonic() < deadline, Path("log").read_text()
+        time.sleep(0.005)
+
+
+def reload(process, city):
+    """Returns the reload's line, without its number."""
+    earlier = len(outcomes())
+    put_in_place(city)
+    process.send_signal(signal.SIGHUP)
+    wait_until(lambda: len(outcomes()) > earlier)
+    return outcomes()[earlier]
+
+
+def cities(client, request):
+    """Returns the number of entries, the cities in them, and the result code."""
+    client.socket.sendall(request)
+    entries, code = client.results()
+    return len(entries), {entry[-3:].decode() for entry in entries}, code
+
+
+def megabytes(process):
+    return int(re.search(r"VmRSS:\s*(\d+)", Path(f"/proc/{process.pid}/status").read_text())[1]) >> 10
+
+
+def check_twenty_reloads(process):
+    done = threading.Event()
+
+    def keep_looking_up():
+        client, longest_wait = Client(), 0
+        while not done.is_set():
+            asked = time.monotonic()
+            assert cities(client, LOOKUP) in [(1, {"Old"}, 0), (1, {"New"}, 0)]
+            longest_wait = max(longest_wait, time.monotonic() - asked)
+        return longest_wait
+
+    def keep_listing():
+        client, request = Client(), search(HAS_CITY, attributes=string("city"), size_limit=5000)
+        while not done.is_set():
+            assert cities(client, request) in [(5000, {"Old"}, 4), (5000, {"New"}, 4)]
+
+    member, sizes, started = Client(), [], time.monotonic()
+    assert member.ask(bind(f"uid=m1,{TOP}", "a long password")) == (0, 0)
+    with ThreadPoolExecutor() as pool:
+        lookups, lists = pool.submit(keep_looking_up), pool.submit(keep_listing)
+        try:
+            for city in ["New", "Old"] * 10:
+                assert reload(process, city) == OK
+                assert cities(member, LOOKUP) == (1, {city}, 0)
+                sizes.append(megabytes(process))
+        finally:
+            done.set()
+
+    print(f"20 reloads: {time.monotonic() - started:.1f} s, a lookup waited {lookups.result():.2f} s, MB: {sizes}")
+    lists.result()
+    assert lookups.result() < 1
+    assert max(sizes[10:]) < 1.2 * max(sizes[:10]), sizes
+    assert member.ask(search(equals("employer", "secret works"))) == (1, 0)
+
+
+def check_signals_during_a_reload(process):
+    """The last signal comes while the first reload is still working on the file before."""
+    earlier, client = len(outcomes()), Client()
+    process.send_signal(signal.SIGHUP)
+    time.sleep(0.1)
+    put_in_place("few")
+    for _ in range(3):
+        process.send_signal(signal.SIGHUP)
+    wait_until(lambda: "ok, entries: 11" in outcomes()[earlier:])
+    assert cities(client, LOOKUP) == (1, {"Few"}, 0)
+
+
+def read_slowly(request):
+    """Reads 10 KB a second until the server resets the connection. Returns the time, and what came."""
+    with socket.socket() as reader:
+        reader.setsockopt(socket.SOL_SOCKET, socket.SO_RCVBUF, 4096)
+        reader.connect(("127.0.0.1", PORT))
+        reader.sendall(request)
+        received, deadline = b"", time.monotonic() + 30
+        with contextlib.suppress(ConnectionResetError):
+            while time.monotonic() < deadline and (piece := reader.recv(1000)):
+                received += piece
+                time.sleep(0.1)
+        return time.monotonic(), received
+
+
+def check_slow_readers(process):
+    # The system takes all of the shorter result at once, so the server has nothing left to send.
+    everyone, shorter = search(HAS_CITY), search(HAS_CITY, size_limit=1400)
+    requests = {
+        "everyone": everyone,
+        "a shorter result": shorter,
+        "and then another": shorter + everyone,
+        "and then an unbind": shorter + message(0x42, b""),
+        "and then a malformed message": shorter + b"\0\0",
+    }
+    idle = Client()
+    assert cities(idle, LOOKUP) == (1, {"Old"}, 0)
+    with ThreadPoolExecutor(len(requests)) as pool:
+        readers = {what: pool.submit(read_slowly, request) for what, request in requests.items()}
+        time.sleep(0.5)
+        assert reload(process, "New") == OK
+        said_ok = time.monotonic()
+
+    for what, reader in readers.items():
+        closed, received = reader.result()
+        print(f"a slow reader of {what} was cut off after {closed - said_ok:.1f} s")
+        assert 9.5 < closed - said_ok < 12.5, what
+        assert b"Old" in received and b"New" not in received, what
+    assert cities(idle, LOOKUP) == (1, {"New"}, 0)
+
+
+def check_too_large_a_file(process):
+    client = Client()
+    assert reload(process, "Old").startswith("refused: ")
+    assert cities(client, LOOKUP) == (1, {"Few"}, 0)
+    assert reload(process, "few") == "ok, entries: 11"
+
+
+# The files share a hash, so that members stay signed in.
+write_directory("Old.json", "Old")
+Path("New.json").write_text(Path("Old.json").read_text().replace('["Old"]', '["New"]'))
+write_directory("few.json", "Few", members=10)
+
+put_in_place("Old")
+with server(STET_MEMORY=MEMORY) as process:
+    check_twenty_reloads(process)
+    check_slow_readers(process)
+    check_signals_during_a_reload(process)
+with server(runs_out_of_memory=True, STET_MEMORY="120M") as process:
+    check_too_large_a_file(process)
