@@ -7,6 +7,7 @@ import ./edition { Edition }
 
 pub shared port Live = State {
   current,
+  reader_limit,
   replace,
   begin_request,
   end_request,
@@ -15,7 +16,13 @@ pub shared port Live = State {
   behind,
 }
 
-pub type State { edition: Frozen<Edition>, readers: Map<net.ConnKey, Reader> = Map() }
+pub type State {
+  edition: Frozen<Edition>,
+  readers: Map<net.ConnKey, Reader> = Map(),
+  // How many connections fit in memory with this edition, and how many did with the first.
+  max_readers: Int,
+  listener_limit: Int,
+}
 
 // A connection that has made a request, and the edition that its latest one was answered from.
 pub data Reader { socket: ConnId, edition: Int, is_being_answered: Bool }
@@ -25,14 +32,24 @@ pub unique type Visit { socket: ConnId } cleanup Live.leave(socket)
 
 pub fn Visit.new(socket: ConnId) -> Visit { Visit { socket } }
 
-pub fn State.new(take edition: Frozen<Edition>) -> State { State { edition } }
+pub fn State.new(take edition: Frozen<Edition>, max_readers: Int) -> State {
+  State { edition, max_readers, listener_limit: max_readers }
+}
 
 fn State.current(self) -> Frozen<Edition> { @edition }
 
-fn State.replace(edit self, take edition: Frozen<Edition>) { @edition = edition }
+fn State.reader_limit(self) -> Int { @max_readers }
 
-// Returns the edition to answer from.
-fn State.begin_request(edit self, socket: ConnId) -> Frozen<Edition> {
+fn State.replace(edit self, take edition: Frozen<Edition>, max_readers: Int) {
+  @edition = edition
+  @max_readers = max_readers
+}
+
+// Returns the edition to answer from, or none if there's no room for another reader.
+fn State.begin_request(edit self, socket: ConnId) -> Frozen<Edition>? {
+  // The listener's limit can't be changed, so it's too high once the directory has grown.
+  is_full = @max_readers < @listener_limit and @readers.size >= @max_readers
+  if is_full and not @readers.has(socket.key()) { return none }
   @readers[socket.key()] = Reader { socket, edition: @edition.number, is_being_answered: true }
   @edition
 }

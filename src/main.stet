@@ -48,7 +48,9 @@ fn serve(file: Path, address: net.Address) {
   first = Frozen.of(Edition.first(directory_file.parse(io.read(file))))
   options = session.options(first.alumni)
   var recent_logins = account.MemoryLoginCache.new()
-  with Log = QuietLog(), account.LoginCache = edit recent_logins, Live = live.State(take first) {
+  with Log = QuietLog(),
+      account.LoginCache = edit recent_logins,
+      Live = live.State(take first, options.effective_max_connections()) {
     has_listened = listener.serve(
       address.host,
       address.port,

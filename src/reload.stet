@@ -7,6 +7,7 @@ import ./delivery
 import ./directory_file
 import ./edition { Edition }
 import ./live { Live }
+import ./session
 
 const time_to_finish = 10s
 
@@ -29,7 +30,7 @@ pub fn on_each_signal(file: Path, signals_handled: Int) {
 // The number makes each line different, so QuietLog never holds one back.
 fn reload(file: Path, number: Int) {
   next = read_next(file) catch reason { return Log.line("reload {number}: refused: {reason}") }
-  Live.replace(next)
+  Live.replace(next, session.options(next.alumni).effective_max_connections())
   Log.line("reload {number}: {directory_file.summary(next.alumni)}")
 }
 

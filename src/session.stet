@@ -36,9 +36,6 @@ pub fn options(alumni: Directory) -> listener.Options {
   }
 }
 
-// How many connections fit in memory, with the directory at its present size.
-fn max_connections() -> Int { options(Live.current().alumni).effective_max_connections() }
-
 pub fn handle_connection(edit connection: Connection) {
   _visit = live.Visit(connection.socket)
 
@@ -111,7 +108,7 @@ fn answer_requests(edit connection: Connection) {
 fn answer_from_current(edit connection: Connection, bytes: [u8], identity: Identity) -> Identity? {
   // One edition decodes the request, says who the caller is, and answers.
   claim before answer(_, asked, served, who) {
-    last Live.begin_request returned current
+    last Live.begin_request returned some(current)
       and identical(served, current.alumni)
       and who == identity.caller_in(current.value)
       and request.decode(bytes, served.schema) returns decoded
@@ -120,7 +117,7 @@ fn answer_from_current(edit connection: Connection, bytes: [u8], identity: Ident
 
   // An older edition's replies arrive first, so that a reload can tell whose are still on the way.
   if Live.is_behind(connection.socket) { delivery.wait_for(connection.socket) }
-  edition = Live.begin_request(connection.socket)
+  edition = Live.begin_request(connection.socket) else fail listener.EndReason.full
   message = decode_in_turn(bytes, edition.alumni.schema)
   if message.request is :unbind { return none }
   caller = answer(edit connection, message, edition.alumni, identity.caller_in(edition.value))
@@ -131,7 +128,7 @@ fn answer_from_current(edit connection: Connection, bytes: [u8], identity: Ident
 // So large ones share as much room as a small one on every connection would take.
 inline fn with_room_for<E>(size: Size, work: fn() -> Identity? fails E) -> Identity? {
   if size <= max_small_message_size { return work() }
-  room = max_connections() * max_small_message_size
+  room = Live.reader_limit() * max_small_message_size
   slots.run_when_free_by_size("large messages", size, room, 30s, max_per_tenant: room / 2, work)
     else fail listener.EndReason.full
 }

@@ -145,6 +145,23 @@ def check_slow_readers(process):
     assert cities(idle, LOOKUP) == (1, {"New"}, 0)
 
 
+def check_growth(process):
+    """The server began with ten members, so it admitted more connections than fit with 100,000."""
+    other = Client()
+    assert cities(other, LOOKUP) == (1, {"Few"}, 0)
+    assert reload(process, "Old") == OK
+    with contextlib.ExitStack() as hoarders:
+        for _ in range(700):
+            hoarder = hoarders.enter_context(socket.create_connection(("127.0.0.1", PORT), timeout=120))
+            with contextlib.suppress(ConnectionError):  # A full server turns it away.
+                hoarder.sendall(search(HAS_CITY))
+        time.sleep(1)
+        assert Client().ask(LOOKUP) == (0, 51)
+        assert reload(process, "New") == OK
+        assert cities(other, LOOKUP) == (1, {"New"}, 0)
+    wait_until(lambda: Client().ask(LOOKUP) == (1, 0))
+
+
 def check_too_large_a_file(process):
     client = Client()
     assert reload(process, "Old").startswith("refused: ")
@@ -162,5 +179,8 @@ with server(STET_MEMORY=MEMORY) as process:
     check_twenty_reloads(process)
     check_slow_readers(process)
     check_signals_during_a_reload(process)
+with server(STET_MEMORY=MEMORY) as process:
+    check_growth(process)
+put_in_place("few")
 with server(runs_out_of_memory=True, STET_MEMORY="120M") as process:
     check_too_large_a_file(process)
