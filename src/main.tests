@@ -397,6 +397,28 @@ test "answers match the model, and are the same bytes whatever the hidden values
   })
 }
 
+// Every person has the same password in both worlds, but may have another name or place.
+test "after a reload, answers match the model of the new file" (
+  first: World,
+  second: World,
+  person: Person,
+  visits: [Visit; 2],
+) with scenarios {
+  sim.fast_hashes()
+  hashes = model.passwords().map(password => account.hash(password))
+  with_file(first.file(hashes), () => {
+    signing_in = Visit { ..visits[0], bind: :right(person) }
+    expect send("a", first.encode(signing_in)) == first.answer(signing_in, person)
+    expect reload_with(second.file(hashes)) == "reload 1: ok, entries: 5"
+
+    staying = Visit { ..visits[0], bind: :skipped }
+    caller = first.caller_after_reload(second, person)
+    expect send("a", second.encode(staying)) == second.answer(staying, caller)
+    expect send("a", second.encode(visits[1]))
+      == second.answer(visits[1], visits[1].bind.caller_after(caller))
+  })
+}
+
 test "hash-password wants one line with a good password" with scenarios {
   scenarios.run(main, autostart: false, () => {
     expect scenarios.run_command("hash-password", "a long password\n").exit_code == 0
@@ -903,5 +925,55 @@ test "a slow reader that leaves doesn't hold up the next reload" with scenarios 
     close("slow")
     expect reload_with(file) == "reload 2: ok, entries: 301"
     expect checkpoint().at - since.at < 1000
+  })
+}
+
+test "a bind that's under way as its password is replaced leaves the connection anonymous"
+    with scenarios {
+  file = file_of_members(300).replace(`"cn": "public"`, `"cn": "public", "objectClass": "members"`)
+  is_put_back = each(false, true)
+  with_file(file, () => {
+    // After a flood, binds wait in line.
+    _ = try_password("guesser", "a guess", 1, 220)
+    for at in 0..20 {
+      _ = write_bytes("guesser-{at}", bind(member_name(221 + at), "a guess"), 0s)
+    }
+
+    send_only("member", bind(member_name(300), "a long password"))
+    expect reload_with(with_new_password(file, 300)) == "reload 1: ok, entries: 301"
+    expect write_bytes("member", [], 10ms).bytes().is_empty()
+    if is_put_back { expect reload_with(file) == "reload 2: ok, entries: 301" }
+    expect describe(write_bytes("member", [], 10s).bytes()) == ["bind 0"]
+    expect send("member", search(present("objectClass"), base: "dc=example")) == ["search 0"]
+  })
+}
+
+test "callers who act during a reload get one file's answer, and never each other's"
+    with scenarios {
+  file = example_file()
+  changed = with_entries(with_new_password(file, 3), [0, 1, 4, 2, 3]).replace("London", "Oslo")
+  members = ["ada", "ben", "cleo"]
+  before: List<List<Text>> = [
+    ["uid=ada city=London", "uid=ben city=Zürich", "search 0"],
+    ["uid=ada city=London", "uid=ben city=Zürich", "search 0"],
+    ["uid=ada city=London", "uid=ben city=Zürich", "uid=cleo city=London", "search 0"],
+  ]
+  after: List<List<Text>> = [
+    ["uid=ada city=Oslo", "uid=ben city=Zürich", "search 0"],
+    ["uid=ada city=Oslo", "search 0"],
+    ["uid=cleo city=Oslo", "uid=ada city=Oslo", "uid=ben city=Zürich", "search 0"],
+  ]
+  request = search(present("city"), ["city"])
+  with_file(file, () => {
+    for uid in members { expect send(uid, sign_in_as(uid)) == ["bind 0"] }
+    (line, answers) = simulate(only: [], () => {
+      tasks.all(() => reload_with(changed), () => tasks.map(members, uid => send(uid, request)))
+    })
+
+    expect line == "reload 1: ok, entries: 5"
+    for at, uid in members {
+      expect answers[at] == before[at] or answers[at] == after[at]
+      expect send(uid, request) == after[at]
+    }
   })
 }

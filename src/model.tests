@@ -231,6 +231,11 @@ pub fn Bind.caller_after(self, before: Person?) -> Person? {
   }
 }
 
+// Each person has a hash of their own, so they stay signed in just if their name is the same.
+pub fn World.caller_after_reload(self, next: World, person: Person) -> Person? {
+  if next.name(person) == @name(person) { person } else { none }
+}
+
 // Returns none if they're hidden.
 fn World.values(self, person: Person, topic: Topic, caller: Person?) -> List<Text>? {
   if @is_hidden(person, topic, caller) { return none }
