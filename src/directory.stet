@@ -71,6 +71,9 @@ pub fn Directory.password_hash(self, id: EntryId) -> Text? {
 pub fn Directory.same_member_in(self, other: Directory, id: EntryId) -> EntryId? {
   require id < @entries.size
 
+  claim if result is some(found) { found < other.entries.size }
+  claim every at in 0..other.entries.size { (result == at) == is_same_member(self, id, other, at) }
+
   other_id = try other.find(@entries[id].name)
   if @password_hashes.get(id) == other.password_hashes.get(other_id) { other_id } else { none }
 }
@@ -78,6 +81,13 @@ pub fn Directory.same_member_in(self, other: Directory, id: EntryId) -> EntryId?
 // This is for claims, since package.stet only lets sign_in read a hash.
 pub spec fn stored_hash(directory: Directory, id: Int) -> Text? {
   directory.password_hashes.get(id)
+}
+
+// The two entries have the same name and the same hash.
+pub spec fn is_same_member(a: Directory, a_id: Int, b: Directory, b_id: Int) -> Bool {
+  a.entries.get(a_id) is some(entry)
+    and b.entries.get(b_id)?.name == entry.name
+    and stored_hash(a, a_id) == stored_hash(b, b_id)
 }
 
 // The two have the same schema, entries and privacy choices. Their values are the same wherever the

@@ -12,10 +12,14 @@ pub type Edition {
   claim every since in @password_since { since <= @number }
 
 pub fn Edition.first(take alumni: Directory) -> Edition {
+  claim identical(result.alumni, alumni)
+
   Edition { number: 0, password_since: List.filled(alumni.entries.size, 0), alumni }
 }
 
 pub fn Edition.followed_by(self, take alumni: Directory) -> Edition {
+  claim result.number == @number + 1 and identical(result.alumni, alumni)
+
   number = @number + 1
   password_since = List.filled_by(alumni.entries.size, id => {
     if alumni.same_member_in(@alumni, id) is some(was) { @password_since[was] } else { number }

@@ -41,12 +41,17 @@ fn State.current(self) -> Frozen<Edition> { @edition }
 fn State.reader_limit(self) -> Int { @max_readers }
 
 fn State.replace(edit self, take edition: Frozen<Edition>, max_readers: Int) {
+  claim identical(@edition, edition)
+
   @edition = edition
   @max_readers = max_readers
 }
 
 // Returns the edition to answer from, or none if there's no room for another reader.
 fn State.begin_request(edit self, socket: ConnId) -> Frozen<Edition>? {
+  claim identical(@edition, old @edition)
+  claim if result is some(edition) { identical(edition, @edition) }
+
   // The listener's limit can't be changed, so it's too high once the directory has grown.
   is_full = @max_readers < @listener_limit and @readers.size >= @max_readers
   if is_full and not @readers.has(socket.key()) { return none }

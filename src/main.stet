@@ -31,6 +31,9 @@ data CheckOptions {
 // Values are only read to answer a request, so no notice or log line has them.
 claim never uses privacy.Profile.values_for except [session.answer]
 
+// Only a reload changes what's served.
+claim never uses Live.replace except [reload.reload]
+
 // The exit code is 2 for a bad option, and 1 for any other failure.
 fn main() {
   match cli.read<Command>("alumni") {
@@ -41,6 +44,14 @@ fn main() {
 }
 
 fn serve(file: Path, address: net.Address) {
+  // The server begins with what the file loaded as.
+  claim before live.State.new(served, _) {
+    any directory_file.parse(text) returned loaded {
+      identical(served.alumni, loaded)
+        and any io.read(from, _) returned contents { from == file and contents == text }
+    }
+  }
+
   account.reserve_hash_memory()
 
   // A signal that arrives while the file is first read causes a reload.

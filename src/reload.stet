@@ -29,6 +29,21 @@ pub fn on_each_signal(file: Path, signals_handled: Int) {
 
 // The number makes each line different, so QuietLog never holds one back.
 fn reload(file: Path, number: Int) {
+  // A file is taken up just if it loads, and before the one line that says so.
+  claim before Live.replace(edition, _) {
+    last read_next returned loaded and identical(edition, loaded)
+  }
+
+  claim before read_next(from) { from == file }
+  claim Log.line.calls.size == 1
+  claim before Log.line(line) {
+    if last read_next returned loaded {
+      Live.replace called and line == "reload {number}: {directory_file.summary(loaded.alumni)}"
+    } else {
+      Live.replace never called
+    }
+  }
+
   next = read_next(file) catch reason { return Log.line("reload {number}: refused: {reason}") }
   Live.replace(next, session.options(next.alumni).effective_max_connections())
   Log.line("reload {number}: {directory_file.summary(next.alumni)}")
@@ -52,12 +67,29 @@ fn late_readers() -> List<live.Reader> {
 // Callers are answered meanwhile, and a file that's too large for the memory doesn't end the
 // server.
 fn read_next(file: Path) -> Frozen<Edition> {
+  // The new edition follows the current one, and is what the file's contents load as.
+  claim before load_after(previous, text) {
+    last Live.current returned current
+      and identical(previous, current)
+      and any io.read(from, _) returned contents { from == file and contents == text }
+  }
+
+  claim if succeeds {
+    any load_after(_, _) returned loaded { identical(result, loaded) }
+  }
+
   current = Live.current()
-  tasks.isolated(() => {
-    text = cores.without_blocking(() => io.read(file))
-    cores.compute(() => Frozen.of(current.followed_by(directory_file.parse(text))))
-      else fail ShuttingDown {}
-  })
+  tasks.isolated(() => load_after(current, cores.without_blocking(() => io.read(file))))
+}
+
+fn load_after(previous: Frozen<Edition>, text: [u8]) -> Frozen<Edition> {
+  claim if succeeds {
+    directory_file.parse(text) returns loaded
+      and identical(result.value, previous.followed_by(loaded))
+  }
+
+  cores.compute(() => Frozen.of(previous.followed_by(directory_file.parse(text))))
+    else fail ShuttingDown {}
 }
 
 data ShuttingDown {}

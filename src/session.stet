@@ -41,7 +41,7 @@ pub fn handle_connection(edit connection: Connection) {
 
   // A connection stays open until its replies have arrived, so that a reload can still stop them.
   answer_requests(edit connection) catch e {
-    if e is not listener.EndReason(:aborted) { delivery.wait_for(connection.socket) }
+    if e is not listener.EndReason(:aborted | :draining) { delivery.wait_for(connection.socket) }
     match e {
       listener.EndReason(reason) => fail reason
       // After a malformed message, nothing says where the next one begins.
@@ -113,6 +113,14 @@ fn answer_from_current(edit connection: Connection, bytes: [u8], identity: Ident
       and who == identity.caller_in(current.value)
       and request.decode(bytes, served.schema) returns decoded
       and identical(asked, decoded)
+  }
+
+  // Every request but an unbind is answered once, and leaves the connection as its answer did.
+  claim answer.calls.size <= 1
+  claim if succeeds and result is some(next) {
+    last Live.begin_request returned some(current)
+      and last answer returned caller
+      and next == sign_in.identity_of(caller, current.value)
   }
 
   // An older edition's replies arrive first, so that a reload can tell whose are still on the way.

@@ -4,7 +4,7 @@ import net
 import sha256
 import server/account
 import server/credentials
-import ./directory { Directory }
+import ./directory { Directory, is_same_member }
 import ./edition { Edition }
 import ./name { Name }
 import ./privacy { Caller }
@@ -68,6 +68,9 @@ pub type Identity = anonymous | member(Member)
 pub type Member { name: Name, edition: Int }
 
 pub fn identity_of(caller: Caller, edition: Edition) -> Identity {
+  // Until there's a reload, the connection is the same caller.
+  claim result.caller_in(edition) == caller and is_no_later_than(result, edition)
+
   id = caller.signed_in_as else return :anonymous
   :member(Member { name: edition.alumni.entries[id].name, edition: edition.number })
 }
@@ -81,4 +84,24 @@ pub fn Identity.caller_in(self, edition: Edition) -> Caller {
   }
 
   Caller.anonymous()
+}
+
+pub spec fn is_no_later_than(identity: Identity, edition: Edition) -> Bool {
+  if identity is :member(member) { member.edition <= edition.number }
+}
+
+// After a reload, a connection is a member just if it was one before, with that name and that hash.
+// So it never becomes someone else, and once it's anonymous no later file signs it in again.
+pub proof fn reloads_only_keep_unchanged_members(
+  identity: Identity,
+  edition: Edition,
+  alumni: Directory,
+  id: Size,
+) {
+  require is_no_later_than(identity, edition)
+
+  claim is_no_later_than(identity, edition.followed_by(alumni))
+  claim (identity.caller_in(edition.followed_by(alumni)).signed_in_as == id)
+    == (identity.caller_in(edition).signed_in_as is some(was)
+      and is_same_member(alumni, id, edition.alumni, was))
 }
