@@ -14,7 +14,7 @@ from pathlib import Path
 
 from harness import MEMBERS, PORT, TOP, Client, bind, element, equals, message, search, server, string, write_directory
 
-MEMORY = "1G"  # what README.md asks for
+MEMORY = "1500M"  # what README.md asks for
 OK = f"ok, entries: {MEMBERS + 1}"
 HAS_CITY = element(0x87, "city")
 LOOKUP = search(equals("uid", "m7"), attributes=string("city"))
@@ -150,11 +150,14 @@ def check_growth(process):
     other = Client()
     assert cities(other, LOOKUP) == (1, {"Few"}, 0)
     assert reload(process, "Old") == OK
+
+    # This is the most that a small message was found to hold, while its result goes unread.
+    request = search(element(0xA1, HAS_CITY + equals("cn", "\ufdfa" * 1300)))
     with contextlib.ExitStack() as hoarders:
         for _ in range(700):
             hoarder = hoarders.enter_context(socket.create_connection(("127.0.0.1", PORT), timeout=120))
             with contextlib.suppress(ConnectionError):  # A full server turns it away.
-                hoarder.sendall(search(HAS_CITY))
+                hoarder.sendall(request)
         time.sleep(1)
         assert Client().ask(LOOKUP) == (0, 51)
         assert reload(process, "New") == OK
