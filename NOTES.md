@@ -39,5 +39,7 @@
 - Messages over 4 KiB share a limited amount of memory, of which one address may hold half. One that has waited 30 s for room gets a notice that the server is busy, and its connection is closed.
 - A connection stays signed in only while every file that's taken up has an entry of that name with the same `password_hash`. After that it's anonymous until it binds again, even if its bind was under way at the reload.
 - A request is under way from when the server starts to answer it until the client's machine has received all of its replies. If one from the old file still is 10 s after the ok line, its connection is reset. The next reload waits for that.
+- A connection that's ending stays open until the client's machine has received its replies, and is reset if it takes none for 60 s.
+- A SIGHUP while the server is starting causes a reload once it's listening.
 - If a reload makes the directory larger, the server admits fewer connections from then on, and turns a new one away at its first request. Those that it has answered stay. It never admits more than at the start.
 - A file that doesn't fit in memory beside the one in use is refused.

@@ -18,7 +18,7 @@ A search has no time limit, so heavy searches can keep every core busy.
 The log goes to standard error. While the server runs, any one line is written at once and then at most once a minute, and never holds back a different line. Only the runtime's own reports, such as that of a panic, bypass this.
 
 ## The directory file
-The file is JSON, and is read once, at the start. example/alumni.json is a whole one.
+The file is JSON, and is read at the start and on each SIGHUP. example/alumni.json is a whole one.
 
     {
       "attributes": {"dc": "public", "uid": "public", "cn": "public", "city": "members"},
@@ -46,6 +46,25 @@ The first `attributes` declares every attribute, with its level for those who ha
 - An entry that has a `password_hash` can sign in, by its name. To make one: `echo 'a long password' | tmp/main hash-password`
 - The server won't start if the file has an undeclared attribute, an unknown field, a repeated choice, an entry that lacks a value in its name, or a `password_hash` that isn't in the form that `hash-password` prints.
 
+## Changing the file
+Check the new file, rename it into place, signal the server, and look for the line. Here the server's standard error goes to alumni.log:
+
+    tmp/main check --directory alumni.new.json &&
+      mv alumni.new.json alumni.json &&
+      kill -HUP "$server_pid"
+    tail -f alumni.log | grep '^reload'
+
+`check` prints `ok, entries: 5` and exits with 0, or gives the server's reason for refusing the file and exits with 1. Each reload ends with one line, which is never held back:
+
+    reload 1: ok, entries: 5
+    reload 2: refused: the entry "uid=ada,dc=example" needs public, members or private as its level for city
+
+- **Nothing is withdrawn until the line says ok.** Every request that's sent after that is answered from the new file. After a refusal, the server carries on with its last good one.
+- Connections stay open, and are answered meanwhile. One that's still getting an answer from the old file 10 s after the line is closed, and the next reload waits for that.
+- A member stays signed in if the new file has their name with the same `password_hash`. Otherwise their connection is anonymous until it binds again.
+
+**For 100,000 members, give the server at least 1.5 GB.** It takes about 230 MB at the start, and 400 to 500 MB once it has reloaded, since a reload holds two directories. The rest lets a reload fit while the server is full of clients that don't read. With less, a good file may be refused for lack of memory, which `check` can't foresee. The server admits about 300 connections for each GB of its limit, which is `STET_MEMORY`, or else the container's or the machine's memory.
+
 ## What it supports
 It has anonymous and simple binds, compare, the root entry, and search with all three scopes, size limits and a choice of attributes. Filters can use equality, substrings, presence, and, or and not. Values are text, and match without regard to case or extra spaces.
 
@@ -62,19 +81,22 @@ The proofs are about calls that return, so they say nothing of running out of me
 
 | Rule | Proved | Only tested |
 |-|-|-|
-| Nobody learns what I've hidden | If two files load, and differ only in values hidden from a caller, that caller is sent the same bytes in reply to any request but a bind. That includes counts, size limit errors, refusals and missing names. The exceptions are that a search with over 20 parts may be turned away as busy, and that a connection may end early, as when the server is full. The function that reads values is only called to answer a request, and never to answer a bind | That such a twin of a good file loads too, and that a bind's reply and a notice of disconnection don't depend on hidden values |
+| Nobody learns what I've hidden | If two files load, and differ only in values hidden from a caller, that caller is sent the same bytes in reply to any request but a bind. That includes counts, size limit errors, refusals and missing names. The exceptions are that a search with over 20 parts may be turned away as busy, and that a connection may end early, as when the server is full or after a reload. The function that reads values is only called to answer a request, and never to answer a bind | That such a twin of a good file loads too, and that a bind's reply and a notice of disconnection don't depend on hidden values |
 | My choices are obeyed | If a file loads, each attribute has the level that its member chose, or else the file's default. No choice is dropped, and no attribute in the entry's name is hidden. A private attribute can be read by just its own member, one for members by just those who have signed in, and a public one by anyone | That a good file loads, that a doubtful one is refused, and finding the attributes in a name |
 | Nobody can tell whether I filled it in | Any test on a hidden attribute is undefined, whether or not a value is stored, and so is its negation. And, or and not follow the RFC's three-valued rules | |
 | A search finds what I asked for | Once it's decoded, a search finds exactly the entries in scope whose filter is true, and reports the size limit exactly when there are more. Each comes with the file's values for the attributes that were asked for and may be seen, and no others. A compare gives its filter's answer. Scopes, and when a value passes a test, are stated apart from the code | That requests are decoded and replies encoded as the RFC says, splitting a name into its parts, folding case and spaces in values and pieces, the root's values, and which name is given as nearest to a missing one |
 | Anyone can find me by the value in my name | If a file loads, an equality search of the whole tree with no size limit, for any value in the first component of an entry's name, finds that entry for every caller, once the search is decoded | Decoding the search, reading those values from the name, and that a file which has them loads |
-| Only my password makes someone me | A connection begins as anonymous, and only a bind changes that. It makes the caller the member that it named, exactly when the check of the password that it sent passes against the hash that the file gives that member. Any other bind leaves the caller anonymous. The reply reports a success only if the check passed or the bind was anonymous | That a bind which is refused as it's decoded, such as one for LDAPv2, is recognized as a bind and gets an error, and the limits on guessing |
+| Only my password makes someone me | A connection begins as anonymous, and only a bind makes it a member. It makes the caller the member that it named, exactly when the check of the password that it sent passes against the hash that the file gives that member. Any other bind leaves the caller anonymous. The reply reports a success only if the check passed or the bind was anonymous | That a bind which is refused as it's decoded, such as one for LDAPv2, is recognized as a bind and gets an error, and the limits on guessing |
+| What I've withdrawn isn't shown after an ok | A reload takes up just what its file loads as, and does so before it logs its line. Each request is decoded and answered from one file, which it asks for after it has been read | That it's then handed the latest file, that each SIGHUP leads to a reload, that a slow reader is cut off after 10 s, and that memory doesn't grow |
+| A reload never makes me someone else | After a reload, a connection is a member exactly if it was one before, and the new file has that name with the same hash. So once it's anonymous, no later file signs it in | That each reload builds on the one before, that a bind under way is covered, that a replaced password stops working, and that counts of wrong passwords stay with their names |
+| A refused file changes nothing | Only a reload replaces what's served, and not if its file fails to load. A reload that returns has logged exactly one line | That the reason is the same at the start, in a reload and in a check, and has no hash or stored value |
 | No caller can change the directory | The compiler ensures it: a connection can only read the directory, and package.stet lets the program neither write a file nor connect anywhere | The result code that a write gets |
 | A malformed message disturbs nobody else | Decoding a message never panics, apart from running out of stack, which the limit on a filter's depth is there to prevent | That only its own connection ends, and that others are answered meanwhile |
 | Wrong passwords can't flood the log | The function that decides holds a line back exactly when it let that same line through less than a minute before | That the server's lines all go through it, and that those it lets through are written |
 
 package.stet also lets only the sign-in module read a hash or make a caller a member. The form of each `password_hash` is checked as the file is read.
 
-One test runs the whole server on generated trees, with searches, compares and changes of caller on one connection. It compares the answers with a plain model's, and then requires the same bytes once the hidden values are changed. The scripts in test/ try OpenLDAP's client library with real hashes, and the largest requests on 100,000 members, from clients that send them in bursts, read nothing or leave. At that size the server takes about 230 MB, and a simple search about 3 ms. Give it at least 400 MB. It admits about 300 connections for each GB of its limit, which is `STET_MEMORY`, or else the container's or the machine's memory.
+One test runs the whole server on generated trees, with searches, compares and changes of caller on one connection. It compares the answers with a plain model's, and then requires the same bytes once the hidden values are changed. Another compares them across a reload. The scripts in test/ try OpenLDAP's client library with real hashes, and the largest requests on 100,000 members, from clients that send them in bursts, read nothing or leave. They also reload that many members while clients search or read slowly. At that size a simple search takes about 3 ms, and a reload about half a second.
 
 Response times aren't checked, though a search never reads a value that's hidden from its caller.
 
@@ -88,4 +110,5 @@ Response times aren't checked, though a search never reads a value that's hidden
 | ber, request, request_filter, response | read and write messages |
 | replies | says which bytes answer a request, and proves that they ignore hidden values, from the lemmas in directory_file_secrecy and search_secrecy |
 | main, session, sign_in | start the server, and serve a connection |
+| reload, edition, live, delivery | take up a changed file, keep track of who's being answered from which, and tell when their replies have arrived |
 | quiet_log | keeps repeated lines out of the log |
