@@ -1,7 +1,11 @@
 # Notes
 
+## Open questions
+- **Which failure wins if a critical sort can't be done and the search is wrong too,** as when its base is missing? For now the search's own does, with no response control.
+- **May a file still declare its own `supportedControl`?** One that does used to load. For now it's refused, as one that declares `supportedLDAPVersion` is.
+
 ## Rules that must always hold
-1. **Nobody learns what I've hidden.** My choice in the file decides who sees an attribute. Two directories that differ only in values hidden from a caller give that caller identical answers, including result counts and size limit errors.
+1. **Nobody learns what I've hidden.** My choice in the file decides who sees an attribute. Two directories that differ only in values hidden from a caller give that caller identical answers, including their order, result counts and size limit errors.
 2. **Nobody can even tell whether I filled it in.** A test on an attribute that's hidden from the caller is undefined, whether or not a value is stored, and so is its negation.
 3. **A search finds the people that I asked for.** It returns exactly the entries in scope whose filter is true, and says so when the size limit left some out.
 4. **I see my own hidden details, and only my password makes someone me.** After a failed sign-in, a connection is anonymous.
@@ -14,10 +18,12 @@
 11. **A refused file changes no answer and no sign-in.**
 12. **The reason for refusing a file never has a hash, or a stored value other than in an entry's name.**
 13. **Memory doesn't grow with the number of reloads,** whatever clients do.
+14. **Without a size limit, sorting changes only the order of the entries that I get.**
+15. **With a size limit, I get the start of the whole sorted list,** and I'm told if there were more.
 
 ## Other rules that a user would notice
 - Only values are secret. A caller may be able to tell that an attribute is hidden, as `(|(city=*)(!(city=*)))` finds just those who show it.
-- Entries come back in the file's order, and attributes in the order that they're declared. A hidden attribute is left out just as an empty one is.
+- Unless they're sorted, entries come back in the file's order, and attributes in the order that they're declared. A hidden attribute is left out just as an empty one is.
 - The server has no size limit of its own on results.
 - A test on an undeclared attribute, or with a value that isn't UTF-8, is undefined. An approximate match is equality. An empty and is true, and an empty or is false.
 - Accents count in a match, so "Zurich" doesn't find "Zürich", nor "Istanbul" "İstanbul".
@@ -29,7 +35,11 @@
 - After five wrong passwords for a member's name, binds to it from that address get busy, apart from one every 1.5 s, and later every 30 s. A reload neither resets that count nor moves it to someone else.
 - A hash that has the right form but a mistyped character still loads, and matches no password.
 - hash-password refuses a password that's common or under 8 characters, and ignores a byte-order mark before it.
-- A critical control gets unavailableCriticalExtension, and any other is ignored.
+- Apart from a sort control on a search, a critical control gets unavailableCriticalExtension, with no response control, and any other is ignored.
+- A sort places an entry whose attribute is hidden from the caller just as it does one with no value. An empty value is a value, and the least of all.
+- The root's operational attributes aren't declared, so a sort by one gets noSuchAttribute.
+- A sort control's value is unreadable if it's missing, or has anything in it or after it that RFC 2891 doesn't give. That doesn't end the connection.
+- Two sort controls are critical if either one is.
 - A filter may have 1,000 parts, nested 100 deep. A larger one gets adminLimitExceeded.
 - A message that's malformed or over 256 KiB gets a notice of disconnection, and its connection is closed.
 - A connection is closed after 60 s of silence, or if a message takes over 30 s to arrive.
