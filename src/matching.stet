@@ -6,6 +6,10 @@ import unicode
 // that the pieces "a " and " b" can both be found in "a b".
 pub fn key(value: Str) -> Text { " {spaced_words(fold(value))} " }
 
+// These bytes compare as the folded values' code points do. The key's last space is left out, since
+// it would put a value after a longer one that goes on with a control character.
+pub fn sort_form(key: [u8]) -> [u8] { key.strip_suffix(" ") else key }
+
 fn fold(text: Str) -> Text {
   if text.is_ascii() { return text.lower_ascii() }
   var kept = ""

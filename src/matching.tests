@@ -45,3 +45,36 @@ test "patterns agree with a search that backtracks" (left: [Token], right: [Toke
   stars = tokens.map(token => if token is :letter(letter) { letter.name } else { "*" }).join("")
   expect finds(stars, letters.map(letter => letter.name).join("")) == fits(tokens, letters)
 }
+
+fn sorts_before(a: Str, b: Str) -> Bool { sort_form(key(a)) < sort_form(key(b)) }
+
+test "values sort by code point, without regard to case or extra spaces" {
+  ascending = [
+    "",
+    "10",
+    "9",
+    "a",
+    "a\u{1}",
+    " A  b",
+    "a!",
+    "AB",
+    "Zoe",
+    "E\u{301}mile",
+    "\u{e000}",
+    "😀",
+  ]
+  for i, a in ascending {
+    for j, b in ascending { expect sorts_before(a, b) == (i < j) }
+  }
+}
+
+test "any two values sort as the code points of their folded words do" (
+  start: Text,
+  a: Text,
+  b: Text,
+) {
+  [left, right] = [start + a, start + b].map(
+    value => unicode.words(fold(value)).join(" ").char_list()
+  ) else panic("there are two")
+  expect sorts_before(start + a, start + b) == (left < right)
+}

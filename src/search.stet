@@ -6,6 +6,7 @@ import ./filter { Filter, truth }
 import ./name { Name, is_at_or_below, is_child, is_root }
 import ./privacy { AttributeId, Caller, EntryId, Profile, is_shown, stored_values }
 import ./schema { Schema }
+import ./sorting { SortKey }
 
 pub type Scope = base | children | subtree
 
@@ -16,6 +17,7 @@ pub data Search {
   size_limit: Size?,
   attributes: List<AttributeId>,  // the ones to return
   omits_values: Bool,
+  sort_key: SortKey? = none,
 }
 
 pub data Matches { ids: List<EntryId>, exceeds_limit: Bool }
@@ -55,8 +57,20 @@ spec fn matches_among(count: Int, search: Search, directory: Directory, caller: 
   }
 }
 
-// Returns the entries in the file's order, or none if the base isn't in the directory.
+// Returns the entries in the order to send them, or none if the base isn't in the directory.
 pub fn Search.find(self, directory: Directory, caller: Caller) -> Matches? {
+  key = @sort_key else return @find_unsorted(@size_limit, directory, caller)
+  unsorted = try @find_unsorted(none, directory, caller)
+  ids = key.arrange(unsorted.ids, directory, caller)
+  if @size_limit is some(limit) and ids.size > limit {
+    Matches { ids: ids[..limit], exceeds_limit: true }
+  } else {
+    Matches { ids, exceeds_limit: false }
+  }
+}
+
+// Returns the first entries in the file's order.
+fn Search.find_unsorted(self, size_limit: Size?, directory: Directory, caller: Caller) -> Matches? {
   claim (result is none) == (directory.find(@base) is none)
   claim if result is some(found) {
     every id in found.ids { id < directory.entries.size }
@@ -64,7 +78,7 @@ pub fn Search.find(self, directory: Directory, caller: Caller) -> Matches? {
 
   claim if result is some(found) {
     all = matches_among(directory.entries.size, self, directory, caller)
-    if @size_limit is some(limit) and all.size > limit {
+    if size_limit is some(limit) and all.size > limit {
       found.exceeds_limit and found.ids == all[..limit]
     } else {
       not found.exceeds_limit and found.ids == all
@@ -78,13 +92,13 @@ pub fn Search.find(self, directory: Directory, caller: Caller) -> Matches? {
   proof no_matches_between(end, directory.entries.size, self, directory, caller)
   for id in start..end {
     invariant ids == matches_among(id, self, directory, caller)
-    invariant if @size_limit is some(limit) { ids.size <= limit }
+    invariant if size_limit is some(limit) { ids.size <= limit }
 
     proof matches_only_grow(id + 1, directory.entries.size, self, directory, caller)
 
     entry = directory.entries[id]
     if @covers(entry.name) and @filter.evaluate(entry.profile, caller) is :yes {
-      if ids.size == @size_limit { return Matches { ids, exceeds_limit: true } }
+      if ids.size == size_limit { return Matches { ids, exceeds_limit: true } }
       ids.push(id)
     }
   }

@@ -74,3 +74,27 @@ test "hidden and empty attributes are left out alike, with or without values" {
     ShownAttribute { name: "city", values: if omits_values { [] } else { ["London"] } },
   ]
 }
+
+fn members_by(attribute: Str, is_reversed: Bool = false) -> Search {
+  sort_key = SortKey { attribute: id_of(attribute), is_reversed }
+  Search { ..everything_in(people, :children), sort_key }
+}
+
+test "a sort keeps ties in the file's order, in either direction" {
+  expect found(members_by("graduationYear")) == "ada ben cleo"
+  expect found(members_by("graduationYear", is_reversed: true)) == "cleo ada ben"
+}
+
+test "the size limit applies after sorting" {
+  backward = members_by("cn", is_reversed: true)
+  expect found(Search { ..backward, size_limit: 2 }) == "cleo ben …"
+  expect found(Search { ..backward, size_limit: 3 }) == "cleo ben ada"
+}
+
+test "a hidden value is placed as no value is" {
+  // Ada shows London to anyone, Ben shows Zürich to members, and Cleo keeps London private.
+  expect found(members_by("city", is_reversed: true)) == "ben cleo ada"
+  expect found(members_by("city"), member("ben")) == "ada ben cleo"
+  expect found(members_by("city", is_reversed: true), member("ben")) == "cleo ben ada"
+  expect found(members_by("city"), member("cleo")) == "ada cleo ben"
+}
