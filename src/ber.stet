@@ -65,8 +65,8 @@ pub fn Reader.string(edit self) -> [u8] fails Malformed { @contents(string_tag) 
 
 pub fn Reader.sequence(edit self) -> Reader fails Malformed { Reader(@contents(sequence_tag)) }
 
-pub fn Reader.boolean(edit self) -> Bool fails Malformed {
-  [byte] = @contents(boolean_tag) else fail Malformed {}
+pub fn Reader.boolean(edit self, tag: u8 = boolean_tag) -> Bool fails Malformed {
+  [byte] = @contents(tag) else fail Malformed {}
   byte != 0
 }
 

@@ -65,11 +65,29 @@ pub fn like(attribute: Str, pattern: Str) -> List<u8> {
   ber.element(0xa4, ber.string(attribute) + ber.sequence(encoded))
 }
 
+pub fn with_controls(request: [u8], controls: [u8]) -> List<u8> {
+  var reader = Reader(request)
+  ber.sequence(concat([reader.contents(0x30), ber.element(0xa0, controls)]))
+}
+
 // Adds the control that asks for results in pages.
 pub fn with_control(request: [u8], is_critical: Bool) -> List<u8> {
-  var reader = Reader(request)
-  control = ber.sequence(ber.string("1.2.840.113556.1.4.319") + boolean(is_critical))
-  ber.sequence(concat([reader.contents(0x30), ber.element(0xa0, control)]))
+  with_controls(request, control("1.2.840.113556.1.4.319", is_critical))
+}
+
+pub fn control(oid: Str, is_critical: Bool, encoded_value: [u8] = []) -> List<u8> {
+  ber.sequence(ber.string(oid) + boolean(is_critical) + encoded_value)
+}
+
+pub const sort_oid = "1.2.840.113556.1.4.473"
+
+pub fn sort_key(attribute: Str, is_reversed: Bool = false) -> List<u8> {
+  direction: List<u8> = if is_reversed { [0x81, 1, 0xff] } else { [] }
+  ber.sequence(ber.string(attribute) + direction)
+}
+
+pub fn sort_control(keys: [u8], is_critical: Bool = true) -> List<u8> {
+  control(sort_oid, is_critical, ber.string(ber.sequence(keys)))
 }
 
 fn boolean(value: Bool) -> List<u8> {
@@ -77,23 +95,36 @@ fn boolean(value: Bool) -> List<u8> {
 }
 
 // Describes each response in a line, such as "bind 0" for a bind that succeeded, or "uid=ada
-// city=London" for an entry in `people`.
+// city=London" for an entry in `people`. A sort result is added to its line, as in "search 0 sort
+// 16".
 pub fn describe(bytes: [u8]) -> List<Text> {
   var messages = Reader(bytes), lines = List<Text>()
   while not messages.is_at_end() {
     var envelope = messages.sequence()
     id = envelope.integer()
     body = envelope.element()
-    lines.push(
-      if body.tag == 0x64 {
-        describe_entry(body.contents)
-      } else {
-        describe_result(if id == 0 { "notice" } else { kind_of(body.tag) }, body.contents)
-      }
-    )
+    var line = if body.tag == 0x64 {
+      describe_entry(body.contents)
+    } else {
+      describe_result(if id == 0 { "notice" } else { kind_of(body.tag) }, body.contents)
+    }
+
+    if not envelope.is_at_end() { line.add(" sort {sort_result(envelope.contents(0xa0))}") }
+    lines.push(line)
   }
 
   lines
+}
+
+// There has to be just the one control, with just a sort result.
+fn sort_result(controls: [u8]) -> u8 {
+  code = controls.last() else panic("the list of controls is empty")
+  value = ber.string([0x30, 3, 0x0a, 1, code])
+  if controls != ber.sequence(ber.string("1.2.840.113556.1.4.474") + value) {
+    panic("it isn't a sort result")
+  }
+
+  code
 }
 
 fn describe_result(kind: Str, bytes: [u8]) -> Text {

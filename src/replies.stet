@@ -5,7 +5,7 @@ import ./directory { Directory, look_alike }
 import ./directory_file { files_look_alike }
 import ./privacy { Caller }
 import ./request { Message }
-import ./response { Outcome }
+import ./response { Code, Outcome }
 import ./search { Search }
 
 // Returns reply number `n`, counting from 0, or none if there are no more. A bind's reply isn't
@@ -26,6 +26,11 @@ pub spec fn search_reply(
   alumni: Directory,
   caller: Caller,
 ) -> [u8]? {
+  if asked.fails_for_its_sort(alumni) {
+    refusal = response.search_done(id, :unavailable_critical_extension, asked.sort)
+    return if n == 0 { refusal } else { none }
+  }
+
   matches = asked.find(alumni, caller) else {
     outcome = Outcome { code: :no_such_object, matched_name: alumni.nearest_above(asked.base) }
     return if n == 0 { response.done(id, :search, outcome) } else { none }
@@ -35,8 +40,8 @@ pub spec fn search_reply(
     return response.entry(id, asked.show(entry, alumni, caller))
   }
 
-  outcome = Outcome { code: if matches.exceeds_limit { :size_limit_exceeded } else { :success } }
-  if n == matches.ids.size { response.done(id, :search, outcome) } else { none }
+  code: Code = if matches.exceeds_limit { :size_limit_exceeded } else { :success }
+  if n == matches.ids.size { response.search_done(id, code, asked.sort) } else { none }
 }
 
 // Whatever bytes a caller sends, two files that differ only in what's hidden from them give the

@@ -1,5 +1,5 @@
 // Decodes the messages that clients send (RFC 4511, section 4).
-part request_filter
+part request_controls, request_filter
 
 import ./ber { Malformed, Reader }
 import ./compare { Compare }
@@ -10,6 +10,7 @@ import ./privacy { AttributeId }
 import ./response { Code, Operation, Outcome }
 import ./schema { Schema }
 import ./search { Scope, Search }
+import ./sorting { Sort, SortKey }
 
 const unbind_tag: u8 = 0x42
 const abandon_tag: u8 = 0x50
@@ -41,7 +42,8 @@ pub fn decode(bytes: [u8], schema: Schema) -> Message fails Malformed {
   id = fields.integer()
   if id <= 0 { fail Malformed {} }  // 0 is kept for the server's notices.
   body = fields.element()
-  is_critical = fields.next_is(controls_tag) and any_is_critical(fields.element().contents)
+  controls =
+    decode_controls(if fields.next_is(controls_tag) { fields.element().contents } else { [] })
   fields.finish()
 
   if body.tag == unbind_tag { return Message { id, request: :unbind } }
@@ -49,38 +51,26 @@ pub fn decode(bytes: [u8], schema: Schema) -> Message fails Malformed {
   operation = Operation.all.first_where(known => known.request_tag == body.tag)
     else fail Malformed {}
 
-  request = decode_request(operation, body.contents, is_critical, schema) catch Refusal(refusal) {
+  request = decode_request(operation, body.contents, controls, schema) catch Refusal(refusal) {
     :refused(operation, Outcome { code: refusal.code, message: refusal.message })
   }
 
   Message { id, request }
 }
 
-fn any_is_critical(bytes: [u8]) -> Bool fails Malformed {
-  var controls = Reader(bytes), is_critical = false
-  while not controls.is_at_end() {
-    var fields = controls.sequence()
-    _ = fields.string()  // Which control it is doesn't matter, since none is supported.
-    if fields.next_is(ber.boolean_tag) and fields.boolean() { is_critical = true }
-    fields.finish()
-  }
-
-  is_critical
-}
-
 fn decode_request(
   operation: Operation,
   bytes: [u8],
-  has_critical_control: Bool,
+  controls: [Control],
   schema: Schema,
 ) -> Request {
-  if has_critical_control {
+  if controls.any(control => control.is_critical and not control.is_supported_on(operation)) {
     fail Refusal { code: :unavailable_critical_extension, message: "controls aren't supported" }
   }
 
   match operation {
     :bind => :bind(decode_bind(bytes))
-    :search => :search(decode_search(bytes, schema))
+    :search => :search(decode_search(bytes, controls, schema))
     :compare => :compare(decode_compare(bytes, schema))
     :modify | :add | :delete | :rename => {
       fail Refusal { code: :unwilling_to_perform, message: "the directory is read-only" }
@@ -109,7 +99,7 @@ fn decode_bind(bytes: [u8]) -> Bind {
   Bind { name: decode_name(name), password: credentials.contents }
 }
 
-fn decode_search(bytes: [u8], schema: Schema) -> Search {
+fn decode_search(bytes: [u8], controls: [Control], schema: Schema) -> Search {
   var fields = Reader(bytes)
   base = fields.string()
   scope_number = fields.integer(ber.enumerated_tag)
@@ -133,6 +123,7 @@ fn decode_search(bytes: [u8], schema: Schema) -> Search {
     size_limit: if size_limit == 0 { none } else { size_limit },
     attributes,
     omits_values,
+    sort: decode_sort(controls, schema),
   }
 }
 

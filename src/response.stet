@@ -1,6 +1,7 @@
 // Encodes the messages that the server sends (RFC 4511, section 4).
 import ./ber
 import ./search { ShownEntry }
+import ./sorting { Sort }
 
 pub table Code                   | number: i32 {
   success                        | 0
@@ -11,6 +12,7 @@ pub table Code                   | number: i32 {
   auth_method_not_supported      | 7
   admin_limit_exceeded           | 11
   unavailable_critical_extension | 12
+  no_such_attribute              | 16
   undefined_attribute_type       | 17
   no_such_object                 | 32
   invalid_dn_syntax              | 34
@@ -37,11 +39,13 @@ pub table Operation | request_tag: u8 | response_tag: u8 {
 pub data Outcome { code: Code, message: Text = "", matched_name: Text = "" }
 
 const entry_tag: u8 = 0x64
+const controls_tag: u8 = 0xa0
 const response_name_tag: u8 = 0x8a
 const notice_of_disconnection = "1.3.6.1.4.1.1466.20036"
+const sort_response_control = "1.2.840.113556.1.4.474"
 
-fn envelope(id: i32, tag: u8, fields: [u8]) -> List<u8> {
-  ber.sequence(ber.integer(id) + ber.element(tag, fields))
+fn envelope(id: i32, tag: u8, fields: [u8], controls: [u8] = []) -> List<u8> {
+  ber.sequence(ber.integer(id) + ber.element(tag, fields) + controls)
 }
 
 fn Outcome.fields(self) -> List<u8> {
@@ -51,6 +55,22 @@ fn Outcome.fields(self) -> List<u8> {
 // The last response to a request.
 pub fn done(id: i32, operation: Operation, outcome: Outcome) -> List<u8> {
   envelope(id, operation.response_tag, outcome.fields())
+}
+
+// The last response to a search that found its base. It says how any sort went (RFC 2891).
+pub fn search_done(id: i32, code: Code, sort: Sort) -> List<u8> {
+  outcome = Outcome { code }
+  sort_code = sort_result(sort) else return done(id, :search, outcome)
+  value = ber.sequence(ber.integer(sort_code.number, ber.enumerated_tag))
+  control = ber.sequence(ber.string(sort_response_control) + ber.string(value))
+  envelope(id, Operation.search.response_tag, outcome.fields(), ber.element(controls_tag, control))
+}
+
+table sort_result(sort: Sort) -> Code? {
+  :unasked                     => none
+  :by(_)                       => :success
+  :impossible(:unsupported, _) => :unwilling_to_perform
+  :impossible(:undeclared, _)  => :no_such_attribute
 }
 
 // One of a search's results.

@@ -6,7 +6,7 @@ import ./filter { Filter, truth }
 import ./name { Name, is_at_or_below, is_child, is_root }
 import ./privacy { AttributeId, Caller, EntryId, Profile, is_shown, stored_values }
 import ./schema { Schema }
-import ./sorting { SortKey }
+import ./sorting { Sort }
 
 pub type Scope = base | children | subtree
 
@@ -17,7 +17,7 @@ pub data Search {
   size_limit: Size?,
   attributes: List<AttributeId>,  // the ones to return
   omits_values: Bool,
-  sort_key: SortKey? = none,
+  sort: Sort = :unasked,
 }
 
 pub data Matches { ids: List<EntryId>, exceeds_limit: Bool }
@@ -57,9 +57,14 @@ spec fn matches_among(count: Int, search: Search, directory: Directory, caller: 
   }
 }
 
+// The client wants no entries unless they're sorted, and they can't be. A missing base comes first.
+pub fn Search.fails_for_its_sort(self, directory: Directory) -> Bool {
+  @sort is :impossible(_, true) and directory.find(@base) is not none
+}
+
 // Returns the entries in the order to send them, or none if the base isn't in the directory.
 pub fn Search.find(self, directory: Directory, caller: Caller) -> Matches? {
-  key = @sort_key else return @find_unsorted(@size_limit, directory, caller)
+  :by(key) = @sort else return @find_unsorted(@size_limit, directory, caller)
   unsorted = try @find_unsorted(none, directory, caller)
   ids = key.arrange(unsorted.ids, directory, caller)
   if @size_limit is some(limit) and ids.size > limit {

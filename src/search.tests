@@ -1,4 +1,5 @@
 import ./directory_file
+import ./sorting { SortKey }
 
 const example: [u8] = embed "../example/alumni.json"
 const top = "dc=alumni,dc=example"
@@ -76,8 +77,8 @@ test "hidden and empty attributes are left out alike, with or without values" {
 }
 
 fn members_by(attribute: Str, is_reversed: Bool = false) -> Search {
-  sort_key = SortKey { attribute: id_of(attribute), is_reversed }
-  Search { ..everything_in(people, :children), sort_key }
+  key = SortKey { attribute: id_of(attribute), is_reversed }
+  Search { ..everything_in(people, :children), sort: :by(key) }
 }
 
 test "a sort keeps ties in the file's order, in either direction" {

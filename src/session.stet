@@ -13,7 +13,7 @@ import ./live { Live }
 import ./privacy { Caller }
 import ./replies
 import ./request { Bind, Message }
-import ./response { Outcome }
+import ./response { Code, Outcome }
 import ./schema { Schema }
 import ./search { Matches, Search }
 import ./sign_in { Identity }
@@ -264,6 +264,10 @@ fn answer_search(
     replies.search_reply(Connection.send.calls.size, id, search, alumni, caller) is none
   }
 
+  if search.fails_for_its_sort(alumni) {
+    return connection.send(response.search_done(id, :unavailable_critical_extension, search.sort))
+  }
+
   found = find_in_turn(connection.socket, search, alumni, caller) catch Busy(_) {
     return connection.send(response.done(id, :search, too_busy))
   }
@@ -283,8 +287,8 @@ fn answer_search(
     connection.send(response.entry(id, search.show(entry, alumni, caller)))
   }
 
-  outcome = Outcome { code: if matches.exceeds_limit { :size_limit_exceeded } else { :success } }
-  connection.send(response.done(id, :search, outcome))
+  code: Code = if matches.exceeds_limit { :size_limit_exceeded } else { :success }
+  connection.send(response.search_done(id, code, search.sort))
 }
 
 data Busy {}

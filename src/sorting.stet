@@ -3,7 +3,15 @@ import ./directory { Directory }
 import ./matching
 import ./privacy { AttributeId, Caller, EntryId, Profile }
 
+pub const request_control = "1.2.840.113556.1.4.473"
+
+pub type Sort = unasked | by(SortKey) | impossible(Obstacle, is_critical: Bool)
+
 pub data SortKey { attribute: AttributeId, is_reversed: Bool }
+
+pub type Obstacle =
+  | unsupported  // anything but one control, with one plain key
+  | undeclared   // an attribute that the file doesn't declare
 
 // An entry, and the value that it's placed by.
 data Place { id: EntryId, least: [u8]? }
