@@ -9,9 +9,11 @@ import ./password_hash { PasswordHash, redact }
 import ./privacy { AttributeId, Caller, Field, Level, Value, stored_fields }
 import ./schema { Attribute, Schema, is_same_attribute }
 import ./search { Search }
+import ./sorting
 
 const object_class = "objectClass"
 const naming_contexts = "namingContexts"
+const supported_controls = "supportedControl"
 const supported_versions = "supportedLDAPVersion"
 
 data File is Json {
@@ -157,7 +159,7 @@ fn schema_of(levels: Map<Text, Level>) -> Schema {
 
   // The file may declare objectClass itself, to give it another level.
   _ = declared.declare(Attribute { name: object_class, default_level: :public })
-  for name in [naming_contexts, supported_versions] {
+  for name in [naming_contexts, supported_versions, supported_controls] {
     invariant has_defaults_of(declared, levels)
 
     attribute = Attribute { name, default_level: :public, is_operational: true }
@@ -172,6 +174,7 @@ fn schema_of(levels: Map<Text, Level>) -> Schema {
 fn root_fields(top: Text?, declared: Schema) -> List<Field> {
   var attributes = Map<Text, List<Text>>()
   attributes[supported_versions] = ["3"]
+  attributes[supported_controls] = [sorting.request_control]
   if top is some(name) { attributes[naming_contexts] = [name] }
   var fields = fields_of(FileEntry { name: "", attributes, password_hash: none }, declared)
   for edit field in fields { field.level = :public }

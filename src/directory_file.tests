@@ -96,6 +96,9 @@ test "each attribute has to be declared once, under a plain name" {
     `{"attributes": {"cn": "public", "CN": "private"}, "entries": []}`
   ) fails Problem.declared_twice("CN")
   expect parse(
+    `{"attributes": {"supportedControl": "public"}, "entries": []}`
+  ) fails Problem.declared_twice("supportedControl")
+  expect parse(
     `{"attributes": {"cn;lang-en": "public"}, "entries": []}`
   ) fails Problem.bad_attribute_name(_)
 }

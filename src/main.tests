@@ -134,8 +134,10 @@ test "the root says where the tree begins, and isn't part of it" with scenarios 
   with_server(() => {
     all = present("objectClass")
     expect send("a", search(all, [], base: "", scope: 0)) == [" objectClass=top", "search 0"]
-    expect send("a", search(all, ["+"], base: "", scope: 0))
-      == [" namingContexts={top} supportedLDAPVersion=3", "search 0"]
+    expect send("a", search(all, ["+"], base: "", scope: 0)) == [
+      " namingContexts={top} supportedLDAPVersion=3 supportedControl=1.2.840.113556.1.4.473",
+      "search 0",
+    ]
     expect send("a", search(all, base: "", scope: 2, size_limit: 2)) == [top, people, "search 4"]
   })
 }
