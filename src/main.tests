@@ -539,7 +539,12 @@ test "a damaged request panics nowhere, and leaves a member signed in" (changes:
     :compare => client.compare("uid=ada,{people}", "city", "Zürich")
   }
 
-  var damaged = client.with_control(request, false)
+  var damaged = if each(false, true) {
+    with_controls(request, sort_control(sort_key("cn", is_reversed: true), is_critical: false))
+  } else {
+    client.with_control(request, false)
+  }
+
   for (at, byte) in changes.first_items(3) { damaged[at % damaged.size] = byte }
   with_server(() => {
     expect send("ada", sign_in_as("ada")) == ["bind 0"]

@@ -42,6 +42,9 @@ pub type Scope = subtree | children | base
 pub type Wanted = star | unsaid | just(Topic, Topic) | no_attributes
 pub type SizeLimit = i32 where 0 <= it <= 3
 
+// With no topic, the attribute is one that isn't declared.
+pub data Sort { topic: Topic?, is_reversed: Bool, is_critical: Bool }
+
 // A large filter is searched for on another thread.
 pub data Search {
   base: Target,
@@ -51,6 +54,7 @@ pub data Search {
   size_limit: SizeLimit,
   omits_values: Bool,
   is_large: Bool,
+  sort: Sort?,
 }
 
 pub data Compare { target: Target, topic: Topic, word: Word }
@@ -181,7 +185,7 @@ fn World.encode_search(self, search: Search) -> List<u8> {
     :no_attributes => ["1.1"]
   }
 
-  client.search(
+  request = client.search(
     if search.is_large {
       client.any_of(padding + search.query.encoded())
     } else {
@@ -197,6 +201,10 @@ fn World.encode_search(self, search: Search) -> List<u8> {
     size_limit: search.size_limit,
     types_only: search.omits_values,
   )
+
+  sort = search.sort else return request
+  key = client.sort_key(sort.topic?.attribute else "shoeSize", sort.is_reversed)
+  client.with_controls(request, client.sort_control(key, sort.is_critical))
 }
 
 pub fn World.encode(self, visit: Visit) -> List<u8> {
@@ -283,10 +291,36 @@ fn World.describe(self, person: Person, search: Search, caller: Person?) -> Text
   line
 }
 
+// Takes each value that there could be in turn, and the people whose least it is.
+fn World.in_order(self, topic: Topic, is_reversed: Bool, caller: Person?) -> List<Person> {
+  ascending: List<Text?> = ["ab", "aba", "ba", "top", none]
+  var ordered = List<Person>()
+  for wanted in if is_reversed { ascending.reversed() } else { copy ascending } {
+    for person in 0..people {
+      values = @values(person, topic, caller) else []
+      least = ascending.first_where(value => value is some(text) and values.has(text)) else none
+      if least == wanted { ordered.push(person) }
+    }
+  }
+
+  ordered
+}
+
 fn World.answer_search(self, search: Search, caller: Person?) -> List<Text> {
   base = person_at(search.base) else return ["search {@no_such_object(search.base)}"]
+  var order: List<Person> = [0, 1, 2, 3, 4], sort_result = ""
+  if search.sort is some(sort) {
+    if sort.topic is some(topic) {
+      order = @in_order(topic, sort.is_reversed, caller)
+      sort_result = " sort 0"
+    } else {
+      if sort.is_critical { return ["search 12 sort 16"] }
+      sort_result = " sort 16"
+    }
+  }
+
   var lines = List<Text>()
-  for person in 0..people {
+  for person in order {
     is_in_scope = match search.scope {
       :base => person == base
       :children => @parent(person) == base
@@ -299,9 +333,9 @@ fn World.answer_search(self, search: Search, caller: Person?) -> List<Text> {
   }
 
   if 0 < search.size_limit < lines.size {
-    lines[..search.size_limit] + ["search 4"]
+    lines[..search.size_limit] + ["search 4{sort_result}"]
   } else {
-    lines + ["search 0"]
+    lines + ["search 0{sort_result}"]
   }
 }
 
