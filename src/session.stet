@@ -298,15 +298,21 @@ const too_busy = Outcome { code: :busy, message: "the server can't search now" }
 // Large filters queue for the helper threads, which leaves this core free for other clients. The
 // rest take turns here, so that they don't queue behind the large ones.
 fn find_in_turn(socket: net.Conn, search: Search, alumni: Directory, caller: Caller) -> Matches?
-    fails Busy {
+    fails Busy | listener.EndReason {
   claim if succeeds { result == search.find(alumni, caller) }
-  claim if fails { search.filter.part_count() > max_quick_filter_parts }
+  claim if fails Busy(_) { search.filter.part_count() > max_quick_filter_parts }
 
   if search.filter.part_count() > max_quick_filter_parts {
     tasks.cancel_when(
       () => cores.compute(() => search.find(alumni, caller)),
       () => wait_until_gone(socket),
     ) else fail Busy {}
+  } else if search.sort is :by(_) {
+    // A sort needs several times a connection's share of memory, so this core does one at a time.
+    // Only a shutdown cancels the wait, or a reload that has reset the connection.
+    slots.run_when_free("sorts", () => 1, forever, () => {
+      serving.yielding(() => search.find(alumni, caller))
+    }) else fail listener.EndReason.draining
   } else {
     serving.yielding(() => search.find(alumni, caller))
   }

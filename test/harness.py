@@ -1,5 +1,6 @@
 """What the scripts share: a small LDAP client, a large directory, and the built server."""
 import contextlib
+import io
 import json
 import os
 import socket
@@ -22,18 +23,18 @@ def string(text):
     return element(0x04, text)
 
 
-def message(tag, fields):
-    return element(0x30, element(0x02, b"\x01") + element(tag, fields))
+def message(tag, fields, controls=b""):
+    return element(0x30, element(0x02, b"\x01") + element(tag, fields) + (controls and element(0xA0, controls)))
 
 
 def bind(name, password):
     return message(0x60, element(0x02, b"\x03") + string(name) + element(0x80, password))
 
 
-def search(query, base=TOP, attributes=b"", scope=2, size_limit=0):
+def search(query, base=TOP, attributes=b"", scope=2, size_limit=0, controls=b""):
     limit = element(0x02, size_limit.to_bytes(size_limit.bit_length() // 8 + 1, "big"))
     options = element(0x0A, bytes([scope])) + bytes.fromhex("0a0100") + limit + bytes.fromhex("020100 010100")
-    return message(0x63, string(base) + options + query + element(0x30, attributes))
+    return message(0x63, string(base) + options + query + element(0x30, attributes), controls)
 
 
 def compare(name, attribute, value):
@@ -49,24 +50,26 @@ def contains(attribute, *pieces):
     return element(0xA4, string(attribute) + element(0x30, encoded))
 
 
+def read_header(stream):
+    tag, size = stream.read(2)
+    return tag, size if size < 128 else int.from_bytes(stream.read(size - 128), "big")
+
+
 class Client:
     def __init__(self):
         self.socket = socket.create_connection(("127.0.0.1", PORT), timeout=120)
         self.input = self.socket.makefile("rb")
 
-    def read_header(self):
-        tag, size = self.input.read(2)
-        return tag, size if size < 128 else int.from_bytes(self.input.read(size - 128), "big")
-
     def results(self):
         """Returns each entry's bytes, and the result code."""
         entries = []
         while True:
-            self.read_header()
-            self.input.read(3)  # the message's id
-            tag, size = self.read_header()
-            body = self.input.read(size)
+            reply = io.BytesIO(self.input.read(read_header(self.input)[1]))
+            reply.read(3)  # the message's id
+            tag, size = read_header(reply)
+            body = reply.read(size)
             if tag != 0x64:
+                self.last_controls = reply.read()
                 return entries, body[2]
             entries.append(body)
 
