@@ -6,7 +6,7 @@ import ./filter { Filter, truth }
 import ./name { Name, is_at_or_below, is_child, is_root }
 import ./privacy { AttributeId, Caller, EntryId, Profile, is_shown, stored_values }
 import ./schema { Schema }
-import ./sorting { Sort }
+import ./sorting { Sort, comes_before }
 
 pub type Scope = base | children | subtree
 
@@ -64,6 +64,25 @@ pub fn Search.fails_for_its_sort(self, directory: Directory) -> Bool {
 
 // Returns the entries in the order to send them, or none if the base isn't in the directory.
 pub fn Search.find(self, directory: Directory, caller: Caller) -> Matches? {
+  claim (result is none) == (directory.find(@base) is none)
+  claim if result is some(found) {
+    every id in found.ids { id < directory.entries.size }
+  }
+
+  claim if result is some(found) {
+    matches = matches_among(directory.entries.size, self, directory, caller)
+    all = if @sort is :by(key) { key.arrange(matches, directory, caller) } else { matches }
+    if @size_limit is some(limit) and all.size > limit {
+      found.exceeds_limit and found.ids == all[..limit]
+    } else {
+      not found.exceeds_limit and found.ids == all
+    }
+  }
+
+  claim if result is some(found) and @sort is :by(key) {
+    found.ids.sorted((a, b) => comes_before(a, b, key, directory, caller))
+  }
+
   :by(key) = @sort else return @find_unsorted(@size_limit, directory, caller)
   unsorted = try @find_unsorted(none, directory, caller)
   ids = key.arrange(unsorted.ids, directory, caller)
@@ -138,6 +157,55 @@ proof fn matches_only_grow(
 
   claim matches_among(from, search, directory, caller)
     .is_prefix_of(matches_among(to, search, directory, caller))
+}
+
+// Without a size limit, sorting changes only the order of the entries.
+pub proof fn sorting_only_reorders(search: Search, directory: Directory, caller: Caller) {
+  require search.size_limit is none
+
+  claim if Search { ..search, sort: :unasked }.find(directory, caller) is some(unsorted) {
+    search.find(directory, caller) is some(found)
+      and is_permutation(found.ids, unsorted.ids)
+      and not found.exceeds_limit
+  }
+
+  same_question(
+    directory.entries.size,
+    search,
+    Search { ..search, sort: :unasked },
+    directory,
+    caller,
+  )
+}
+
+// A size limit gives the start of the whole list, and says whether there was more.
+pub proof fn limit_keeps_the_start(
+  search: Search,
+  limit: Size,
+  directory: Directory,
+  caller: Caller,
+) {
+  require search.size_limit is none
+
+  claim if search.find(directory, caller) is some(whole) {
+    Search { ..search, size_limit: limit }.find(directory, caller) is some(found)
+      and found.ids == whole.ids.first_items(limit)
+      and found.exceeds_limit == (whole.ids.size > limit)
+  }
+
+  same_question(
+    directory.entries.size,
+    search,
+    Search { ..search, size_limit: limit },
+    directory,
+    caller,
+  )
+}
+
+proof fn same_question(count: Size, a: Search, b: Search, directory: Directory, caller: Caller) {
+  require a.base == b.base, a.scope == b.scope, a.filter == b.filter
+
+  claim matches_among(count, a, directory, caller) == matches_among(count, b, directory, caller)
 }
 
 // With no size limit, a search returns each entry that matches.

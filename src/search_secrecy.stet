@@ -12,9 +12,13 @@ pub proof fn searches_ignore_hidden_values(
   require look_alike(a, b, caller)
 
   claim search.find(a, caller) == search.find(b, caller)
+  claim search.fails_for_its_sort(a) == search.fails_for_its_sort(b)
   claim a.nearest_above(search.base) == b.nearest_above(search.base)
 
   same_matches(a.entries.size, search, a, b, caller)
+  if search.sort is :by(key) and search.find_unsorted(none, a, caller) is some(unsorted) {
+    sorting.sorts_ignore_hidden_values(key, unsorted.ids, a, b, caller)
+  }
 }
 
 // Each entry is shown with the same name, attributes and values.

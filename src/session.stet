@@ -152,11 +152,11 @@ fn answer(
   // replies.stet gives, and all of them.
   claim before Connection.send(_, sent) {
     message.request is :bind(_)
-      or find_in_turn failed _
+      or find_in_turn failed Busy(_)
       or replies.reply(Connection.send.calls.size, message, alumni, caller) == sent
   }
 
-  claim if succeeds and message.request is not :bind(_) and find_in_turn never failed {
+  claim if succeeds and message.request is not :bind(_) and find_in_turn never failed Busy(_) {
     replies.reply(Connection.send.calls.size, message, alumni, caller) is none
   }
 
@@ -253,14 +253,14 @@ fn answer_search(
   caller: Caller,
 ) {
   claim before Connection.send(_, sent) {
-    if find_in_turn failed _ {
+    if find_in_turn failed Busy(_) {
       sent == response.done(id, :search, too_busy)
     } else {
       replies.search_reply(Connection.send.calls.size, id, search, alumni, caller) == sent
     }
   }
 
-  claim if succeeds and find_in_turn never failed {
+  claim if succeeds and find_in_turn never failed Busy(_) {
     replies.search_reply(Connection.send.calls.size, id, search, alumni, caller) is none
   }
 
