@@ -168,14 +168,6 @@ pub proof fn sorting_only_reorders(search: Search, directory: Directory, caller:
       and is_permutation(found.ids, unsorted.ids)
       and not found.exceeds_limit
   }
-
-  same_question(
-    directory.entries.size,
-    search,
-    Search { ..search, sort: :unasked },
-    directory,
-    caller,
-  )
 }
 
 // A size limit gives the start of the whole list, and says whether there was more.
@@ -192,20 +184,6 @@ pub proof fn limit_keeps_the_start(
       and found.ids == whole.ids.first_items(limit)
       and found.exceeds_limit == (whole.ids.size > limit)
   }
-
-  same_question(
-    directory.entries.size,
-    search,
-    Search { ..search, size_limit: limit },
-    directory,
-    caller,
-  )
-}
-
-proof fn same_question(count: Size, a: Search, b: Search, directory: Directory, caller: Caller) {
-  require a.base == b.base, a.scope == b.scope, a.filter == b.filter
-
-  claim matches_among(count, a, directory, caller) == matches_among(count, b, directory, caller)
 }
 
 // With no size limit, a search returns each entry that matches.

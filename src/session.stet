@@ -281,9 +281,7 @@ fn answer_search(
     }))
   }
 
-  for sent, entry in matches.ids {
-    invariant Connection.send.calls.size == sent
-
+  for entry in matches.ids {
     connection.send(response.entry(id, search.show(entry, alumni, caller)))
   }
 

@@ -32,10 +32,6 @@ pub fn SortKey.arrange(
   })
 
   places.sort_with((a, b) => @puts_first(a, b))
-  prove every a in places {
-    a.id < directory.entries.size
-      and is_least(a.least, seen_values(directory.entries[a.id].profile, @attribute, caller))
-  }
 
   prove every a in places {
     every b in places {
