@@ -39,7 +39,7 @@
 - A sort places an entry whose attribute is hidden from the caller just as it does one with no value. An empty value is a value, and the least of all.
 - The root's operational attributes aren't declared, so a sort by one gets noSuchAttribute.
 - A sort control's value is unreadable if it's missing, or has anything in it or after it that RFC 2891 doesn't give. That doesn't end the connection.
-- Sorted searches wait for one another, however long that takes. Other searches don't wait in that line.
+- Sorted searches with up to 20 parts run one at a time, so each waits for those ahead of it, however long that takes.
 - Two sort controls are critical if either one is.
 - A filter may have 1,000 parts, nested 100 deep. A larger one gets adminLimitExceeded.
 - A message that's malformed or over 256 KiB gets a notice of disconnection, and its connection is closed.

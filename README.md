@@ -66,25 +66,44 @@ Check the new file, rename it into place, signal the server, and look for the li
 **For 100,000 members, give the server at least 1.5 GB.** It takes about 230 MB at the start, and 400 to 500 MB once it has reloaded, since a reload holds two directories. The rest lets a reload fit while the server is full of clients that don't read. With less, a good file may be refused for lack of memory, which `check` can't foresee. The server admits about 300 connections for each GB of its limit, which is `STET_MEMORY`, or else the container's or the machine's memory.
 
 ## What it supports
-It has anonymous and simple binds, compare, the root entry, and search with all three scopes, size limits and a choice of attributes. Filters can use equality, substrings, presence, and, or and not. Values are text, and match without regard to case or extra spaces.
+It has anonymous and simple binds, compare, the root entry, and search with all three scopes, size limits, sorting and a choice of attributes. Filters can use equality, substrings, presence, and, or and not. Values are text, and match without regard to case or extra spaces.
 
 Any test on an attribute that's hidden from the caller is undefined, so neither `(employer=*)` nor `(!(employer=*))` finds a member who hides it.
 
 Writes are refused. These are left out:
-- TLS and StartTLS, SASL, LDAPv2, and all extended operations and controls, such as paging
+- TLS and StartTLS, SASL, LDAPv2, and all extended operations, and every control but sorting, such as paging
 - referrals, aliases, and a search's time limit
 - `>=`, `<=` and extensible filters, which are undefined
 - schema discovery, binary values, and an attribute's other names, options and OID
+
+## Sorting
+A search can carry the sort control of RFC 2891, 1.2.840.113556.1.4.473, which the root entry lists in `supportedControl`. It takes one key, forward or reversed, which may be any declared attribute or objectClass.
+
+- Values are compared as equality sees them, without regard to case or extra spaces, and then by Unicode code point. **So "10" comes before "9", and "Émile" after "Zoe".**
+- An entry is placed by its least value, and ties keep the file's order, in either direction.
+- Entries with no value come last, or first when the order is reversed. A value that's hidden from the caller counts as none.
+- The size limit applies after sorting.
+
+The last reply carries the response control, 1.2.840.113556.1.4.474, unless the search fails for another reason, such as a missing base.
+
+| Sort result | When |
+|-|-|
+| success | It sorted, even if nobody matched |
+| unwillingToPerform | No key or several, an ordering rule, an unreadable value, or two sort controls |
+| noSuchAttribute | Otherwise, an undeclared attribute |
+
+If it can't sort, a critical control gets unavailableCriticalExtension and no entries, and any other gets the unsorted answer.
 
 ## How far it's checked
 The proofs are about calls that return, so they say nothing of running out of memory or time. They take Stet's own libraries as given, such as its JSON reader and its password check.
 
 | Rule | Proved | Only tested |
 |-|-|-|
-| Nobody learns what I've hidden | If two files load, and differ only in values hidden from a caller, that caller is sent the same bytes in reply to any request but a bind. That includes counts, size limit errors, refusals and missing names. The exceptions are that a search with over 20 parts may be turned away as busy, and that a connection may end early, as when the server is full or after a reload. The function that reads values is only called to answer a request, and never to answer a bind | That such a twin of a good file loads too, and that a bind's reply and a notice of disconnection don't depend on hidden values |
+| Nobody learns what I've hidden | If two files load, and differ only in values hidden from a caller, that caller is sent the same bytes in reply to any request but a bind. That includes the order of sorted results, counts, size limit errors, refusals and missing names. The exceptions are that a search with over 20 parts may be turned away as busy, and that a connection may end early, as when the server is full or after a reload. The function that reads values is only called to answer a request, and never to answer a bind | That such a twin of a good file loads too, and that a bind's reply and a notice of disconnection don't depend on hidden values |
 | My choices are obeyed | If a file loads, each attribute has the level that its member chose, or else the file's default. No choice is dropped, and no attribute in the entry's name is hidden. A private attribute can be read by just its own member, one for members by just those who have signed in, and a public one by anyone | That a good file loads, that a doubtful one is refused, and finding the attributes in a name |
 | Nobody can tell whether I filled it in | Any test on a hidden attribute is undefined, whether or not a value is stored, and so is its negation. And, or and not follow the RFC's three-valued rules | |
-| A search finds what I asked for | Once it's decoded, a search finds exactly the entries in scope whose filter is true, and reports the size limit exactly when there are more. Each comes with the file's values for the attributes that were asked for and may be seen, and no others. A compare gives its filter's answer. Scopes, and when a value passes a test, are stated apart from the code | That requests are decoded and replies encoded as the RFC says, splitting a name into its parts, folding case and spaces in values and pieces, the root's values, and which name is given as nearest to a missing one |
+| A search finds what I asked for | Once it's decoded, a search that isn't refused for its sort control finds exactly the entries in scope whose filter is true, and reports the size limit exactly when there are more. Each comes with the file's values for the attributes that were asked for and may be seen, and no others. A compare gives its filter's answer. Scopes, and when a value passes a test, are stated apart from the code | That requests are decoded and replies encoded as the RFC says, splitting a name into its parts, folding case and spaces in values and pieces, the root's values, and which name is given as nearest to a missing one |
+| Sorting changes only the order | Once a search with a usable key is decoded, and has no size limit, it finds the same entries as it would unsorted. They're in order of the least value that the caller may see, with ties and missing values placed as above. With a size limit, it finds the start of that list, and reports the limit exactly when there are more | Decoding the control, that folded values compare by code point, the sort result, and what happens when it can't sort |
 | Anyone can find me by the value in my name | If a file loads, an equality search of the whole tree with no size limit, for any value in the first component of an entry's name, finds that entry for every caller, once the search is decoded | Decoding the search, reading those values from the name, and that a file which has them loads |
 | Only my password makes someone me | A connection begins as anonymous, and only a bind makes it a member. It makes the caller the member that it named, exactly when the check of the password that it sent passes against the hash that the file gives that member. Any other bind leaves the caller anonymous. The reply reports a success only if the check passed or the bind was anonymous | That a bind which is refused as it's decoded, such as one for LDAPv2, is recognized as a bind and gets an error, and the limits on guessing |
 | What I've withdrawn isn't shown after an ok | A reload takes up just what its file loads as, and does so before it logs its line. Each request is decoded and answered from one file, which it asks for after it has been read | That it's then handed the latest file, that each SIGHUP leads to a reload, that a slow reader is cut off after 10 s, and that memory doesn't grow |
@@ -96,7 +115,7 @@ The proofs are about calls that return, so they say nothing of running out of me
 
 package.stet also lets only the sign-in module read a hash or make a caller a member. The form of each `password_hash` is checked as the file is read.
 
-One test runs the whole server on generated trees, with searches, compares and changes of caller on one connection. It compares the answers with a plain model's, and then requires the same bytes once the hidden values are changed. Another compares them across a reload. The scripts in test/ try OpenLDAP's client library with real hashes, and the largest requests on 100,000 members, from clients that send them in bursts, read nothing or leave. They also reload that many members while clients search or read slowly. At that size a simple search takes about 3 ms, and a reload about half a second.
+One test runs the whole server on generated trees, with sorted and unsorted searches, compares and changes of caller on one connection. It compares the answers with a plain model's, and then requires the same bytes once the hidden values are changed. Another compares them across a reload. The scripts in test/ try OpenLDAP's client library with real hashes, and the largest requests on 100,000 members, from clients that send them in bursts, read nothing or leave. They also reload that many members while clients search or read slowly, and sort them for many clients at once. At that size a simple search takes about 3 ms, a sort of everyone about 40 ms, and a reload about half a second.
 
 Response times aren't checked, though a search never reads a value that's hidden from its caller.
 
@@ -104,10 +123,10 @@ Response times aren't checked, though a search never reads a value that's hidden
 | In src/ | What it does |
 |-|-|
 | privacy | keeps the values, and decides who sees them |
-| filter, search, compare | answer queries |
+| filter, search, sorting, compare | answer queries |
 | directory, schema, directory_file, password_hash | hold the entries, and load them. directory_file_meaning says what a file means |
 | name, matching | compare names and text |
-| ber, request, request_filter, response | read and write messages |
+| ber, request, request_controls, request_filter, response | read and write messages |
 | replies | says which bytes answer a request, and proves that they ignore hidden values, from the lemmas in directory_file_secrecy and search_secrecy |
 | main, session, sign_in | start the server, and serve a connection |
 | reload, edition, live, delivery | take up a changed file, keep track of who's being answered from which, and tell when their replies have arrived |
