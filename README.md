@@ -95,23 +95,28 @@ The last reply carries the response control, 1.2.840.113556.1.4.474, unless the 
 If it can't sort, a critical control gets unavailableCriticalExtension and no entries, and any other gets the unsorted answer.
 
 ## How far it's checked
-The proofs are about calls that return, so they say nothing of running out of memory or time. They take Stet's own libraries as given, such as its JSON reader and its password check.
+The table says which part of each rule is proved. These gaps apply to all of it:
+
+- **Reading and writing LDAP is only tested.** The proofs begin with a decoded request, and don't show that it's what the client meant, or that a reply is encoded as the RFC says. Splitting a name into its parts, and ignoring case and extra spaces, are only tested too.
+- **Nothing is proved about time or memory,** so no proof says that an answer or a reload will come. A search with over 20 parts may be turned away as busy, and a connection may end early, as when the server is full or after a reload.
+- **Which searches are refused for their sort control is only tested.** The rules about what a search finds are for those that aren't refused.
+- Stet's own libraries are taken as given, such as its JSON reader and its password check.
 
 | Rule | Proved | Only tested |
 |-|-|-|
-| Nobody learns what I've hidden | If two files load, and differ only in values hidden from a caller, that caller is sent the same bytes in reply to any request but a bind. That includes the order of sorted results, counts, size limit errors, refusals and missing names. The exceptions are that a search with over 20 parts may be turned away as busy, and that a connection may end early, as when the server is full or after a reload. The function that reads values is only called to answer a request, and never to answer a bind | That such a twin of a good file loads too, and that a bind's reply and a notice of disconnection don't depend on hidden values |
-| My choices are obeyed | If a file loads, each attribute has the level that its member chose, or else the file's default. No choice is dropped, and no attribute in the entry's name is hidden. A private attribute can be read by just its own member, one for members by just those who have signed in, and a public one by anyone | That a good file loads, that a doubtful one is refused, and finding the attributes in a name |
+| Nobody learns what I've hidden | If two files load, and differ only in values hidden from a caller, that caller is sent the same bytes in reply to any request but a bind. That includes the order of sorted results, counts, size limit errors, refusals and missing names. Stored values are only looked up to answer a request, and never for a bind | That changing hidden values doesn't stop a file from loading, or change a bind's reply or a notice of disconnection |
+| My choices are obeyed | If a file loads, each attribute has the level that its member chose, or else the file's default. No choice is dropped, and no attribute in the entry's name is hidden. A private attribute can be read by just its own member, one for members by just those who have signed in, and a public one by anyone | That a good file loads, and that a doubtful one is refused |
 | Nobody can tell whether I filled it in | Any test on a hidden attribute is undefined, whether or not a value is stored, and so is its negation. And, or and not follow the RFC's three-valued rules | |
-| A search finds what I asked for | Once it's decoded, a search that isn't refused for its sort control finds exactly the entries in scope whose filter is true, and reports the size limit exactly when there are more. Each comes with the file's values for the attributes that were asked for and may be seen, and no others. A compare gives its filter's answer. Scopes, and when a value passes a test, are stated apart from the code | That requests are decoded and replies encoded as the RFC says, splitting a name into its parts, folding case and spaces in values and pieces, the root's values, and which name is given as nearest to a missing one |
-| Sorting changes only the order | Once a search with a usable key is decoded, and has no size limit, it finds the same entries as it would unsorted. They're in order of the least value that the caller may see, with ties and missing values placed as above. With a size limit, it finds the start of that list, and reports the limit exactly when there are more | Decoding the control, that folded values compare by code point, the sort result, and what happens when it can't sort |
-| Anyone can find me by the value in my name | If a file loads, an equality search of the whole tree with no size limit, for any value in the first component of an entry's name, finds that entry for every caller, once the search is decoded | Decoding the search, reading those values from the name, and that a file which has them loads |
-| Only my password makes someone me | A connection begins as anonymous, and only a bind makes it a member. It makes the caller the member that it named, exactly when the check of the password that it sent passes against the hash that the file gives that member. Any other bind leaves the caller anonymous. The reply reports a success only if the check passed or the bind was anonymous | That a bind which is refused as it's decoded, such as one for LDAPv2, is recognized as a bind and gets an error, and the limits on guessing |
-| What I've withdrawn isn't shown after an ok | A reload takes up just what its file loads as, and does so before it logs its line. Each request is decoded and answered from one file, which it asks for after it has been read | That it's then handed the latest file, that each SIGHUP leads to a reload, that a slow reader is cut off after 10 s, and that memory doesn't grow |
-| A reload never makes me someone else | After a reload, a connection is a member exactly if it was one before, and the new file has that name with the same hash. So once it's anonymous, no later file signs it in | That each reload builds on the one before, that a bind under way is covered, that a replaced password stops working, and that counts of wrong passwords stay with their names |
-| A refused file changes nothing | Only a reload replaces what's served, and not if its file fails to load. A reload that returns has logged exactly one line | That the reason is the same at the start, in a reload and in a check, and has no hash or stored value |
+| A search finds what I asked for | A search finds exactly the entries in scope whose filter is true, up to its size limit, and reports the limit exactly when there are more. Each comes with the file's values for the attributes that were asked for and may be seen, and no others. A compare agrees with an equality filter on that entry | The root entry's values, and which name is given as nearest to a missing one |
+| Sorting changes only the order | With no size limit, a sorted search finds the same entries as it would unsorted. They're in order of the least value that the caller may see, with ties and missing values placed as above. With a size limit, it finds the start of that list, and reports the limit exactly when there are more | That values compare by code point, the sort result, and what happens when it can't sort |
+| Anyone can find me by the value in my name | If a file loads, any caller finds each entry by an equality search for any value in the first component of its name. That's for a search of the whole tree, with no size limit | That a file whose entries have those values loads |
+| Only my password makes someone me | A connection begins as anonymous, and only a bind makes it a member. It becomes the member that it named exactly when the check of its password against that member's hash passes. Any other bind leaves it anonymous. A bind is told of success only if that check passed or the bind was anonymous | That a bind of a kind that's left out, such as LDAPv2's, signs the caller out and gets an error, and the limits on guessing |
+| What I've withdrawn isn't shown after an ok | A reload puts the new file in use before it logs ok. Each request is answered from just one file, which is chosen after the request arrives | That the one chosen is the latest, that each SIGHUP leads to a reload, that a slow reader is cut off after 10 s, and that memory doesn't grow |
+| A reload never makes me someone else | After a reload, a connection is still the same member if the new file has that name with the same hash, and otherwise it's anonymous. Once it's anonymous, no later file signs it in | That this holds across a series of reloads and for a bind that's under way, that a replaced password stops working, and that counts of wrong passwords stay with their names |
+| A refused file changes nothing | Only a reload replaces what's served, and not if its file fails to load. A reload that finishes has logged exactly one line | That the reason is the same at the start, in a reload and in a check, and has no hash or stored value |
 | No caller can change the directory | The compiler ensures it: a connection can only read the directory, and package.stet lets the program neither write a file nor connect anywhere | The result code that a write gets |
-| A malformed message disturbs nobody else | Decoding a message never panics, apart from running out of stack, which the limit on a filter's depth is there to prevent | That only its own connection ends, and that others are answered meanwhile |
-| Wrong passwords can't flood the log | The function that decides holds a line back exactly when it let that same line through less than a minute before | That the server's lines all go through it, and that those it lets through are written |
+| A malformed message disturbs nobody else | Decoding a message never panics, unless it runs out of stack | That the limit on a filter's depth keeps it within the stack, that only the sender's connection ends, and that others are answered meanwhile |
+| Wrong passwords can't flood the log | The log's filter holds a line back exactly when it let that same line through less than a minute before | That the server's lines all go through the filter, and that those it lets through are written |
 
 package.stet also lets only the sign-in module read a hash or make a caller a member. The form of each `password_hash` is checked as the file is read.
 
