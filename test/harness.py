@@ -3,11 +3,16 @@ import contextlib
 import io
 import json
 import os
+import re
+import shutil
+import signal
 import socket
 import subprocess
+import time
 from pathlib import Path
 
 MEMBERS = 100_000
+MEMORY = "1500M"  # what README.md asks for
 TOP = "dc=example"
 PROGRAM, PORT = os.environ["PROGRAM"], int(os.environ["PORT"])
 
@@ -50,14 +55,22 @@ def contains(attribute, *pieces):
     return element(0xA4, string(attribute) + element(0x30, encoded))
 
 
+def sort_key(attribute, is_reversed=False):
+    return element(0x30, string(attribute) + (element(0x81, b"\xff") if is_reversed else b""))
+
+
+def sort_control(keys):
+    return element(0x30, string("1.2.840.113556.1.4.473") + element(0x01, b"\xff") + string(element(0x30, keys)))
+
+
 def read_header(stream):
     tag, size = stream.read(2)
     return tag, size if size < 128 else int.from_bytes(stream.read(size - 128), "big")
 
 
 class Client:
-    def __init__(self):
-        self.socket = socket.create_connection(("127.0.0.1", PORT), timeout=120)
+    def __init__(self, address="127.0.0.1"):
+        self.socket = socket.create_connection(("127.0.0.1", PORT), timeout=120, source_address=(address, 0))
         self.input = self.socket.makefile("rb")
 
     def results(self):
@@ -115,3 +128,30 @@ def server(runs_out_of_memory=False, **settings):
     # The runtime logs each connection or reload that it ends for a lack of memory.
     logged = Path("log").read_text()
     assert process.returncode == 0 and logged.count("task stopped") == int(runs_out_of_memory), logged
+
+
+def put_in_place(name):
+    shutil.copy(f"{name}.json", "next.json")
+    os.rename("next.json", "alumni.json")
+
+
+def outcomes():
+    found = re.findall(r"^reload (\d+): (.*)\n", Path("log").read_text(), re.MULTILINE)
+    assert [int(number) for number, _ in found] == list(range(1, len(found) + 1)), found
+    return [outcome for _, outcome in found]
+
+
+def wait_until(condition):
+    deadline = time.monotonic() + 60
+    while not condition():
+        assert time.monotonic() < deadline, Path("log").read_text()
+        time.sleep(0.005)
+
+
+def reload(process, name):
+    """Returns the reload's line, without its number."""
+    earlier = len(outcomes())
+    put_in_place(name)
+    process.send_signal(signal.SIGHUP)
+    wait_until(lambda: len(outcomes()) > earlier)
+    return outcomes()[earlier]

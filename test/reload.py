@@ -1,10 +1,7 @@
 #!/usr/bin/env python3
 """Reloads 100,000 members into the built server, while clients search or read slowly."""
 import contextlib
-import os
 import re
-import select
-import shutil
 import signal
 import socket
 import threading
@@ -12,39 +9,12 @@ import time
 from concurrent.futures import ThreadPoolExecutor
 from pathlib import Path
 
-from harness import MEMBERS, PORT, TOP, Client, bind, element, equals, message, search, server, string, write_directory
+from harness import MEMBERS, MEMORY, PORT, TOP, Client, bind, element, equals, message, outcomes, put_in_place, reload
+from harness import search, server, string, wait_until, write_directory
 
-MEMORY = "1500M"  # what README.md asks for
 OK = f"ok, entries: {MEMBERS + 1}"
 HAS_CITY = element(0x87, "city")
 LOOKUP = search(equals("uid", "m7"), attributes=string("city"))
-
-
-def put_in_place(city):
-    shutil.copy(f"{city}.json", "next.json")
-    os.rename("next.json", "alumni.json")
-
-
-def outcomes():
-    found = re.findall(r"^reload (\d+): (.*)\n", Path("log").read_text(), re.MULTILINE)
-    assert [int(number) for number, _ in found] == list(range(1, len(found) + 1)), found
-    return [outcome for _, outcome in found]
-
-
-def wait_until(condition):
-    deadline = time.monotonic() + 60
-    while not condition():
-        assert time.monotonic() < deadline, Path("log").read_text()
-        time.sleep(0.005)
-
-
-def reload(process, city):
-    """Returns the reload's line, without its number."""
-    earlier = len(outcomes())
-    put_in_place(city)
-    process.send_signal(signal.SIGHUP)
-    wait_until(lambda: len(outcomes()) > earlier)
-    return outcomes()[earlier]
 
 
 def cities(client, request):

@@ -8,7 +8,7 @@ import threading
 import time
 from concurrent.futures import ThreadPoolExecutor
 
-from harness import MEMBERS, PORT, TOP, Client, element, equals, search, server, string
+from harness import MEMBERS, PORT, TOP, Client, element, equals, search, server, sort_control, sort_key, string
 
 ANYONE = element(0x87, "objectClass")
 LARGE_FILTER = element(0xA1, ANYONE * 25)  # It's searched for on a helper thread.
@@ -23,14 +23,6 @@ def write_shuffled_directory():
         entries.append({"name": f"uid=m{n},{TOP}", "attributes": {"uid": [f"m{n}"], "cn": [name]}})
     with open("alumni.json", "w") as file:
         json.dump({"attributes": {"dc": "public", "uid": "public", "cn": "public"}, "entries": entries}, file)
-
-
-def sort_key(attribute, is_reversed=False):
-    return element(0x30, string(attribute) + (element(0x81, b"\xff") if is_reversed else b""))
-
-
-def sort_control(keys):
-    return element(0x30, string("1.2.840.113556.1.4.473") + element(0x01, b"\xff") + string(element(0x30, keys)))
 
 
 def members(controls, query=ANYONE, size_limit=0):
