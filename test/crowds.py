@@ -1,0 +1,80 @@
+"""For the scripts in which a member withdraws their city while a crowd of strangers gets in the way."""
+import contextlib
+import json
+import socket
+import time
+from pathlib import Path
+
+from harness import MEMBERS, PORT, Client, contains, element, equals, put_in_place, reload, search, server
+
+PEOPLE = "ou=people,dc=alumni,dc=example"
+ANYONE = element(0x87, "objectClass")
+
+
+def search_people(query, **options):
+    return search(query, base=PEOPLE, **options)
+
+
+def slow_filter(copies):
+    """Each copy nearly matches every "Member Number N"."""
+    return element(0xA1, contains("cn", *"membernumberz") * copies)
+
+
+def example():
+    return json.loads((Path(__file__).parent / "../example/alumni.json").read_text())
+
+
+def numbered_members():
+    file = example()
+    file["attributes"]["city"] = "public"
+    file["entries"][2:] = [
+        {"name": f"uid=m{n},{PEOPLE}", "attributes": {"uid": [f"m{n}"], "cn": [f"Member Number {n}"], "city": ["London"]}}
+        for n in range(MEMBERS)
+    ]
+    return file
+
+
+def write_files(file, member):
+    """Writes the file as shown.json, and as hidden.json with that member's city private."""
+    Path("shown.json").write_text(json.dumps(file, indent=2))
+    entries = list(file["entries"])
+    entry = entries[2 + member]
+    entries[2 + member] = entry | {"privacy": entry.get("privacy", {}) | {"city": "private"}}
+    Path("hidden.json").write_text(json.dumps(file | {"entries": entries}, indent=2))
+
+
+@contextlib.contextmanager
+def crowd(count, request, addresses=1):
+    """Has that many clients send as much of the request as the server will take, and read nothing."""
+    with contextlib.ExitStack() as clients:
+        for n in range(count):
+            source = (f"127.0.1.{1 + n % addresses}", 0)
+            client = clients.enter_context(socket.create_connection(("127.0.0.1", PORT), source_address=source))
+            client.setsockopt(socket.SOL_SOCKET, socket.SO_SNDBUF, 1 << 20)
+            client.settimeout(0.05)
+            with contextlib.suppress(ConnectionError, TimeoutError):  # A full server turns it away.
+                client.sendall(request)
+        yield
+
+
+def check_prompt_reload(what, process, name):
+    started = time.monotonic()
+    assert reload(process, name) == f"ok, entries: {MEMBERS + 2}", what
+    took = time.monotonic() - started
+    print(f"beside {what}, a reload took {took:.1f} s")
+    assert took < 15, what
+
+
+def check_not_held_up(what, count, request, addresses=1, leaves=False, **settings):
+    """The first reload has to get past the crowd's work, and the second has to see it ended."""
+    put_in_place("shown")
+    in_london = search_people(element(0xA0, equals("uid", "m7") + equals("city", "london")))
+    with server(**settings) as process, contextlib.ExitStack() as strangers:
+        assert Client().ask(in_london) == (1, 0)
+        strangers.enter_context(crowd(count, request, addresses))
+        if leaves:
+            strangers.close()
+        time.sleep(1)
+        check_prompt_reload(what, process, "shown")
+        check_prompt_reload(what, process, "hidden")
+        assert Client().ask(in_london) == (0, 0), what
