@@ -5,3 +5,8 @@ limits src/main.stet
   may listen on $--listen
   may read $--directory
   only src/sign_in may use src/privacy.Caller.member, src/directory.Directory.password_hash
+
+  // No client's work may hold up a reload. `yielding` carries on after its connection is reset, and
+  // a reload has to wait for whatever is ahead of it on the helper threads.
+  nobody may use serving.yielding, tasks.uncanceled
+  only src/reload may use cores.compute, cores.map
