@@ -20,6 +20,7 @@
 13. **Memory doesn't grow with the number of reloads,** whatever clients do.
 14. **Without a size limit, sorting changes only the order of the entries that I get.**
 15. **With a size limit, I get the start of the whole sorted list,** and I'm told if there were more.
+16. **No client can hold up my withdrawal** much beyond the 10 s that the old file's requests get.
 
 ## Other rules that a user would notice
 - Only values are secret. A caller may be able to tell that an attribute is hidden, as `(|(city=*)(!(city=*)))` finds just those who show it.
@@ -49,7 +50,8 @@
 - The server admits only as many connections as fit in memory, and turns the rest away as busy.
 - Messages over 4 KiB share a limited amount of memory, of which one address may hold half. One that has waited 30 s for room gets a notice that the server is busy, and its connection is closed.
 - A connection stays signed in only while every file that's taken up has an entry of that name with the same `password_hash`. After that it's anonymous until it binds again, even if its bind was under way at the reload.
-- A request is under way from when the server starts to answer it until the client's machine has received all of its replies. If one from the old file still is 10 s after the ok line, its connection is reset. The next reload waits for that.
+- A request is under way from when the server starts to answer it until the client's machine has received all of its replies. If one from the old file still is 10 s after the ok line, its connection is reset, and its work stops. The next reload waits for that.
+- While a reload loads its file, searches with over 20 parts and messages over 4 KiB wait for it. Work on one that had begun starts again afterward.
 - A connection that's ending stays open until the client's machine has received its replies, and is reset if it takes none for 60 s.
 - A SIGHUP while the server is starting causes a reload once it's listening.
 - If a reload makes the directory larger, the server admits fewer connections from then on, and turns a new one away at its first request. Those that it has answered stay. It never admits more than at the start.

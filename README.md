@@ -60,7 +60,7 @@ Check the new file, rename it into place, signal the server, and look for the li
     reload 2: refused: the entry "uid=ada,dc=example" needs public, members or private as its level for city
 
 - **Nothing is withdrawn until the line says ok.** Every request that's sent after that is answered from the new file. After a refusal, the server carries on with its last good one.
-- Connections stay open, and are answered meanwhile. One that's still getting an answer from the old file 10 s after the line is closed, and the next reload waits for that.
+- Connections stay open, and are answered meanwhile, though large requests wait while the file loads. One that's still getting an answer from the old file 10 s after the line is closed, and the next reload waits for that.
 - A member stays signed in if the new file has their name with the same `password_hash`. Otherwise their connection is anonymous until it binds again.
 
 **For 100,000 members, give the server at least 1.5 GB.** It takes about 230 MB at the start, and 400 to 500 MB once it has reloaded, since a reload holds two directories. The rest lets a reload fit while the server is full of clients that don't read. With less, a good file may be refused for lack of memory, which `check` can't foresee. The server admits about 300 connections for each GB of its limit, which is `STET_MEMORY`, or else the container's or the machine's memory.
@@ -135,4 +135,5 @@ Response times aren't checked, though a search never reads a value that's hidden
 | replies | says which bytes answer a request, and proves that they ignore hidden values, from the lemmas in directory_file_secrecy and search_secrecy |
 | main, session, sign_in | start the server, and serve a connection |
 | reload, edition, live, delivery | take up a changed file, keep track of who's being answered from which, and tell when their replies have arrived |
+| helper_threads | lets a reload go ahead of clients' long work |
 | quiet_log | keeps repeated lines out of the log |

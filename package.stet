@@ -9,4 +9,4 @@ limits src/main.stet
   // No client's work may hold up a reload. `yielding` carries on after its connection is reset, and
   // a reload has to wait for whatever is ahead of it on the helper threads.
   nobody may use serving.yielding, tasks.uncanceled
-  only src/reload may use cores.compute, cores.map
+  only src/helper_threads may use cores.compute, cores.map

@@ -6,6 +6,7 @@ import tasks
 import ./delivery
 import ./directory_file
 import ./edition { Edition }
+import ./helper_threads
 import ./live { Live }
 import ./session
 
@@ -88,7 +89,7 @@ fn load_after(previous: Frozen<Edition>, text: [u8]) -> Frozen<Edition> {
       and identical(result.value, previous.followed_by(loaded))
   }
 
-  cores.compute(() => Frozen.of(previous.followed_by(directory_file.parse(text))))
+  helper_threads.run_for_reload(() => Frozen.of(previous.followed_by(directory_file.parse(text))))
     else fail ShuttingDown {}
 }
 

@@ -1,5 +1,4 @@
 // Handles one connection: it reads each message, and answers it before it reads the next.
-import cores
 import net
 import serving
 import tasks
@@ -9,6 +8,7 @@ import server/slots
 import ./ber { Malformed }
 import ./delivery
 import ./directory { Directory }
+import ./helper_threads
 import ./live { Live }
 import ./privacy { Caller }
 import ./replies
@@ -176,7 +176,7 @@ fn answer(
     :bind(bind) => return answer_bind(edit connection, id, bind, alumni)
     :search(search) => answer_search(edit connection, id, search, alumni, caller)
     :compare(compare) => {
-      outcome = serving.yielding(() => compare.answer(alumni, caller))
+      outcome = serving.yielding_cancelable(() => compare.answer(alumni, caller))
       prove outcome == compare.answer(alumni, caller)
       connection.send(response.done(id, :compare, outcome))
     }
@@ -207,7 +207,8 @@ fn decode_in_turn(bytes: [u8], schema: Schema) -> Message {
   if bytes.size <= max_small_message_size { return request.decode(bytes, schema) }
 
   // Only a shutdown cancels this, or a reload that has reset the connection.
-  cores.compute(() => request.decode(bytes, schema)) else fail listener.EndReason.draining
+  helper_threads.run_for_client(() => request.decode(bytes, schema))
+    else fail listener.EndReason.draining
 }
 
 // The caller is whoever the bind's check gave, or else is anonymous because the check failed.
@@ -273,7 +274,7 @@ fn answer_search(
   }
 
   matches = found else {
-    matched_name = serving.yielding(() => alumni.nearest_above(search.base))
+    matched_name = serving.yielding_cancelable(() => alumni.nearest_above(search.base))
     prove matched_name == alumni.nearest_above(search.base)
     return connection.send(response.done(id, :search, Outcome {
       code: :no_such_object,
@@ -302,17 +303,17 @@ fn find_in_turn(socket: net.Conn, search: Search, alumni: Directory, caller: Cal
 
   if search.filter.part_count() > max_quick_filter_parts {
     tasks.cancel_when(
-      () => cores.compute(() => search.find(alumni, caller)),
+      () => helper_threads.run_for_client(() => search.find(alumni, caller)),
       () => wait_until_gone(socket),
     ) else fail Busy {}
   } else if search.sort is :by(_) {
     // A sort needs several times a connection's share of memory, so this core does one at a time.
     // Only a shutdown cancels the wait, or a reload that has reset the connection.
     slots.run_when_free("sorts", () => 1, forever, () => {
-      serving.yielding(() => search.find(alumni, caller))
+      serving.yielding_cancelable(() => search.find(alumni, caller))
     }) else fail listener.EndReason.draining
   } else {
-    serving.yielding(() => search.find(alumni, caller))
+    serving.yielding_cancelable(() => search.find(alumni, caller))
   }
 }
 

@@ -1,9 +1,26 @@
 #!/usr/bin/env python3
 """Checks that strangers' searches of 100,000 members don't hold up a reload."""
-from crowds import check_not_held_up, numbered_members, search_people, slow_filter, write_files
-from harness import MEMORY
+import time
+
+from crowds import check_not_held_up, check_prompt_reload, numbered_members, search_people, slow_filter, write_files
+from harness import MEMORY, Client, element, equals, put_in_place, server
+
+
+def check_search_that_makes_way():
+    """A large search that's under way is still answered, and from the old file."""
+    put_in_place("shown")
+    query = element(0xA0, element(0xA2, slow_filter(50)) + equals("uid", "m7") + equals("city", "london"))
+    with server() as process:
+        client = Client()
+        client.socket.sendall(search_people(query))
+        time.sleep(0.3)
+        check_prompt_reload("one large search", process, "hidden")
+        assert client.answer() == (1, 0)
+        assert client.ask(search_people(query)) == (0, 0)
+
 
 write_files(numbered_members(), member=7)
+check_search_that_makes_way()
 check_not_held_up("900 searches of 20 parts", 900, search_people(slow_filter(19)))
 check_not_held_up("300 that have left", 300, search_people(slow_filter(19)), leaves=True, STET_MEMORY=MEMORY)
 check_not_held_up("1,000 parts from 50 addresses", 100, search_people(slow_filter(999)), addresses=50)
