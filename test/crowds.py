@@ -8,7 +8,9 @@ from pathlib import Path
 from harness import MEMBERS, PORT, Client, contains, element, equals, put_in_place, reload, search, server
 
 PEOPLE = "ou=people,dc=alumni,dc=example"
+GROUP = f"cn=everyone,{PEOPLE}"
 ANYONE = element(0x87, "objectClass")
+OTHER_ADDRESS = "127.0.2.1"
 
 
 def search_people(query, **options):
@@ -31,6 +33,23 @@ def numbered_members():
         {"name": f"uid=m{n},{PEOPLE}", "attributes": {"uid": [f"m{n}"], "cn": [f"Member Number {n}"], "city": ["London"]}}
         for n in range(MEMBERS)
     ]
+    return file
+
+
+def copied_members(unused_attributes=0, has_group=False):
+    """Returns the example with copies of Ada, Ben and Cleo in turn."""
+    file = example()
+    originals = file["entries"][2:]
+    members = [
+        originals[n % 3] | {"name": f"uid=m{n},{PEOPLE}", "attributes": originals[n % 3]["attributes"] | {"uid": [f"m{n}"]}}
+        for n in range(MEMBERS)
+    ]
+    file["entries"][2:] = members
+    file["attributes"] |= {f"unused{n}": "public" for n in range(unused_attributes)}
+    if has_group:
+        file["attributes"]["member"] = "public"
+        names = [member["name"] for member in members]
+        file["entries"].append({"name": GROUP, "attributes": {"cn": ["everyone"], "member": names}})
     return file
 
 
@@ -78,3 +97,22 @@ def check_not_held_up(what, count, request, addresses=1, leaves=False, **setting
         check_prompt_reload(what, process, "shown")
         check_prompt_reload(what, process, "hidden")
         assert Client().ask(in_london) == (0, 0), what
+
+
+def look_up_m0(client):
+    """Returns the entry's bytes, which have to come within a second."""
+    started = time.monotonic()
+    client.socket.sendall(search_people(equals("uid", "m0")))
+    [entry], code = client.results()
+    assert code == 0 and time.monotonic() - started < 1
+    return entry
+
+
+def check_not_refused(what, process, count, request, pause, addresses=1):
+    """A client that came before the crowd sees m0's city withdrawn."""
+    other = Client(OTHER_ADDRESS)
+    assert b"London" in look_up_m0(other), what
+    with crowd(count, request, addresses):
+        time.sleep(pause)
+        check_prompt_reload(what, process, "hidden")
+        assert b"London" not in look_up_m0(other), what
