@@ -1,17 +1,41 @@
 #!/usr/bin/env python3
-"""Reloads 100,000 members beside each kind of crowd."""
+"""Reloads 100,000 members beside each kind of crowd, in files that only just reload on a quiet server."""
+import json
 import sys
+import time
 from pathlib import Path
 
 sys.path.insert(0, str(Path(__file__).parent / "../test"))
 
-from crowds import ANYONE, check_not_held_up, check_not_refused, copied_members, numbered_members, search_people
-from crowds import slow_filter, write_files
-from harness import MEMORY, contains, element, equals, put_in_place, server, sort_control, sort_key
+from crowds import ANYONE, GROUP, PEOPLE, check_not_held_up, check_not_refused, copied_members, example
+from crowds import numbered_members, search_people, slow_filter, write_files
+from harness import MEMBERS, MEMORY, Client, bind, contains, element, equals, put_in_place, reload, search, server
+from harness import sort_control, sort_key
 
 BY_NAME = sort_control(sort_key("cn"))
 EXPANDS = "\ufdfa"  # It folds to four words.
 EXPANDING_FILTER = element(0xA1, ANYONE + contains("cn", *[EXPANDS] * 780))
+ROOM = 256 * 1024 - 200
+LONG_TEXT = EXPANDS * (ROOM // 3)
+LARGE_MESSAGE = search_people(equals("cn", "x" * ROOM))
+SLOW_PART = contains("cn", *"adaokaforz")
+
+# Each way to make the server hold memory or work, with more requests waiting behind it.
+CROWDS = {
+    "everyone": search_people(ANYONE) * 2000,
+    "a filter that expands": search_people(EXPANDING_FILTER) + LARGE_MESSAGE,
+    "a slow filter": search_people(element(0xA1, SLOW_PART * 18 + ANYONE)) * 100,
+    "a large filter": search_people(element(0xA1, SLOW_PART * 60 + ANYONE)) * 50,
+    "sorts": search_people(ANYONE, controls=BY_NAME) * 2000,
+    "large sorts": search_people(element(0xA1, ANYONE * 25), controls=BY_NAME) * 200,
+    "a large entry": search(ANYONE, base=GROUP, scope=0) * 2000,
+    "a large value": search(ANYONE, base=f"uid=m1,{PEOPLE}", scope=0) * 2000,
+    "large messages that expand": search_people(element(0xA1, ANYONE + equals("cn", LONG_TEXT))) * 2,
+    "names that expand": search(ANYONE, base=f"cn={LONG_TEXT}") + search_people(ANYONE) + LARGE_MESSAGE,
+    "unfinished messages": search_people(equals("uid", "m0")) + LARGE_MESSAGE[:-1],
+    "guesses": b"".join(bind(f"uid=m{n},{PEOPLE}", "a guess") for n in range(10, 1000)),
+    "lookups": search_people(equals("uid", "nobody")) * 2000,
+}
 
 
 def check_slow_searches():
@@ -28,5 +52,66 @@ def check_pairs_of_searches():
         check_not_refused("430 pairs of searches", process, 430, requests, pause=30)
 
 
+def write_heavy_files(file, weight):
+    """Gives that many thousand members a long private value."""
+    entries = list(file["entries"])
+    for at in range(2, 2 + 1000 * weight):
+        entries[at] = entries[at] | {"attributes": entries[at]["attributes"] | {"mail": ["x" * 2000]}}
+    write_files(file | {"entries": entries}, member=0)
+
+
+def reloads_when_quiet():
+    put_in_place("shown")
+    with server(runs_out_of_memory=None, STET_MEMORY=MEMORY) as process:
+        return reload(process, "hidden").startswith("ok")
+
+
+def write_heaviest_files(unused_attributes):
+    """Writes a file that only just reloads on a quiet server, with a large entry and a large value."""
+    file = copied_members(unused_attributes, has_group=True)
+    file["entries"][3]["attributes"]["cn"] = ["x" * 5_000_000]
+    fits, too_heavy = 0, 64
+    while too_heavy - fits > 1:
+        weight = (fits + too_heavy) // 2
+        write_heavy_files(file, weight)
+        fits, too_heavy = (weight, too_heavy) if reloads_when_quiet() else (fits, weight)
+
+    # The runtime's count of memory varies by a few MB from run to run.
+    print(f"with {unused_attributes} unused attributes, {fits},000 long values fit")
+    assert 1 <= fits < 63
+    write_heavy_files(file, fits - 1)
+
+
+def check_every_crowd():
+    for what, request in CROWDS.items():
+        put_in_place("shown")
+        with server(STET_MEMORY=MEMORY) as process:
+            check_not_refused(what, process, 500, request, pause=10, addresses=250, entries=MEMBERS + 3)
+
+
+def check_crowd_that_came_early():
+    """The crowd is admitted while the directory is small, and asks for everyone once it's large."""
+    Path("alumni.json").write_text(json.dumps(example()))
+    with server(STET_MEMORY=MEMORY) as process:
+        clients = [Client() for _ in range(1500)]
+        admitted = [client for client in clients if is_answered(client)]
+        assert reload(process, "shown").startswith("ok")
+        for client in admitted:
+            client.socket.sendall(search_people(ANYONE))
+        time.sleep(5)
+        assert reload(process, "hidden").startswith("ok")
+
+
+def is_answered(client):
+    try:
+        return client.ask(search_people(equals("uid", "ada"))) == (1, 0)
+    except (ConnectionError, ValueError):  # A full server turns it away.
+        return False
+
+
 check_slow_searches()
 check_pairs_of_searches()
+for unused_attributes in [0, 30]:
+    write_heaviest_files(unused_attributes)
+    check_every_crowd()
+    check_crowd_that_came_early()

@@ -76,9 +76,10 @@ def crowd(count, request, addresses=1):
         yield
 
 
-def check_prompt_reload(what, process, name):
+def check_prompt_reload(what, process, name, entries=MEMBERS + 2):
     started = time.monotonic()
-    assert reload(process, name) == f"ok, entries: {MEMBERS + 2}", what
+    outcome = reload(process, name)
+    assert outcome == f"ok, entries: {entries}", (what, outcome)
     took = time.monotonic() - started
     print(f"beside {what}, a reload took {took:.1f} s")
     assert took < 15, what
@@ -108,11 +109,11 @@ def look_up_m0(client):
     return entry
 
 
-def check_not_refused(what, process, count, request, pause, addresses=1):
+def check_not_refused(what, process, count, request, pause, addresses=1, entries=MEMBERS + 2):
     """A client that came before the crowd sees m0's city withdrawn."""
     other = Client(OTHER_ADDRESS)
     assert b"London" in look_up_m0(other), what
     with crowd(count, request, addresses):
         time.sleep(pause)
-        check_prompt_reload(what, process, "hidden")
+        check_prompt_reload(what, process, "hidden", entries)
         assert b"London" not in look_up_m0(other), what

@@ -115,6 +115,7 @@ def write_directory(path="alumni.json", public_city=None, members=MEMBERS):
 
 @contextlib.contextmanager
 def server(runs_out_of_memory=False, **settings):
+    """Pass None as `runs_out_of_memory` to find out whether it does."""
     command = [PROGRAM, "serve", "--directory", "alumni.json", "--listen", f"127.0.0.1:{PORT}"]
     with open("log", "w") as log:
         process = subprocess.Popen(command, stdout=subprocess.PIPE, stderr=log, text=True, env=os.environ | settings)
@@ -127,7 +128,8 @@ def server(runs_out_of_memory=False, **settings):
 
     # The runtime logs each connection or reload that it ends for a lack of memory.
     logged = Path("log").read_text()
-    assert process.returncode == 0 and logged.count("task stopped") == int(runs_out_of_memory), logged
+    assert process.returncode == 0, logged
+    assert runs_out_of_memory is None or logged.count("task stopped") == int(runs_out_of_memory), logged
 
 
 def put_in_place(name):
