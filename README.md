@@ -132,6 +132,7 @@ Response times aren't checked, though a search never reads a value that's hidden
 | directory, schema, directory_file, password_hash | hold the entries, and load them. directory_file_meaning says what a file means |
 | name, matching | compare names and text |
 | ber, request, request_controls, request_filter, response | read and write messages |
+| output | sends a reply in pieces, and encodes an entry as it goes |
 | replies | says which bytes answer a request, and proves that they ignore hidden values, from the lemmas in directory_file_secrecy and search_secrecy |
 | main, session, sign_in | start the server, and serve a connection |
 | reload, edition, live, delivery | take up a changed file, keep track of who's being answered from which, and tell when their replies have arrived |

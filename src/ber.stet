@@ -87,13 +87,21 @@ pub fn Reader.finish(edit self) fails Malformed {
   while not @is_at_end() { _ = @element() }
 }
 
-pub fn element(tag: u8, contents: [u8]) -> List<u8> {
-  if contents.size < 0x80 { return concat([[tag, u8(contents.size)], contents]) }
-  bytes = u64(contents.size).be_bytes()
-  var start = 0
-  while start < 7 and bytes[start] == 0 { start += 1 }
-  concat([[tag, u8(0x88 - start)], bytes[start..], contents])
+// The bytes that come before an element's contents.
+pub fn header(tag: u8, size: Size) -> List<u8> {
+  claim terminates
+  claim result.size == header_size(size)
+
+  if size < 0x80 { return [tag, u8(size)] }
+  count = header_size(size) - 2
+  concat([[tag, u8(0x80 + count)], u64(size).be_bytes()[8 - count..]])
 }
+
+pub fn header_size(size: Size) -> Size {
+  if size < 0x80 { 2 } else { 2 + size.bit_width().ceil_div(8) }
+}
+
+pub fn element(tag: u8, contents: [u8]) -> List<u8> { header(tag, contents.size) + contents }
 
 pub fn string(bytes: [u8]) -> List<u8> { element(string_tag, bytes) }
 

@@ -1124,3 +1124,15 @@ test "on any other operation, a sort control is like an unknown one" with scenar
     expect send("a", with_controls(bind("", ""), by("cn"))) == ["bind 12"]
   })
 }
+
+type Padding = Int where 0 <= it <= 300
+
+// A reply is sent in pieces of 16 KiB, and these put the end of a piece at each place in one.
+test "a large entry arrives whole, wherever its pieces end" (padding: Padding) with scenarios {
+  names = ["a".repeat(each(16_100, 40_000) + padding), "", "b".repeat(127), "c".repeat(128)]
+  member = entry("uid=a,dc=example", [("uid", ["a"]), ("cn", names)])
+  with_file(file_of([member]), () => {
+    expect search_top(present("uid"), ["uid", "cn"])
+      == ["uid=a,dc=example uid=a cn={names.join("|")}", "search 0"]
+  })
+}

@@ -3,6 +3,7 @@
 import ./compare
 import ./directory { Directory, look_alike }
 import ./directory_file { files_look_alike }
+import ./output
 import ./privacy { Caller }
 import ./request { Message }
 import ./response { Code, Outcome }
@@ -37,7 +38,7 @@ pub spec fn search_reply(
   }
 
   if matches.ids.get(n) is some(entry) {
-    return response.entry(id, asked.show(entry, alumni, caller))
+    return output.entry_bytes(id, asked.show(entry, alumni, caller))
   }
 
   code: Code = if matches.exceeds_limit { :size_limit_exceeded } else { :success }

@@ -1,6 +1,5 @@
 // Encodes the messages that the server sends (RFC 4511, section 4).
 import ./ber
-import ./search { ShownEntry }
 import ./sorting { Sort }
 
 pub table Code                   | number: i32 {
@@ -38,7 +37,6 @@ pub table Operation | request_tag: u8 | response_tag: u8 {
 // How an operation ended. For a missing entry, `matched_name` is the nearest one above it.
 pub data Outcome { code: Code, message: Text = "", matched_name: Text = "" }
 
-const entry_tag: u8 = 0x64
 const controls_tag: u8 = 0xa0
 const response_name_tag: u8 = 0x8a
 const notice_of_disconnection = "1.3.6.1.4.1.1466.20036"
@@ -71,16 +69,6 @@ table sort_result(sort: Sort) -> Code? {
   :by(_)                       => :success
   :impossible(:unsupported, _) => :unwilling_to_perform
   :impossible(:undeclared, _)  => :no_such_attribute
-}
-
-// One of a search's results.
-pub fn entry(id: i32, shown: ShownEntry) -> List<u8> {
-  attributes = shown.attributes.flat_map(attribute => {
-    values = attribute.values.flat_map(value => ber.string(value))
-    ber.sequence(ber.string(attribute.name) + ber.element(ber.set_tag, values))
-  })
-
-  envelope(id, entry_tag, ber.string(shown.name) + ber.sequence(attributes))
 }
 
 // Tells a client why the server is about to close its connection.

@@ -4,7 +4,7 @@ part search_secrecy
 import ./directory { Directory, Entry, look_alike }
 import ./filter { Filter, truth }
 import ./name { Name, is_at_or_below, is_child, is_root }
-import ./privacy { AttributeId, Caller, EntryId, Profile, is_shown, stored_values }
+import ./privacy { AttributeId, Caller, EntryId, Profile, Value, is_shown, stored_values }
 import ./schema { Schema }
 import ./sorting { Sort, comes_before }
 
@@ -197,9 +197,10 @@ pub proof fn match_is_found(id: Size, search: Search, directory: Directory, call
   }
 }
 
-pub data ShownAttribute { name: Text, values: List<Text> }
+// These borrow from the directory, so an entry costs no more to send for having large values.
+pub data ShownAttribute { name: Str, values: [Value] }
 
-pub data ShownEntry { name: Text, attributes: List<ShownAttribute> }
+pub data ShownEntry { name: Str, attributes: List<ShownAttribute> }
 
 pub fn Search.show(self, id: EntryId, directory: Directory, caller: Caller) -> ShownEntry {
   require id < directory.entries.size
@@ -214,9 +215,9 @@ pub fn Search.show(self, id: EntryId, directory: Directory, caller: Caller) -> S
 
   claim result.name == directory.entries[id].spelling
   claim result.attributes.size == listed.size and every at, shown in result.attributes {
-    texts = stored_values(profile, listed[at]).map(value => value.text)
+    values = stored_values(profile, listed[at])
     shown.name == directory.schema.attributes[listed[at]].name
-      and if @omits_values { shown.values.is_empty() } else { shown.values == texts }
+      and if @omits_values { shown.values.is_empty() } else { shown.values == values }
   }
 
   entry = directory.entries[id]
@@ -238,8 +239,5 @@ fn show_attribute(
   declared = try schema.attributes.get(attribute)
   values = try profile.values_for(caller, attribute)
   if values.is_empty() { return none }
-  ShownAttribute {
-    name: declared.name,
-    values: if omits_values { [] } else { values.map(value => value.text) },
-  }
+  ShownAttribute { name: declared.name, values: if omits_values { [] } else { values } }
 }

@@ -71,8 +71,8 @@ test "hidden and empty attributes are left out alike, with or without values" {
   search = Search { ..everything_in(top), attributes, omits_values }
   expect search.show(cleo, alumni, member("ben")).attributes.map(shown => shown.name) == ["uid"]
   expect search.show(cleo, alumni, member("cleo")).attributes == [
-    ShownAttribute { name: "uid", values: if omits_values { [] } else { ["cleo"] } },
-    ShownAttribute { name: "city", values: if omits_values { [] } else { ["London"] } },
+    ShownAttribute { name: "uid", values: if omits_values { [] } else { [Value("cleo")] } },
+    ShownAttribute { name: "city", values: if omits_values { [] } else { [Value("London")] } },
   ]
 }
 

@@ -10,6 +10,7 @@ import ./delivery
 import ./directory { Directory }
 import ./helper_threads
 import ./live { Live }
+import ./output
 import ./privacy { Caller }
 import ./replies
 import ./request { Bind, Message }
@@ -150,15 +151,17 @@ fn answer(
 ) -> Caller {
   // Apart from a bind's reply, and a large search's being turned away, it sends just the bytes that
   // replies.stet gives, and all of them.
-  claim before Connection.send(_, sent) {
+  claim before output.send(_, sent) {
     message.request is :bind(_)
       or find_in_turn failed Busy(_)
-      or replies.reply(Connection.send.calls.size, message, alumni, caller) == sent
+      or replies.reply(output.send.calls.size, message, alumni, caller) == sent.bytes()
   }
 
   claim if succeeds and message.request is not :bind(_) and find_in_turn never failed Busy(_) {
-    replies.reply(Connection.send.calls.size, message, alumni, caller) is none
+    replies.reply(output.send.calls.size, message, alumni, caller) is none
   }
+
+  claim never uses Connection.send except [output.send]
 
   // Only a bind changes who the caller is, and nothing of the old caller outlasts one.
   claim if succeeds {
@@ -178,10 +181,10 @@ fn answer(
     :compare(compare) => {
       outcome = serving.yielding_cancelable(() => compare.answer(alumni, caller))
       prove outcome == compare.answer(alumni, caller)
-      connection.send(response.done(id, :compare, outcome))
+      output.send(edit connection, :encoded(response.done(id, :compare, outcome)))
     }
     :refused(operation, outcome) => {
-      connection.send(response.done(id, operation, outcome))
+      output.send(edit connection, :encoded(response.done(id, operation, outcome)))
       if operation is :bind { return Caller.anonymous() }
     }
     :abandon | :unbind => {}  // Every earlier request has been answered already.
@@ -219,17 +222,15 @@ spec fn follows_check(caller: Caller, bind: Bind) -> Bool {
 }
 
 fn answer_bind(edit connection: Connection, id: i32, bind: Bind, alumni: Directory) -> Caller {
-  claim if succeeds {
-    follows_check(result, bind) and Connection.send.calls.size == 1
-  }
+  claim if succeeds { follows_check(result, bind) and output.send.calls.size == 1 }
 
   // A client is told of success just when there was one, and a bind reads no values.
-  claim before Connection.send(_, sent) {
+  claim before output.send(_, sent) {
     if sign_in.authenticate returned _ {
-      sent == response.done(id, :bind, Outcome { code: :success })
+      sent.bytes() == response.done(id, :bind, Outcome { code: :success })
     } else {
       any sign_in.authenticate(_, _, _) failed refusal {
-        refusal.code is not :success and sent == response.done(id, :bind, refusal)
+        refusal.code is not :success and sent.bytes() == response.done(id, :bind, refusal)
       }
     }
   }
@@ -237,11 +238,11 @@ fn answer_bind(edit connection: Connection, id: i32, bind: Bind, alumni: Directo
   claim never uses privacy.Profile.values_for
 
   caller = sign_in.authenticate(connection.socket, bind, alumni) catch refusal {
-    connection.send(response.done(id, :bind, refusal))
+    output.send(edit connection, :encoded(response.done(id, :bind, refusal)))
     return Caller.anonymous()
   }
 
-  connection.send(response.done(id, :bind, Outcome { code: :success }))
+  output.send(edit connection, :encoded(response.done(id, :bind, Outcome { code: :success })))
   caller
 }
 
@@ -253,41 +254,42 @@ fn answer_search(
   alumni: Directory,
   caller: Caller,
 ) {
-  claim before Connection.send(_, sent) {
+  claim before output.send(_, sent) {
     if find_in_turn failed Busy(_) {
-      sent == response.done(id, :search, too_busy)
+      sent.bytes() == response.done(id, :search, too_busy)
     } else {
-      replies.search_reply(Connection.send.calls.size, id, search, alumni, caller) == sent
+      replies.search_reply(output.send.calls.size, id, search, alumni, caller) == sent.bytes()
     }
   }
 
   claim if succeeds and find_in_turn never failed Busy(_) {
-    replies.search_reply(Connection.send.calls.size, id, search, alumni, caller) is none
+    replies.search_reply(output.send.calls.size, id, search, alumni, caller) is none
   }
 
   if search.fails_for_its_sort(alumni) {
-    return connection.send(response.search_done(id, :unavailable_critical_extension, search.sort))
+    return output.send(
+      edit connection,
+      :encoded(response.search_done(id, :unavailable_critical_extension, search.sort)),
+    )
   }
 
   found = find_in_turn(connection.socket, search, alumni, caller) catch Busy(_) {
-    return connection.send(response.done(id, :search, too_busy))
+    return output.send(edit connection, :encoded(response.done(id, :search, too_busy)))
   }
 
   matches = found else {
     matched_name = serving.yielding_cancelable(() => alumni.nearest_above(search.base))
     prove matched_name == alumni.nearest_above(search.base)
-    return connection.send(response.done(id, :search, Outcome {
-      code: :no_such_object,
-      matched_name,
-    }))
+    outcome = Outcome { code: :no_such_object, matched_name }
+    return output.send(edit connection, :encoded(response.done(id, :search, outcome)))
   }
 
   for entry in matches.ids {
-    connection.send(response.entry(id, search.show(entry, alumni, caller)))
+    output.send(edit connection, :entry(id, search.show(entry, alumni, caller)))
   }
 
   code: Code = if matches.exceeds_limit { :size_limit_exceeded } else { :success }
-  connection.send(response.search_done(id, code, search.sort))
+  output.send(edit connection, :encoded(response.search_done(id, code, search.sort)))
 }
 
 data Busy {}
