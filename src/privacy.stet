@@ -32,11 +32,13 @@ pub fn Value.new(text: Str) -> Value {
 pub data Field { level: Level, values: List<Value> }
 
 // An entry's attributes. It has a field for each one in the schema, even if that has no values, so
-// whether an attribute is hidden never depends on whether it's filled in.
-pub type Profile { pub readonly owner: EntryId, fields: List<Field> }
+// whether an attribute is hidden never depends on whether it's filled in. The fields are frozen an
+// entry at a time, or a reload would hold a second copy of them all as it froze the whole
+// directory.
+pub type Profile { pub readonly owner: EntryId, fields: Frozen<List<Field>> }
 
 pub fn Profile.new(owner: EntryId, take fields: List<Field>) -> Profile {
-  Profile { owner, fields }
+  Profile { owner, fields: Frozen.of(fields) }
 }
 
 // Returns none if the attribute is hidden from the caller, or isn't in the schema.
