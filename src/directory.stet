@@ -12,7 +12,7 @@ pub type Directory {
   ids: Map<Name, EntryId>,
   // They aren't attributes, so no search reaches them.
   password_hashes: Map<EntryId, Text> = Map(),
-}
+} where entries.size <= 1 << 32  // A search keeps each match's id in a u32.
   // Each member owns their own entry and no other.
   claim every id, entry in @entries { entry.profile.owner == id }
   // The index has every entry under its own name, and nothing else.

@@ -108,7 +108,7 @@ pub proof fn entries_are_found_by_name(
           and asked.base == Name.root()
           and asked.scope is :subtree
           and asked.size_limit is none {
-            asked.find(loaded, caller) is some(found) and found.ids.has(id)
+            asked.find(loaded, caller) is some(found) and found.ids.has(u32(id))
           }
   }
 

@@ -20,7 +20,8 @@ pub data Search {
   sort: Sort = :unasked,
 }
 
-pub data Matches { ids: List<EntryId>, exceeds_limit: Bool }
+// A connection holds its matches until its client has read them, so they take 4 bytes each.
+pub data Matches { ids: List<u32>, exceeds_limit: Bool }
 
 fn Search.covers(self, name: Name) -> Bool {
   claim result == is_in_scope(name, @base, @scope)
@@ -47,11 +48,11 @@ spec fn is_match(search: Search, entry: Entry, caller: Caller) -> Bool {
 }
 
 // The matches among the first `count` entries, whatever the size limit.
-spec fn matches_among(count: Int, search: Search, directory: Directory, caller: Caller) -> [Int] {
+spec fn matches_among(count: Int, search: Search, directory: Directory, caller: Caller) -> [u32] {
   if not 0 < count <= directory.entries.size { return [] }
   earlier = matches_among(count - 1, search, directory, caller)
   if is_match(search, directory.entries[count - 1], caller) {
-    earlier + [count - 1]
+    earlier + [u32(count - 1)]
   } else {
     earlier
   }
@@ -111,7 +112,7 @@ fn Search.find_unsorted(self, size_limit: Size?, directory: Directory, caller: C
 
   base = try directory.find(@base)
   (start, end) = if @scope is :base { (base, base + 1) } else { (0, directory.entries.size) }
-  var ids = List<EntryId>()
+  var ids = List<u32>()
   proof no_matches_between(0, start, self, directory, caller)
   proof no_matches_between(end, directory.entries.size, self, directory, caller)
   for id in start..end {
@@ -123,7 +124,7 @@ fn Search.find_unsorted(self, size_limit: Size?, directory: Directory, caller: C
     entry = directory.entries[id]
     if @covers(entry.name) and @filter.evaluate(entry.profile, caller) is :yes {
       if ids.size == size_limit { return Matches { ids, exceeds_limit: true } }
-      ids.push(id)
+      ids.push(u32(id))
     }
   }
 
@@ -193,7 +194,7 @@ pub proof fn match_is_found(id: Size, search: Search, directory: Directory, call
   claim if search.size_limit is none
       and is_match(search, directory.entries[id], caller)
       and search.find(directory, caller) is some(found) {
-    found.ids.has(id)
+    found.ids.has(u32(id))
   }
 }
 
