@@ -20,7 +20,8 @@
 13. **Memory doesn't grow with the number of reloads,** whatever clients do.
 14. **Without a size limit, sorting changes only the order of the entries that I get.**
 15. **With a size limit, I get the start of the whole sorted list,** and I'm told if there were more.
-16. **No client can hold up my withdrawal** much beyond the 10 s that the old file's requests get.
+16. **No client can hold up my withdrawal** much beyond the 10 s that the old file's requests get, or get it refused. With the memory that README.md asks for, a file of 100,000 members that reloads on a quiet server reloads whatever clients do.
+17. **Whether I'm admitted, or have to wait for room, doesn't depend on a value that's hidden from me.**
 
 ## Other rules that a user would notice
 - Only values are secret. A caller may be able to tell that an attribute is hidden, as `(|(city=*)(!(city=*)))` finds just those who show it.
@@ -47,12 +48,11 @@
 - A connection is closed after 60 s of silence, or if a message takes over 30 s to arrive.
 - A connection's requests are answered in order, so an abandon does nothing.
 - A search with over 20 parts gets busy if it's still running a second after its client has closed the connection, or just its sending side.
-- The server admits only as many connections as fit in memory, and turns the rest away as busy.
 - Messages over 4 KiB share a limited amount of memory, of which one address may hold half. One that has waited 30 s for room gets a notice that the server is busy, and its connection is closed.
 - A connection stays signed in only while every file that's taken up has an entry of that name with the same `password_hash`. After that it's anonymous until it binds again, even if its bind was under way at the reload.
 - A request is under way from when the server starts to answer it until the client's machine has received all of its replies. If one from the old file still is 10 s after the ok line, its connection is reset, and its work stops. The next reload waits for that.
 - While a reload loads its file, searches with over 20 parts and messages over 4 KiB wait for it. Work on one that had begun starts again afterward.
 - A connection that's ending stays open until the client's machine has received its replies, and is reset if it takes none for 60 s.
 - A SIGHUP while the server is starting causes a reload once it's listening.
-- If a reload makes the directory larger, the server admits fewer connections from then on, and turns a new one away at its first request. Those that it has answered stay. It never admits more than at the start.
-- A file that doesn't fit in memory beside the one in use is refused.
+- If a reload takes the directory past 131,000 entries, or past a doubling of that, the server admits fewer connections from then on, and turns a new one away at its first request. Those that it has answered stay, and until they leave may hold more than the clients' share of memory. It never admits more than at the start.
+- The runtime's count of memory varies by a few MB, so a file that's within that of the reload's share may load one time and not the next.

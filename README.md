@@ -63,7 +63,10 @@ Check the new file, rename it into place, signal the server, and look for the li
 - Connections stay open, and are answered meanwhile, though large requests wait while the file loads. One that's still getting an answer from the old file 10 s after the line is closed, and the next reload waits for that.
 - A member stays signed in if the new file has their name with the same `password_hash`. Otherwise their connection is anonymous until it binds again.
 
-**For 100,000 members, give the server at least 1.5 GB.** It takes about 230 MB at the start, and 400 to 500 MB once it has reloaded, since a reload holds two directories. The rest lets a reload fit while the server is full of clients that don't read. With less, a good file may be refused for lack of memory, which `check` can't foresee. The server admits about 300 connections for each GB of its limit, which is `STET_MEMORY`, or else the container's or the machine's memory.
+**For 100,000 members, give the server at least 1.5 GB.** With members like the example's, it takes about 300 MB at the start and 600 MB in a reload, which holds two directories. Its limit is `STET_MEMORY`, or else the container's or the machine's memory, and it's shared out so that clients can't get a file refused:
+
+- **Clients have a tenth of the limit.** That's about 135 connections for each GB, or 200 in 1.5 GB, for a directory of up to 131,000 entries. A larger one gets fewer, about half as many each time it doubles. The rest are turned away as busy, though a few more can come from addresses that have no connection yet.
+- **The directory in use, the file and its loading have 65% between them.** A file that needs more is refused even if no client is connected, which `check` can't foresee. Give the server more memory.
 
 ## What it supports
 It has anonymous and simple binds, compare, the root entry, and search with all three scopes, size limits, sorting and a choice of attributes. Filters can use equality, substrings, presence, and, or and not. Values are text, and match without regard to case or extra spaces.
@@ -136,5 +139,5 @@ Response times aren't checked, though a search never reads a value that's hidden
 | replies | says which bytes answer a request, and proves that they ignore hidden values, from the lemmas in directory_file_secrecy and search_secrecy |
 | main, session, sign_in | start the server, and serve a connection |
 | reload, edition, live, delivery | take up a changed file, keep track of who's being answered from which, and tell when their replies have arrived |
-| helper_threads | lets a reload go ahead of clients' long work |
+| helper_threads, memory_shares | keep clients from taking the threads and the memory that a reload needs |
 | quiet_log | keeps repeated lines out of the log |

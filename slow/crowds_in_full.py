@@ -35,7 +35,12 @@ CROWDS = {
     "unfinished messages": search_people(equals("uid", "m0")) + LARGE_MESSAGE[:-1],
     "guesses": b"".join(bind(f"uid=m{n},{PEOPLE}", "a guess") for n in range(10, 1000)),
     "lookups": search_people(equals("uid", "nobody")) * 2000,
+    "missing names": search(ANYONE, base=f"uid=nobody,{PEOPLE}") * 2000,
 }
+CROWDS["all of those"] = list(CROWDS.values())
+CROWDS["the greediest together"] = [CROWDS["a filter that expands"]] * 40 + [
+    CROWDS[what] for what in ["large messages that expand", "guesses", "sorts", "missing names"]
+]
 
 
 def check_slow_searches():

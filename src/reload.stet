@@ -2,12 +2,12 @@
 import cores
 import io
 import net { Reload }
-import tasks
 import ./delivery
 import ./directory_file
 import ./edition { Edition }
 import ./helper_threads
 import ./live { Live }
+import ./memory_shares
 import ./session
 
 const time_to_finish = 10s
@@ -80,7 +80,9 @@ fn read_next(file: Path) -> Frozen<Edition> {
   }
 
   current = Live.current()
-  tasks.isolated(() => load_after(current, cores.without_blocking(() => io.read(file))))
+  memory_shares.within_reloads_share(
+    () => load_after(current, cores.without_blocking(() => io.read(file)))
+  )
 }
 
 fn load_after(previous: Frozen<Edition>, text: [u8]) -> Frozen<Edition> {

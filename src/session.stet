@@ -10,6 +10,7 @@ import ./delivery
 import ./directory { Directory }
 import ./helper_threads
 import ./live { Live }
+import ./memory_shares
 import ./output
 import ./privacy { Caller }
 import ./replies
@@ -26,8 +27,7 @@ const max_quick_filter_parts = 20
 pub fn options(alumni: Directory) -> listener.Options {
   listener.Options {
     files_per_connection: 0,
-    // A connection holds a message and its buffers, and a growing list of its search's matches.
-    memory_per_connection: 2 * max_message_size + 12 * alumni.entries.size,
+    memory_per_connection: memory_shares.per_connection(alumni.entries.size),
     http: true,  // The listener would take some LDAP for STUN. read_message turns browsers away.
     queues_new_callers: false,  // They would wait behind clients that have already left.
     request_read_timeout: 30s,

@@ -64,7 +64,8 @@ def write_files(file, member):
 
 @contextlib.contextmanager
 def crowd(count, request, addresses=1):
-    """Has that many clients send as much of the request as the server will take, and read nothing."""
+    """Has that many clients send as much as the server will take, and read nothing. They take turns at a list."""
+    requests = request if isinstance(request, list) else [request]
     with contextlib.ExitStack() as clients:
         for n in range(count):
             source = (f"127.0.1.{1 + n % addresses}", 0)
@@ -72,7 +73,7 @@ def crowd(count, request, addresses=1):
             client.setsockopt(socket.SOL_SOCKET, socket.SO_SNDBUF, 1 << 20)
             client.settimeout(0.05)
             with contextlib.suppress(ConnectionError, TimeoutError):  # A full server turns it away.
-                client.sendall(request)
+                client.sendall(requests[n % len(requests)])
         yield
 
 

@@ -115,11 +115,11 @@ def check_slow_readers(process):
     assert cities(idle, LOOKUP) == (1, {"New"}, 0)
 
 
-def check_growth(process):
-    """The server began with ten members, so it admitted more connections than fit with 100,000."""
-    other = Client()
+def check_growth(process, first, second, members):
+    """The server began with ten members, and mustn't admit more connections than fit with many."""
+    other, ok = Client(), f"ok, entries: {members + 1}"
     assert cities(other, LOOKUP) == (1, {"Few"}, 0)
-    assert reload(process, "Old") == OK
+    assert reload(process, first) == ok
 
     # This is the most that a small message was found to hold, while its result goes unread.
     request = search(element(0xA1, HAS_CITY + equals("cn", "\ufdfa" * 1300)))
@@ -130,8 +130,8 @@ def check_growth(process):
                 hoarder.sendall(request)
         time.sleep(1)
         assert Client().ask(LOOKUP) == (0, 51)
-        assert reload(process, "New") == OK
-        assert cities(other, LOOKUP) == (1, {"New"}, 0)
+        assert reload(process, second) == ok
+        assert cities(other, LOOKUP) == (1, {second}, 0)
     wait_until(lambda: Client().ask(LOOKUP) == (1, 0))
 
 
@@ -146,6 +146,7 @@ def check_too_large_a_file(process):
 write_directory("Old.json", "Old")
 Path("New.json").write_text(Path("Old.json").read_text().replace('["Old"]', '["New"]'))
 write_directory("few.json", "Few", members=10)
+write_directory("Big.json", "Big", members=140_000)
 
 put_in_place("Old")
 with server(STET_MEMORY=MEMORY) as process:
@@ -153,7 +154,10 @@ with server(STET_MEMORY=MEMORY) as process:
     check_slow_readers(process)
     check_signals_during_a_reload(process)
 with server(STET_MEMORY=MEMORY) as process:
-    check_growth(process)
+    check_growth(process, "Old", "New", MEMBERS)
+put_in_place("few")
+with server(STET_MEMORY=MEMORY) as process:
+    check_growth(process, "Big", "Big", 140_000)  # That's more than connections are given room for.
 put_in_place("few")
 with server(runs_out_of_memory=True, STET_MEMORY="120M") as process:
     check_too_large_a_file(process)
