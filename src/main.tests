@@ -600,6 +600,29 @@ fn refusal_of(file: Str) -> Text {
   stderr
 }
 
+// A reload has to give the same reason as the start and a check.
+fn refusal_everywhere(file: Str) -> Text {
+  stderr = refusal_of(file)
+  with_server(() => {
+    expect "{reload_with(file)}\n" == stderr.replace("error: ", "reload 1: refused: ")
+  })
+
+  stderr
+}
+
+test "a value that's typed in place of an attribute's name is refused by its place" with scenarios {
+  (employer, choice) = (`"employer": ["Analytical Engines"]`, `"employer": "private"`)
+  (right, slip, place) = each(
+    (employer, `"Analytical Engines": ["employer"]`, "6 in its attributes"),
+    (employer, `"employr": ["Analytical Engines"]`, "6 in its attributes"),
+    (`"mail": ["ada@engines.example"]`, `"ada@engines.example": "mail"`, "7 in its attributes"),
+    (choice, `"Analytical Engines": "private"`, "2 in its privacy choices"),
+    (choice, `"Analytical Engines": "employer"`, "2 in its privacy choices"),
+  )
+  expect refusal_everywhere(example_file().replace(right, slip))
+    == "error: the entry \"uid=ada,{people}\" has an undeclared attribute at position {place}\n"
+}
+
 test "check counts a good file's entries" with scenarios {
   (file, count) = each((example.utf8_lossy(), 5), (`{"attributes": {}, "entries": []}`, 0))
   scenarios.run(main, autostart: false, files: [("alumni.json", file)], () => {
