@@ -177,6 +177,52 @@ test "wherever a file is damaged, the reason has no hash or stored value" (at: u
   }
 }
 
+table Slot   | field: Str   | noun: Str {
+  attributes | "attributes" | "attributes"
+  choices    | "privacy"    | "privacy choices"
+}
+
+// `entry` and `position` are taken modulo the lengths of their lists.
+data Slip { entry: u8, slot: Slot, position: u8, is_repeated: Bool }
+
+// Returns the example with one more member in a list, and the reason that an undeclared one gets.
+fn with_slip(slip: Slip, name: Str, value: Str) -> (Text, Text) {
+  document = json.parse(example)
+  entry = document.at("entries").item(slip.entry % 5)
+  var members = List<Text>()
+  if entry.at(slip.slot.field).as_object() is some(others) {
+    for other in others {
+      members.push("{json.quote(other.name)}:{other.value.json()}")
+    }
+  }
+
+  at = slip.position % (members.size + 1)
+  for _ in 0..if slip.is_repeated { 2 } else { 1 } {
+    members.insert(at, "{json.quote(name)}:{value}")
+  }
+
+  var changed = json.object().raw(slip.slot.field, "\{{members.join(",")}}")
+  for field in entry.entries() {
+    if field.name != slip.slot.field { changed = changed.raw(field.name, field.value.json()) }
+  }
+
+  place = "position {at + 1} in its {slip.slot.noun}"
+  reason = "the entry {entry.at("name").json()} has an undeclared attribute at {place}"
+  (document.root().json().replace(entry.json(), changed.finish()), reason)
+}
+
+test "whatever an undeclared name and its value are, the reason gives just its entry and place" (
+  slip: Slip,
+  drawn: Text,
+) {
+  name = each(drawn, "London", "ben@rail.example")
+  declared = json.parse(example).at("attributes").entries().map(pair => pair.name.lower_ascii())
+  if declared.has(name.lower_ascii()) { return }
+  value = each(`["mail"]`, `"private"`, `"mail"`, "[]", "null", `{"Rome": 1, "Rome": 2}`)
+  (file, reason) = with_slip(slip, name, value)
+  expect reason_for(file) == reason
+}
+
 // Each has a spelling for a name, and another for the entry's values.
 table Word  | in_name: Str   | stored: Str {
   ada       | "Ada"          | " aDA "
