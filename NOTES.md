@@ -16,7 +16,7 @@
 9. **Once the server says ok, nothing that I've withdrawn in that file is shown in answer to a later request.** No answer mixes two files.
 10. **A reload never makes a connection someone else, or leaves it signed in on a password that's gone.**
 11. **A refused file changes no answer and no sign-in.**
-12. **The reason for refusing a file never has a hash, or a stored value other than in an entry's name.**
+12. **The reason for refusing a file never has a hash, or a stored value other than in an entry's name,** even one that was typed where an attribute's name belongs. So it quotes a name from an entry's attributes or choices only if that's declared, or is objectClass.
 13. **Memory doesn't grow with the number of reloads,** whatever clients do.
 14. **Without a size limit, sorting changes only the order of the entries that I get.**
 15. **With a size limit, I get the start of the whole sorted list,** and I'm told if there were more.

@@ -44,6 +44,7 @@ The first `attributes` declares every attribute, with its level for those who ha
 - **Every entry's name is public,** so the attributes in it have to be public too.
 - An entry needs each value in the first component of its name, as an equality filter compares them. So `uid=ada,dc=example` needs "ada" among its `uid` values, and needs no `dc`.
 - An entry that has a `password_hash` can sign in, by its name. To make one: `echo 'a long password' | tmp/main hash-password`
+- A reason gives an undeclared attribute by its entry and its position in the list, counting from 1, since it may be a private value that was typed in the wrong place.
 - The server won't start if the file has an undeclared attribute, an unknown field, a repeated choice, an entry that lacks a value in its name, or a `password_hash` that isn't in the form that `hash-password` prints.
 
 ## Changing the file

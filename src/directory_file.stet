@@ -28,7 +28,13 @@ data FileEntry {
   password_hash: PasswordHash?,
 }
 
-// A problem names an entry and an attribute, and never a value.
+pub table Listing | title: LogLine {
+  attributes      | "attributes"
+  choices         | "privacy choices"
+}
+
+// A problem never has a value. A name in an entry's listings that isn't declared may be a value
+// that was typed in the wrong place, so it's only given by its position, counting from 1.
 pub type Problem =
   | bad_attribute_name(attribute: Text)
   | declared_twice(attribute: Text)
@@ -38,7 +44,8 @@ pub type EntryProblem =
   | bad_name
   | name_taken
   | no_parent
-  | undeclared(attribute: Text)
+  | undeclared(listing: Listing, position: Int)
+  | undeclared_in_name(attribute: Text)
   | repeated(attribute: Text)
   | hidden_but_in_name(attribute: Text)
   | lacks_value_in_name(attribute: Text)
@@ -60,12 +67,14 @@ fn EntryProblem.describe(self) -> LogLine {
     :bad_name => "doesn't have a valid name"
     :name_taken => "has the same name as an earlier one"
     :no_parent => "has to come after its parent"
-    :undeclared(attribute) => "has the attribute {redact(attribute)}, which isn't declared"
+    :undeclared(listing, position) =>
+      "has an undeclared attribute at position {position} in its {listing.title}"
+    :undeclared_in_name(attribute) => "has the attribute {attribute}, which isn't declared"
     :repeated(attribute) => "has the attribute {attribute} twice"
     :hidden_but_in_name(attribute) => "can't hide {attribute}, which everyone can read in its name"
     :lacks_value_in_name(attribute) => "needs the value in its name among its {attribute} values"
-    :bad_level(attribute) => "needs public, members or private as its level for {redact(attribute)}"
-    :bad_values(attribute) => "needs a list of strings as its {redact(attribute)} values"
+    :bad_level(attribute) => "needs public, members or private as its level for {attribute}"
+    :bad_values(attribute) => "needs a list of strings as its {attribute} values"
   }
 }
 
@@ -88,20 +97,34 @@ pub fn summary(loaded: Directory) -> LogLine { "ok, entries: {loaded.entries.siz
 fn check_levels_and_values(text: [u8]) {
   options = json.Options { allow_duplicates: true, keep_deeper_raw: true }
   document = json.parse_with(text, options)
+  declared =
+    schema_of(document.at("attributes").decode_strict<Map<Text, Level>>() catch _ { return })
   for entry in document.at("entries").as_list() else json.no_items {
-    if first_that_is_not<Level>(entry.at("privacy")) is some(attribute) {
-      fail Problem.in_entry(entry.at("name").text(), :bad_level(attribute))
-    }
-
-    if first_that_is_not<List<Text>>(entry.at("attributes")) is some(attribute) {
-      fail Problem.in_entry(entry.at("name").text(), :bad_values(attribute))
+    check_listings(entry, declared) catch EntryProblem(problem) {
+      fail Problem.in_entry(entry.at("name").text(), problem)
     }
   }
 }
 
-// Returns the name of the object's first member that isn't a T.
-fn first_that_is_not<T: Json + Owned>(object: json.Node) -> Text? {
-  for member in try object.as_object() {
+fn check_listings(entry: json.Node, declared: Schema) {
+  if first_that_is_not<Level>(entry.at("privacy"), :choices, declared) is some(attribute) {
+    fail EntryProblem.bad_level(attribute)
+  }
+
+  if first_that_is_not<List<Text>>(entry.at("attributes"), :attributes, declared)
+      is some(attribute) {
+    fail EntryProblem.bad_values(attribute)
+  }
+}
+
+// Returns the name of the object's first member that isn't a T, or fails at an undeclared one.
+fn first_that_is_not<T: Json + Owned>(
+  object: json.Node,
+  listing: Listing,
+  declared: Schema,
+) -> Text? {
+  for at, member in (try object.as_object()).list() {
+    if declared.find(member.name) is none { fail EntryProblem.undeclared(listing, at + 1) }
     _ = member.value.decode_strict<T>() catch _ { return member.name }
   }
 
@@ -195,7 +218,7 @@ fn add_entry(edit loaded: Directory, entry: FileEntry, is_top: Bool) {
 
   fields = fields_of(entry, loaded.schema)
   for attribute in name.attributes() {
-    if fields[id_of(attribute, loaded.schema)].level is not :public {
+    if fields[id_in_name(attribute, loaded.schema)].level is not :public {
       fail EntryProblem.hidden_but_in_name(attribute)
     }
   }
@@ -217,7 +240,7 @@ fn lacking_value(name: Name, fields: [Field], declared: Schema) -> Text? {
   }
 
   for pair in name.own_pairs() {
-    id = id_of(pair.attribute, declared)
+    id = id_in_name(pair.attribute, declared)
     if not fields[id].values.any(value => value.key == pair.key) {
       return declared.attributes[id].name
     }
@@ -229,9 +252,9 @@ fn lacking_value(name: Name, fields: [Field], declared: Schema) -> Text? {
 fn fields_of(entry: FileEntry, declared: Schema) -> List<Field> {
   claim if succeeds { has_fields_of(result, entry, declared) }
 
-  choices = by_id(entry.privacy, declared)
-  texts = by_id(entry.attributes, declared)
-  classes = id_of(object_class, declared)
+  choices = by_id(entry.privacy, :choices, declared)
+  texts = by_id(entry.attributes, :attributes, declared)
+  classes = declared.find(object_class) else panic("schema_of declares it")
   var fields = List<Field>()
   fields.reserve(declared.attributes.size)
   for id, attribute in declared.attributes {
@@ -254,7 +277,11 @@ fn values_of(texts: [Text]) -> List<Value> {
   texts.map(text => Value(text))
 }
 
-fn by_id<T: Copy + Owned>(by_name: Map<Text, T>, declared: Schema) -> Map<AttributeId, T> {
+fn by_id<T: Copy + Owned>(
+  by_name: Map<Text, T>,
+  listing: Listing,
+  declared: Schema,
+) -> Map<AttributeId, T> {
   claim if succeeds {
     every attribute, value in by_name {
       declared.find(attribute) is some(id) and result.get(id) == value
@@ -277,7 +304,7 @@ fn by_id<T: Copy + Owned>(by_name: Map<Text, T>, declared: Schema) -> Map<Attrib
       _rest.has(name) or (declared.find(name) is some(id) and found.get(id) == given)
     }
 
-    id = id_of(attribute, declared)
+    id = declared.find(attribute) else fail EntryProblem.undeclared(listing, found.size + 1)
     if found.has(id) { fail EntryProblem.repeated(attribute) }
     found[id] = value
   }
@@ -285,6 +312,6 @@ fn by_id<T: Copy + Owned>(by_name: Map<Text, T>, declared: Schema) -> Map<Attrib
   found
 }
 
-fn id_of(attribute: Str, declared: Schema) -> AttributeId {
-  declared.find(attribute) else fail EntryProblem.undeclared(attribute)
+fn id_in_name(attribute: Str, declared: Schema) -> AttributeId {
+  declared.find(attribute) else fail EntryProblem.undeclared_in_name(attribute)
 }

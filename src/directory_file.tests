@@ -34,7 +34,7 @@ test "a choice that's misspelled or ambiguous is refused" {
   ada = "uid=ada,dc=example"
   expect parse_with(ada, privacy: `"ctiy": "private"`) fails Problem.in_entry(
     _,
-    :undeclared("ctiy"),
+    :undeclared(:choices, 1),
   )
   expect parse_with(ada, privacy: `"city": "private", "City": "public"`) fails Problem.in_entry(
     _,
@@ -90,8 +90,9 @@ test "the entries have to make one tree" {
 test "each attribute has to be declared once, under a plain name" {
   expect parse_with("uid=ada,dc=example", `"pet": ["cat"]`) fails Problem.in_entry(
     _,
-    :undeclared("pet"),
+    :undeclared(:attributes, 1),
   )
+  expect parse_with("pet=cat,dc=example") fails Problem.in_entry(_, :undeclared_in_name("pet"))
   expect parse(
     `{"attributes": {"cn": "public", "CN": "private"}, "entries": []}`
   ) fails Problem.declared_twice("CN")
@@ -142,7 +143,8 @@ test "values that aren't a list of strings are refused by their entry and attrib
 }
 
 test "an entry is named even if its name comes last" {
-  file = `{"attributes": {}, "entries": [{"privacy": {"city": "privat"}, "name": "dc=example"}]}`
+  file = `{"attributes": {"city": "public"}, `
+    + `"entries": [{"privacy": {"city": "privat"}, "name": "dc=example"}]}`
   expect parse(file) fails Problem.in_entry("dc=example", :bad_level("city"))
 }
 

@@ -581,7 +581,7 @@ test "a bad directory file stops the server from starting" with scenarios {
   scenarios.run(main, autostart: false, files: [("alumni.json", misspelled)], () => {
     ended = scenarios.run_command("serve --listen 127.0.0.1:8090 --directory alumni.json")
     expect ended.exit_code == 1
-    expect ended.stderr.contains("employr") and ended.stderr.contains("uid=ada")
+    expect ended.stderr.contains("position 2") and ended.stderr.contains("uid=ada")
   })
 }
 
