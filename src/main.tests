@@ -623,6 +623,18 @@ test "a value that's typed in place of an attribute's name is refused by its pla
     == "error: the entry \"uid=ada,{people}\" has an undeclared attribute at position {place}\n"
 }
 
+test "an entry can't have one of the root's operational attributes, or a choice for one"
+    with scenarios {
+  name = json.quote(each("supportedControl", "supportedLDAPVersion", "NAMINGCONTEXTS"))
+  (right, slip, place) = each(
+    (`"cn": ["Cleo Tanaka"]`, "{name}: [\"secret\"]", "3 in its attributes"),
+    (`"cn": ["Cleo Tanaka"]`, "{name}: \"secret\"", "3 in its attributes"),
+    (`"city": "private"`, "{name}: \"private\"", "1 in its privacy choices"),
+  )
+  expect refusal_everywhere(example_file().replace(right, slip))
+    == "error: the entry \"uid=cleo,{people}\" has an undeclared attribute at position {place}\n"
+}
+
 test "check counts a good file's entries" with scenarios {
   (file, count) = each((example.utf8_lossy(), 5), (`{"attributes": {}, "entries": []}`, 0))
   scenarios.run(main, autostart: false, files: [("alumni.json", file)], () => {
