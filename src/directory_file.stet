@@ -140,6 +140,11 @@ fn load(file: File) -> Directory {
       and every at, entry in file.entries { holds_entry(result, at + 1, entry) }
   }
 
+  // An entry only has what the file declares.
+  claim if succeeds {
+    every entry in file.entries { only_uses(entry, file.attributes) }
+  }
+
   // The schema and the root don't depend on any entry's values.
   claim if succeeds {
     root = result.entries[0]

@@ -40,6 +40,19 @@ spec fn has_defaults_of(declared: Schema, levels: Map<Text, Level>) -> Bool {
     }
 }
 
+// Each attribute in the entry's values, choices and name is objectClass, or is among the file's.
+spec fn only_uses(entry: FileEntry, levels: Map<Text, Level>) -> Bool {
+  (every attribute, _ in entry.attributes { is_declared(attribute, levels) })
+    and (every attribute, _ in entry.privacy { is_declared(attribute, levels) })
+    and if Name.parse(entry.name) is some(name) {
+      every attribute in name.attributes() { is_declared(attribute, levels) }
+    }
+}
+
+spec fn is_declared(attribute: Str, levels: Map<Text, Level>) -> Bool {
+  is_same_attribute(attribute, object_class) or look_up(levels, attribute) is not none
+}
+
 // The entry with this id has the name, choices, values and password hash that the file gives it.
 spec fn holds_entry(loaded: Directory, id: Int, entry: FileEntry) -> Bool {
   stored = loaded.entries.get(id) else return false
