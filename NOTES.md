@@ -39,7 +39,7 @@
 - hash-password refuses a password that's common or under 8 characters, and ignores a byte-order mark before it.
 - Apart from a sort control on a search, a critical control gets unavailableCriticalExtension, with no response control, and any other is ignored.
 - A sort places an entry whose attribute is hidden from the caller just as it does one with no value. An empty value is a value, and the least of all.
-- The root's operational attributes aren't declared, so a sort by one gets noSuchAttribute.
+- The root's operational attributes aren't declared, so a sort by one gets noSuchAttribute, and a file is refused if an entry has one in its attributes, its choices or its name.
 - A sort control's value is unreadable if it's missing, or has anything in it or after it that RFC 2891 doesn't give. That doesn't end the connection.
 - Sorted searches with up to 20 parts run one at a time, so each waits for those ahead of it, however long that takes.
 - Two sort controls are critical if either one is.

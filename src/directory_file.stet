@@ -124,7 +124,7 @@ fn first_that_is_not<T: Json + Owned>(
   declared: Schema,
 ) -> Text? {
   for at, member in (try object.as_object()).list() {
-    if declared.find(member.name) is none { fail EntryProblem.undeclared(listing, at + 1) }
+    if declared.find_declared(member.name) is none { fail EntryProblem.undeclared(listing, at + 1) }
     _ = member.value.decode_strict<T>() catch _ { return member.name }
   }
 
@@ -161,17 +161,24 @@ fn load(file: File) -> Directory {
   for at, entry in file.entries {
     invariant loaded.entries.size == at + 1 and extends(loaded, start)
     invariant every done in 0..at { holds_entry(loaded, done + 1, file.entries[done]) }
+    invariant every done in 0..at { uses_no_operational(file.entries[done], start.schema) }
 
     add_entry(edit loaded, entry, is_top: at == 0) catch EntryProblem(problem) {
       fail Problem.in_entry(entry.name, problem)
     }
   }
 
+  prove every entry in file.entries { only_uses(entry, file.attributes) } by {
+    others_are_declared(entry, start.schema, file.attributes)
+  }
+
   loaded
 }
 
 fn schema_of(levels: Map<Text, Level>) -> Schema {
-  claim if succeeds { has_defaults_of(result, levels) }
+  claim if succeeds {
+    has_defaults_of(result, levels) and adds_only_operational(result, levels)
+  }
 
   var declared = Schema()
   for name, default_level in levels {
@@ -188,7 +195,7 @@ fn schema_of(levels: Map<Text, Level>) -> Schema {
   // The file may declare objectClass itself, to give it another level.
   _ = declared.declare(Attribute { name: object_class, default_level: :public })
   for name in [naming_contexts, supported_versions, supported_controls] {
-    invariant has_defaults_of(declared, levels)
+    invariant has_defaults_of(declared, levels) and adds_only_operational(declared, levels)
 
     attribute = Attribute { name, default_level: :public, is_operational: true }
     if not declared.declare(attribute) { fail Problem.declared_twice(name) }
@@ -200,12 +207,16 @@ fn schema_of(levels: Map<Text, Level>) -> Schema {
 // Clients read the entry with the empty name to learn where the tree begins (RFC 4512, section
 // 5.1).
 fn root_fields(top: Text?, declared: Schema) -> List<Field> {
-  var attributes = Map<Text, List<Text>>()
-  attributes[supported_versions] = ["3"]
-  attributes[supported_controls] = [sorting.request_control]
-  if top is some(name) { attributes[naming_contexts] = [name] }
-  var fields = fields_of(FileEntry { name: "", attributes, password_hash: none }, declared)
-  for edit field in fields { field.level = :public }
+  var attributes = Map<Text, Text>()
+  attributes[supported_versions] = "3"
+  attributes[supported_controls] = sorting.request_control
+  if top is some(name) { attributes[naming_contexts] = name }
+  var fields = fields_of(FileEntry { name: "", attributes: Map(), password_hash: none }, declared)
+  for id, edit field in fields {
+    field.level = :public
+    if attributes.get(declared.attributes[id].name) is some(text) { field.values = [Value(text)] }
+  }
+
   fields
 }
 
@@ -216,23 +227,36 @@ fn add_entry(edit loaded: Directory, entry: FileEntry, is_top: Bool) {
       and holds_entry(loaded, old loaded.entries.size, entry)
   }
 
+  claim if succeeds { uses_no_operational(entry, loaded.schema) }
+
   name = Name.parse(entry.name) else fail EntryProblem.bad_name
   parent = name.parent() else fail EntryProblem.bad_name
   has_parent = parent != Name.root() and loaded.find(parent) is not none
   if not is_top and not has_parent { fail EntryProblem.no_parent }
 
   fields = fields_of(entry, loaded.schema)
-  for attribute in name.attributes() {
-    if fields[id_in_name(attribute, loaded.schema)].level is not :public {
-      fail EntryProblem.hidden_but_in_name(attribute)
-    }
-  }
+  check_public(name.attributes(), fields, loaded.schema)
 
   // A taken name is reported first, since correcting it may supply the value too.
   lacking = lacking_value(name, fields, loaded.schema)
   id = loaded.add(name, entry.name, fields) else fail EntryProblem.name_taken
   if lacking is some(attribute) { fail EntryProblem.lacks_value_in_name(attribute) }
   if entry.password_hash is some(hash) { loaded.set_password_hash(id, hash) }
+}
+
+// Everyone can read the attributes in a name.
+fn check_public(attributes: [Text], fields: [Field], declared: Schema) {
+  claim if succeeds {
+    are_ordinary(attributes, declared) and every attribute in attributes {
+      declared.find(attribute) is some(id) and fields[id].level is :public
+    }
+  }
+
+  for attribute in attributes {
+    if fields[id_in_name(attribute, declared)].level is not :public {
+      fail EntryProblem.hidden_but_in_name(attribute)
+    }
+  }
 }
 
 // Returns an attribute that lacks the value that the name's first component gives it. Apps find
@@ -256,6 +280,9 @@ fn lacking_value(name: Name, fields: [Field], declared: Schema) -> Text? {
 
 fn fields_of(entry: FileEntry, declared: Schema) -> List<Field> {
   claim if succeeds { has_fields_of(result, entry, declared) }
+  claim if succeeds {
+    are_ordinary(entry.attributes.keys(), declared) and are_ordinary(entry.privacy.keys(), declared)
+  }
 
   choices = by_id(entry.privacy, :choices, declared)
   texts = by_id(entry.attributes, :attributes, declared)
@@ -299,6 +326,8 @@ fn by_id<T: Copy + Owned>(
     }
   }
 
+  claim if succeeds { are_ordinary(by_name.keys(), declared) }
+
   var found = Map<AttributeId, T>()
   for attribute, value in by_name {
     invariant every id, _ in found {
@@ -309,7 +338,8 @@ fn by_id<T: Copy + Owned>(
       _rest.has(name) or (declared.find(name) is some(id) and found.get(id) == given)
     }
 
-    id = declared.find(attribute) else fail EntryProblem.undeclared(listing, found.size + 1)
+    id = declared.find_declared(attribute)
+      else fail EntryProblem.undeclared(listing, found.size + 1)
     if found.has(id) { fail EntryProblem.repeated(attribute) }
     found[id] = value
   }
@@ -318,5 +348,5 @@ fn by_id<T: Copy + Owned>(
 }
 
 fn id_in_name(attribute: Str, declared: Schema) -> AttributeId {
-  declared.find(attribute) else fail EntryProblem.undeclared_in_name(attribute)
+  declared.find_declared(attribute) else fail EntryProblem.undeclared_in_name(attribute)
 }

@@ -104,6 +104,12 @@ test "each attribute has to be declared once, under a plain name" {
   ) fails Problem.bad_attribute_name(_)
 }
 
+test "a name can't have one of the root's operational attributes" {
+  file = `{"attributes": {"dc": "public"}, `
+    + `"entries": [{"name": "dc=a,namingContexts=b", "attributes": {"dc": ["a"]}}]}`
+  expect parse(file) fails Problem.in_entry(_, :undeclared_in_name("namingcontexts"))
+}
+
 test "a password that isn't hashed is refused" {
   expect parse(example.replace("$argon2id", "secret")) fails json.Error { .. }
 }
@@ -217,7 +223,7 @@ test "whatever an undeclared name and its value are, the reason gives just its e
   slip: Slip,
   drawn: Text,
 ) {
-  name = each(drawn, "London", "ben@rail.example")
+  name = each(drawn, "London", "ben@rail.example", "namingContexts")
   declared = json.parse(example).at("attributes").entries().map(pair => pair.name.lower_ascii())
   if declared.has(name.lower_ascii()) { return }
   value = each(`["mail"]`, `"private"`, `"mail"`, "[]", "null", `{"Rome": 1, "Rome": 2}`)

@@ -53,6 +53,31 @@ spec fn is_declared(attribute: Str, levels: Map<Text, Level>) -> Bool {
   is_same_attribute(attribute, object_class) or look_up(levels, attribute) is not none
 }
 
+// Whatever else the schema has is operational.
+spec fn adds_only_operational(declared: Schema, levels: Map<Text, Level>) -> Bool {
+  every attribute in declared.attributes {
+    attribute.is_operational or is_declared(attribute.name, levels)
+  }
+}
+
+spec fn uses_no_operational(entry: FileEntry, declared: Schema) -> Bool {
+  are_ordinary(entry.attributes.keys(), declared)
+    and are_ordinary(entry.privacy.keys(), declared)
+    and if Name.parse(entry.name) is some(name) { are_ordinary(name.attributes(), declared) }
+}
+
+spec fn are_ordinary(names: [Text], declared: Schema) -> Bool {
+  every name in names {
+    declared.find(name) is some(id) and not declared.attributes[id].is_operational
+  }
+}
+
+proof fn others_are_declared(entry: FileEntry, declared: Schema, levels: Map<Text, Level>) {
+  require uses_no_operational(entry, declared), adds_only_operational(declared, levels)
+
+  claim only_uses(entry, levels)
+}
+
 // The entry with this id has the name, choices, values and password hash that the file gives it.
 spec fn holds_entry(loaded: Directory, id: Int, entry: FileEntry) -> Bool {
   stored = loaded.entries.get(id) else return false

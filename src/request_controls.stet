@@ -34,7 +34,7 @@ fn decode_sort(controls: [Control], schema: Schema) -> Sort {
     return :impossible(:unsupported, is_critical)
   }
 
-  if schema.find(name) is some(attribute) and not schema.attributes[attribute].is_operational {
+  if schema.find_declared(name) is some(attribute) {
     :by(SortKey { attribute, is_reversed })
   } else {
     :impossible(:undeclared, is_critical)

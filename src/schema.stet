@@ -37,3 +37,9 @@ pub fn Schema.find(self, name: [u8]) -> AttributeId? {
 
   @ids.get((try name.utf8()).lower_ascii())
 }
+
+// Like `find`, but leaves out the root's operational attributes, which no file declares.
+pub fn Schema.find_declared(self, name: [u8]) -> AttributeId? {
+  id = try @find(name)
+  if @attributes[id].is_operational { none } else { id }
+}
