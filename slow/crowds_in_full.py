@@ -89,9 +89,11 @@ def write_heaviest_files(unused_attributes):
 
 def check_every_crowd():
     for what, request in CROWDS.items():
+        # A lookup takes its turn among those of 200 others, and a missing name takes about 7 ms.
+        seconds = 4 if what in ["missing names", "lookups"] else 1
         put_in_place("shown")
         with server(STET_MEMORY=MEMORY) as process:
-            check_not_refused(what, process, 500, request, pause=10, addresses=250, entries=MEMBERS + 3)
+            check_not_refused(what, process, 500, request, pause=10, addresses=250, entries=MEMBERS + 3, seconds=seconds)
 
 
 def check_crowd_that_came_early():

@@ -101,20 +101,20 @@ def check_not_held_up(what, count, request, addresses=1, leaves=False, **setting
         assert Client().ask(in_london) == (0, 0), what
 
 
-def look_up_m0(client):
-    """Returns the entry's bytes, which have to come within a second."""
+def look_up_m0(client, seconds=1):
+    """Returns the entry's bytes, which have to come in time."""
     started = time.monotonic()
     client.socket.sendall(search_people(equals("uid", "m0")))
     [entry], code = client.results()
-    assert code == 0 and time.monotonic() - started < 1
+    assert code == 0 and time.monotonic() - started < seconds
     return entry
 
 
-def check_not_refused(what, process, count, request, pause, addresses=1, entries=MEMBERS + 2):
+def check_not_refused(what, process, count, request, pause, addresses=1, entries=MEMBERS + 2, seconds=1):
     """A client that came before the crowd sees m0's city withdrawn."""
     other = Client(OTHER_ADDRESS)
     assert b"London" in look_up_m0(other), what
     with crowd(count, request, addresses):
         time.sleep(pause)
         check_prompt_reload(what, process, "hidden", entries)
-        assert b"London" not in look_up_m0(other), what
+        assert b"London" not in look_up_m0(other, seconds), what
