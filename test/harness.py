@@ -59,8 +59,9 @@ def sort_key(attribute, is_reversed=False):
     return element(0x30, string(attribute) + (element(0x81, b"\xff") if is_reversed else b""))
 
 
-def sort_control(keys):
-    return element(0x30, string("1.2.840.113556.1.4.473") + element(0x01, b"\xff") + string(element(0x30, keys)))
+def sort_control(keys, is_critical=True):
+    criticality = element(0x01, b"\xff" if is_critical else b"\0")
+    return element(0x30, string("1.2.840.113556.1.4.473") + criticality + string(element(0x30, keys)))
 
 
 def read_header(stream):
