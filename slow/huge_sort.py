@@ -9,18 +9,18 @@ from pathlib import Path
 sys.path.insert(0, str(Path(__file__).parent / "../test"))
 
 from crowds import ANYONE, PEOPLE, example, search_people
-from harness import Client, equals, server, sort_control, sort_key, string
+from harness import Client, element, equals, reload, server, sort_control, sort_key, string
 
 NAMES = [f"Member {n:07}" for n in range(2_400_000)]
 
 
-def write_huge_directory(members):
+def write_huge_directory(path, members):
     file = example()
     file["entries"][2:] = [
         {"name": f"uid=m{n},{PEOPLE}", "attributes": {"uid": [f"m{n}"], "cn": [name]}}
         for n, name in enumerate(random.Random(1).sample(NAMES[:members], members))
     ]
-    Path("alumni.json").write_text(json.dumps(file))
+    Path(path).write_text(json.dumps(file))
 
 
 def names(client, query, control, size_limit):
@@ -39,7 +39,23 @@ def check_first_fifty():
     assert client.ask(search_people(equals("uid", "m7"))) == (1, 0)
 
 
-for members in [1_800_000, len(NAMES)]:
-    write_huge_directory(members)
-    with server():
-        check_first_fifty()
+def check_every_kind_of_answer():
+    """Whatever is asked of a directory that loads is answered, however much the answer takes to work out."""
+    client = Client()
+    for query in [ANYONE, element(0xA1, ANYONE * 25)]:  # The second is worked on by a helper thread.
+        assert names(client, query, sort_control(sort_key("cn", True)), 50) == (NAMES[:-51:-1], 4, 0)
+        assert names(client, query, sort_control(sort_key("cn")), len(NAMES)) == (NAMES, 4, 0)
+        assert client.ask(search_people(query, attributes=string("1.1"))) == (len(NAMES) + 1, 0)
+
+
+write_huge_directory("alumni.json", 1_800_000)
+with server():
+    check_first_fifty()
+
+# No limit that's worked out at the start can allow for this.
+write_huge_directory("alumni.json", 10)
+write_huge_directory("grown.json", len(NAMES))
+with server() as process:
+    assert reload(process, "grown") == f"ok, entries: {len(NAMES) + 2}"
+    check_first_fifty()
+    check_every_kind_of_answer()
