@@ -86,7 +86,7 @@ A search can carry the sort control of RFC 2891, 1.2.840.113556.1.4.473, which t
 - Values are compared as equality sees them, without regard to case or extra spaces, and then by Unicode code point. **So "10" comes before "9", and "Émile" after "Zoe".**
 - An entry is placed by its least value, and ties keep the file's order, in either direction.
 - Entries with no value come last, or first when the order is reversed. A value that's hidden from the caller counts as none.
-- The size limit applies after sorting.
+- The size limit applies after sorting. Any number of entries can be sorted, which takes up to 60 bytes of memory for each while it lasts.
 
 The last reply carries the response control, 1.2.840.113556.1.4.474, unless the search fails for another reason, such as a missing base.
 

@@ -2,7 +2,6 @@
 import net
 import serving
 import tasks
-import server/account
 import server/listener { Connection }
 import server/slots
 import ./ber { Malformed }
@@ -33,7 +32,9 @@ pub fn options(alumni: Directory) -> listener.Options {
     request_read_timeout: 30s,
     write_timeout: delivery.stall_time,
     shutdown_timeout: 4s,
-    limits: tasks.Limits { cpu: :per_slice(10s), memory: (64 << 20) + account.hash_memory_bytes },
+    // A sort's memory grows with the directory, which a reload may enlarge, so it has no limit
+    // here.
+    limits: tasks.Limits { cpu: :per_slice(10s) },
   }
 }
 
