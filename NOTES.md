@@ -1,8 +1,7 @@
 # Notes
 
 ## Open questions
-- **Which failure wins if a critical sort can't be done and the search is wrong too,** as when its base is missing? For now the search's own does, with no response control.
-- **May a file still declare its own `supportedControl`?** One that does used to load. For now it's refused, as one that declares `supportedLDAPVersion` is.
+- **May a reason quote a bad name from the file's declarations,** as in `"first name" can't be the name of an attribute`? For now it does. The rule on quoting is about an entry's attributes and choices, and a declaration belongs to no member.
 
 ## Rules that must always hold
 1. **Nobody learns what I've hidden.** My choice in the file decides who sees an attribute. Two directories that differ only in values hidden from a caller give that caller identical answers, including their order, result counts and size limit errors.
@@ -28,7 +27,7 @@
 - Unless they're sorted, entries come back in the file's order, and attributes in the order that they're declared. A hidden attribute is left out just as an empty one is.
 - The server has no size limit of its own on results.
 - A test on an undeclared attribute, or with a value that isn't UTF-8, is undefined. An approximate match is equality. An empty and is true, and an empty or is false.
-- Accents count in a match, so "Zurich" doesn't find "Zürich", nor "Istanbul" "İstanbul".
+- Accents count in a match, so "Zurich" doesn't find "Zürich", nor "Istanbul" "İstanbul". A Turkish i, an apostrophe or a hyphen has to be the same character, so "IŞIK" doesn't find "Işık", nor "O'Brien" "O’Brien".
 - objectClass needn't be declared, and is then public. An entry that has none gets "top", which will do for a name that begins `objectClass=top`.
 - A search of the empty name returns the root entry for the base scope, and the whole tree for the subtree scope.
 - A compare on a hidden attribute gets insufficientAccessRights, whether or not a value is stored.
@@ -39,9 +38,11 @@
 - hash-password refuses a password that's common or under 8 characters, and ignores a byte-order mark before it.
 - Apart from a sort control on a search, a critical control gets unavailableCriticalExtension, with no response control, and any other is ignored.
 - A sort places an entry whose attribute is hidden from the caller just as it does one with no value. An empty value is a value, and the least of all.
+- A search's own failure, such as a missing base, wins over a sort that can't be done, and has no response control.
+- A file may not declare `supportedControl`, `supportedLDAPVersion` or `namingContexts`.
 - The root's operational attributes aren't declared, so a sort by one gets noSuchAttribute, and a file is refused if an entry has one in its attributes, its choices or its name.
 - A sort control's value is unreadable if it's missing, or has anything in it or after it that RFC 2891 doesn't give. That doesn't end the connection.
-- Sorted searches with up to 20 parts run one at a time, so each waits for those ahead of it, however long that takes.
+- Sorted searches with up to 20 parts run one at a time, so each waits for those ahead of it, however long that takes, and even if their clients have left.
 - Two sort controls are critical if either one is.
 - A filter may have 1,000 parts, nested 100 deep. A larger one gets adminLimitExceeded.
 - A message that's malformed or over 256 KiB gets a notice of disconnection, and its connection is closed.

@@ -11,14 +11,14 @@ Any LDAP client will do, such as curl. Ada and Cleo both live in London, but Cle
     curl "ldap://127.0.0.1:3890/$people?cn,city?one?(city=london)"
     curl "ldap://127.0.0.1:3890/$people?cn,city?one?(city=london)" -u "uid=cleo,$people:cleo-example-password"
 
-**There's no encryption,** so passwords and results cross the network as plain text. Listen on loopback or a network that you trust, or put a TLS proxy in front. Behind a proxy, all clients share one address, so one of them can delay the others' sign-ins and large searches. The proxy has to limit each client.
+**There's no encryption,** so passwords and results cross the network as plain text. Listen on loopback or a network that you trust, or put a TLS proxy in front. Clients that share an address, as all do behind a proxy, can delay each other's sign-ins and large searches. A guesser there can keep a member out for as long as they keep guessing. The proxy has to limit each client.
 
 A search has no time limit, so heavy searches can keep every core busy.
 
 The log goes to standard error. While the server runs, any one line is written at once and then at most once a minute, and never holds back a different line. Only the runtime's own reports, such as that of a panic, bypass this.
 
 ## The directory file
-The file is JSON, and is read at the start and on each SIGHUP. example/alumni.json is a whole one.
+The file is JSON, and is read at the start and on each SIGHUP. Reading it has no time limit, so it should be an ordinary file, and not a pipe. example/alumni.json is a whole one.
 
     {
       "attributes": {"dc": "public", "uid": "public", "cn": "public", "city": "members"},
