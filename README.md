@@ -109,22 +109,24 @@ The table says which part of each rule is proved. These gaps apply to all of it:
 | Rule | Proved | Only tested |
 |-|-|-|
 | Nobody learns what I've hidden | If two files load, and differ only in values hidden from a caller, that caller is sent the same bytes in reply to any request but a bind. That includes the order of sorted results, counts, size limit errors, refusals and missing names. Stored values are only looked up to answer a request, and never for a bind | That changing hidden values doesn't stop a file from loading, or change a bind's reply or a notice of disconnection |
-| My choices are obeyed | If a file loads, each attribute has the level that its member chose, or else the file's default. No choice is dropped, and no attribute in the entry's name is hidden. A private attribute can be read by just its own member, one for members by just those who have signed in, and a public one by anyone | That a good file loads, and that a doubtful one is refused |
+| My choices are obeyed | If a file loads, each attribute has the level that its member chose, or else the file's default. No choice is dropped, no attribute in the entry's name is hidden, and the entry only has attributes that the file declares, or objectClass. A private attribute can be read by just its own member, one for members by just those who have signed in, and a public one by anyone | That a good file loads, and that a doubtful one is refused |
 | Nobody can tell whether I filled it in | Any test on a hidden attribute is undefined, whether or not a value is stored, and so is its negation. And, or and not follow the RFC's three-valued rules | |
 | A search finds what I asked for | A search finds exactly the entries in scope whose filter is true, up to its size limit, and reports the limit exactly when there are more. Each comes with the file's values for the attributes that were asked for and may be seen, and no others. A compare agrees with an equality filter on that entry | The root entry's values, and which name is given as nearest to a missing one |
 | Sorting changes only the order | With no size limit, a sorted search finds the same entries as it would unsorted. They're in order of the least value that the caller may see, with ties and missing values placed as above. With a size limit, it finds the start of that list, and reports the limit exactly when there are more | That values compare by code point, the sort result, and what happens when it can't sort |
 | Anyone can find me by the value in my name | If a file loads, any caller finds each entry by an equality search for any value in the first component of its name. That's for a search of the whole tree, with no size limit | That a file whose entries have those values loads |
 | Only my password makes someone me | A connection begins as anonymous, and only a bind makes it a member. It becomes the member that it named exactly when the check of its password against that member's hash passes. Any other bind leaves it anonymous. A bind is told of success only if that check passed or the bind was anonymous | That a bind of a kind that's left out, such as LDAPv2's, signs the caller out and gets an error, and the limits on guessing |
-| What I've withdrawn isn't shown after an ok | A reload puts the new file in use before it logs ok. Each request is answered from just one file, which is chosen after the request arrives | That the one chosen is the latest, that each SIGHUP leads to a reload, that a slow reader is cut off after 10 s, and that memory doesn't grow |
+| What I've withdrawn isn't shown after an ok | A reload puts the new file in use before it logs ok. Each request is answered from just one file, which is chosen after the request arrives | That the one chosen is the latest, that each SIGHUP leads to a reload, that a slow reader is cut off after 10 s, that memory doesn't grow, and that clients can't hold a reload up or get it refused |
 | A reload never makes me someone else | After a reload, a connection is still the same member if the new file has that name with the same hash, and otherwise it's anonymous. Once it's anonymous, no later file signs it in | That this holds across a series of reloads and for a bind that's under way, that a replaced password stops working, and that counts of wrong passwords stay with their names |
-| A refused file changes nothing | Only a reload replaces what's served, and not if its file fails to load. A reload that finishes has logged exactly one line | That the reason is the same at the start, in a reload and in a check, and has no hash or stored value |
+| A refused file changes nothing | Only a reload replaces what's served, and not if its file fails to load. A reload that finishes has logged exactly one line | That the reason is the same at the start, in a reload and in a check, and has no hash, stored value or undeclared name from an entry's attributes or choices |
 | No caller can change the directory | The compiler ensures it: a connection can only read the directory, and package.stet lets the program neither write a file nor connect anywhere | The result code that a write gets |
 | A malformed message disturbs nobody else | Decoding a message never panics, unless it runs out of stack | That the limit on a filter's depth keeps it within the stack, that only the sender's connection ends, and that others are answered meanwhile |
 | Wrong passwords can't flood the log | The log's filter holds a line back exactly when it let that same line through less than a minute before | That the server's lines all go through the filter, and that those it lets through are written |
 
-package.stet also lets only the sign-in module read a hash or make a caller a member. The form of each `password_hash` is checked as the file is read.
+package.stet also lets only the sign-in module read a hash or make a caller a member. It bans the library's kind of long work that can't be stopped, and keeps the helper threads behind one module. The form of each `password_hash` is checked as the file is read.
 
-One test runs the whole server on generated trees, with sorted and unsorted searches, compares and changes of caller on one connection. It compares the answers with a plain model's, and then requires the same bytes once the hidden values are changed. Another compares them across a reload. The scripts in test/ try OpenLDAP's client library with real hashes, and the largest requests on 100,000 members, from clients that send them in bursts, read nothing or leave. They also reload that many members while clients search or read slowly, and sort them for many clients at once. At that size a simple search takes about 3 ms, a sort of everyone about 40 ms, and a reload about half a second.
+One test runs the whole server on generated trees, with sorted and unsorted searches, compares and changes of caller on one connection. It compares the answers with a plain model's, and then requires the same bytes once the hidden values are changed. Another compares them across a reload. The scripts in test/ try OpenLDAP's client library with real hashes, and the largest requests on 100,000 members, from clients that send them in bursts, read nothing or leave. They also reload that many members while crowds search, read slowly or read nothing, and sort them for many clients at once. At that size a simple search takes about 3 ms, a sort of everyone about 40 ms, and a reload about half a second.
+
+The scripts in slow/ take several minutes each, so they're run by hand, in an empty folder, with the built program's path in `PROGRAM` and a free port in `PORT`. One finds files that only just reload on a quiet server, and reloads them beside each kind of crowd. The other sorts up to 2.4 million members, where 1.8 million take about 1.5 s.
 
 Response times aren't checked, though a search never reads a value that's hidden from its caller.
 
