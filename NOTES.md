@@ -1,6 +1,7 @@
 # Notes
 
 ## Open questions
+- **Should a file that only fits in the clients' share of memory be refused on a quiet server too?** For now it is, since that's what makes rule 16 hold for every file that reloads. In 1.5 GB, the example's members still reload with 50 unused attributes, or with 600 more bytes each.
 - **May a reason quote a bad name from the file's declarations,** as in `"first name" can't be the name of an attribute`? For now it does. The rule on quoting is about an entry's attributes and choices, and a declaration belongs to no member.
 
 ## Rules that must always hold
