@@ -71,7 +71,7 @@ pub fn with_controls(request: [u8], controls: [u8]) -> List<u8> {
 }
 
 // Adds the control that asks for results in pages.
-pub fn with_control(request: [u8], is_critical: Bool) -> List<u8> {
+pub fn with_paging(request: [u8], is_critical: Bool) -> List<u8> {
   with_controls(request, control("1.2.840.113556.1.4.319", is_critical))
 }
 

@@ -1,6 +1,5 @@
 import ./matching
-
-const example: [u8] = embed "../example/alumni.json"
+import ./samples { adas_hash, example }
 
 // Parses a file that has a top entry, and then this one.
 fn parse_with(name: Str, attributes: Str = "", privacy: Str = "") -> Directory {
@@ -115,8 +114,7 @@ test "a password that isn't hashed is refused" {
 }
 
 test "a hash that hash-password didn't print is refused, by its place and not its value" {
-  adas_hash = json.parse(example).at("entries").item(2).at("password_hash").text()
-  message = "{parse(example.replace(adas_hash, "$nonsense")).entries.size}" catch e { "{e}" }
+  message = "{parse(example.replace(adas_hash(), "$nonsense")).entries.size}" catch e { "{e}" }
   expect message.contains("entries[2].password_hash") and message.contains("hash-password printed")
   expect not message.contains("nonsense")
 }
@@ -155,7 +153,7 @@ test "an entry is named even if its name comes last" {
 }
 
 test "a hash that's pasted in place of a name isn't repeated" {
-  hash = json.quote(json.parse(example).at("entries").item(2).at("password_hash").text())
+  hash = json.quote(adas_hash())
   (name, pasted) = each(
     (`"uid=ben,ou=people,dc=alumni,dc=example"`, hash),
     (`"mail": "private"`, "{hash}: \"private\""),

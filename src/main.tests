@@ -9,20 +9,9 @@ import ./client {
   sort_control, sort_key, top, with_controls,
 }
 import ./model { Person, Visit, World }
-
-const example: [u8] = embed "../example/alumni.json"
-
-// A simulation doesn't check real hashes, so this gives the example's members simulated ones.
-fn example_file() -> Text {
-  sim.fast_hashes()
-  var text = example.utf8_lossy()
-  for entry in json.parse(example).at("entries").items() {
-    real_hash = entry.at("password_hash").opt_text() else continue
-    uid = entry.at("attributes").at("uid").item(0).text()
-    text = text.replace(real_hash, account.hash("{uid}-example-password"))
-  }
-
-  text
+import ./samples {
+  adas_hash, entry, example, example_file, file_of, file_of_members, member_name, with_entries,
+  with_new_password,
 }
 
 const serve_command: [Str] = ["serve", "--listen", "127.0.0.1:8090", "--directory", "alumni.json"]
@@ -61,11 +50,15 @@ test "a first message may have any id, even one that makes it look like STUN" wi
   })
 }
 
-// The names that a search of `people` finds on this connection.
-fn found_on(connection: Str, filter: [u8]) -> Text {
-  lines = send(connection, search(filter))
-  expect lines.last() == "search 0"
+// The uids that a search of `people` finds. Its last reply has to be `ending`.
+fn uids_found(connection: Str, request: [u8], ending: Str) -> Text {
+  lines = send(connection, request)
+  expect lines.last() == ending
   lines[..lines.size - 1].map(line => copy line.trim_prefix("uid=")).join(" ")
+}
+
+fn found_on(connection: Str, filter: [u8]) -> Text {
+  uids_found(connection, search(filter), "search 0")
 }
 
 fn found_by(filter: [u8]) -> Text { found_on("anonymous", filter) }
@@ -188,7 +181,7 @@ test "after any other bind, a member is no longer signed in" with scenarios {
     (bind("", "ada-example-password"), "bind 49"),
     (bind("uid=ada,{people}", ""), "bind 53"),
     (bind("ada", "ada-example-password"), "bind 34"),
-    (client.with_control(sign_in_as("ada"), true), "bind 12"),
+    (client.with_paging(sign_in_as("ada"), true), "bind 12"),
   )
   with_server(() => {
     expect send("a", sign_in_as("ada")) == ["bind 0"]
@@ -215,10 +208,15 @@ test "a password opens its own member's entry and no other, even just after it w
 
 test "a password has to be exact, and its hash isn't one" with scenarios {
   file = example_file()
-  adas_hash = json.parse(file).at("entries").item(2).at("password_hash").text()
   right = "ada-example-password"
-  wrong =
-    each(right.upper_ascii(), "{right} ", " {right}", "{right}\0", copy right[..19], adas_hash)
+  wrong = each(
+    right.upper_ascii(),
+    "{right} ",
+    " {right}",
+    "{right}\0",
+    copy right[..19],
+    adas_hash(file),
+  )
   with_file(file, () => {
     expect send("a", sign_in_as("ada")) == ["bind 0"]
     expect send("a", bind("uid=ada,{people}", wrong)) == ["bind 49"]
@@ -249,21 +247,6 @@ test "guessing is slowed down, however the name is spelled" with scenarios {
   })
 }
 
-// A file of these entries, below a top entry named dc=example.
-fn file_of(entries: [Text]) -> Text {
-  all = [entry("dc=example", [("dc", ["example"])])] + entries
-  levels = `{"dc": "public", "uid": "public", "cn": "public"}`
-  "\{\"attributes\": {levels}, \"entries\": [{all.join(",")}]}"
-}
-
-fn entry(name: Str, attributes: [(Text, List<Text>)], password_hash: Text? = none) -> Text {
-  json.object()
-    .put("name", name)
-    .put("attributes", Map.of_pairs(attributes))
-    .put("password_hash", password_hash)
-    .finish()
-}
-
 test "members whose names are nearly the same have their own counts of wrong passwords"
     with scenarios {
   long = "a".repeat(5000)
@@ -276,15 +259,6 @@ test "members whose names are nearly the same have their own counts of wrong pas
     expect send("a", guesses) == List<Text>.filled(5, "bind 49") + ["bind 51"]
     expect send("a", bind("uid={other},dc=example", "a long password")) == ["bind 0"]
   })
-}
-
-fn member_name(number: Int) -> Text { "uid=m{number},dc=example" }
-
-// The members are numbered from 1, and all have the same password.
-fn file_of_members(count: Size) -> Text {
-  sim.fast_hashes()
-  hash = account.hash("a long password")
-  file_of(List.filled_by(count, i => entry(member_name(i + 1), [("uid", ["m{i + 1}"])], hash)))
 }
 
 // Tries a password on `count` members in turn, and waits for all the answers, which may be queued.
@@ -434,8 +408,7 @@ test "what hash-password prints loads, and signs its member in" with scenarios {
   input = each("", "\u{feff}") + "a long password" + each("", "\n", "\r\n")
   scenarios.run(main, autostart: false, settings: serve_command, () => {
     printed = scenarios.run_command("hash-password", input).stdout.trim()
-    adas_hash = json.parse(example).at("entries").item(2).at("password_hash").text()
-    scenarios.write_file("alumni.json", example.replace(adas_hash, printed))
+    scenarios.write_file("alumni.json", example.replace(adas_hash(), printed))
     scenarios.start([])
     expect send("a", bind("uid=ada,{people}", "a long password")) == ["bind 0"]
   })
@@ -466,8 +439,8 @@ test "what's left out gets the result that the RFC gives for it" with scenarios 
 
 test "a control is ignored unless it's critical, and so is an extra field" with scenarios {
   with_server(() => {
-    expect send("a", client.with_control(bind("", ""), false)) == ["bind 0"]
-    expect send("a", client.with_control(bind("", ""), true)) == ["bind 12"]
+    expect send("a", client.with_paging(bind("", ""), false)) == ["bind 0"]
+    expect send("a", client.with_paging(bind("", ""), true)) == ["bind 12"]
     expect send("a", message(0x60, hex("020103 0400 8000 9e0100"))) == ["bind 0"]
   })
 }
@@ -542,7 +515,7 @@ test "a damaged request panics nowhere, and leaves a member signed in" (changes:
   var damaged = if each(false, true) {
     with_controls(request, sort_control(sort_key("cn", is_reversed: true), is_critical: false))
   } else {
-    client.with_control(request, false)
+    client.with_paging(request, false)
   }
 
   for (at, byte) in changes.first_items(3) { damaged[at % damaged.size] = byte }
@@ -573,15 +546,6 @@ test "a connection is closed after 60 s of silence, and the next one is anonymou
     expect send("a", []) == ["closed"]
     close("a")
     expect send("a", details_of("ada")) == [adas_public_details, "search 0"]
-  })
-}
-
-test "a bad directory file stops the server from starting" with scenarios {
-  misspelled = example.replace(`"employer": "private"`, `"employr": "private"`)
-  scenarios.run(main, autostart: false, files: [("alumni.json", misspelled)], () => {
-    ended = scenarios.run_command("serve --listen 127.0.0.1:8090 --directory alumni.json")
-    expect ended.exit_code == 1
-    expect ended.stderr.contains("position 2") and ended.stderr.contains("uid=ada")
   })
 }
 
@@ -616,6 +580,7 @@ test "a value that's typed in place of an attribute's name is refused by its pla
     (employer, `"Analytical Engines": ["employer"]`, "6 in its attributes"),
     (employer, `"employr": ["Analytical Engines"]`, "6 in its attributes"),
     (`"mail": ["ada@engines.example"]`, `"ada@engines.example": "mail"`, "7 in its attributes"),
+    (choice, `"employr": "private"`, "2 in its privacy choices"),
     (choice, `"Analytical Engines": "private"`, "2 in its privacy choices"),
     (choice, `"Analytical Engines": "employer"`, "2 in its privacy choices"),
   )
@@ -764,21 +729,6 @@ fn reload_as_it_is() -> Text {
 fn reload_with(file: [u8]) -> Text {
   scenarios.write_file("alumni.json", file)
   reload_as_it_is()
-}
-
-// The example's entries are the top, people, Ada, Ben and Cleo.
-fn with_entries(file: Str, order: [Int]) -> Text {
-  document = json.parse(file)
-  entries = order.map(at => document.at("entries").item(at).json())
-  json.object()
-    .raw("attributes", document.at("attributes").json())
-    .raw_list("entries", entries)
-    .finish()
-}
-
-fn with_new_password(file: Str, entry: Int) -> Text {
-  old_hash = json.parse(file).at("entries").item(entry).at("password_hash").text()
-  file.replace(old_hash, account.hash("a new password"))
 }
 
 test "a city that's made private is hidden from the reload on, and not before" with scenarios {
@@ -1029,11 +979,8 @@ fn by(attribute: Str, is_reversed: Bool = false) -> List<u8> {
   sort_control(sort_key(attribute, is_reversed))
 }
 
-// The names that a sorted search of `people` gives on this connection.
 fn sorted_on(connection: Str, attribute: Str, is_reversed: Bool = false) -> Text {
-  lines = send(connection, members_with(by(attribute, is_reversed)))
-  expect lines.last() == "search 0 sort 0"
-  lines[..lines.size - 1].map(line => copy line.trim_prefix("uid=")).join(" ")
+  uids_found(connection, members_with(by(attribute, is_reversed)), "search 0 sort 0")
 }
 
 test "a search is sorted by an attribute that it doesn't return, before its size limit"

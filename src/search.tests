@@ -1,9 +1,7 @@
+import ./client { people, top }
 import ./directory_file
+import ./samples { example }
 import ./sorting { SortKey }
-
-const example: [u8] = embed "../example/alumni.json"
-const top = "dc=alumni,dc=example"
-const people = "ou=people,{top}"
 
 fn named(text: Str) -> Name { Name.parse(text) else panic("not a name") }
 
