@@ -1,6 +1,11 @@
 // A small LDAP client for the tests. Its tags and codes come from RFC 4511, and not from the
 // server's tables.
+import codec
 import ./ber { Reader }
+
+pub fn hex(digits: Str) -> List<u8> {
+  codec.from_hex(digits.replace(" ", "")) else panic("not hex")
+}
 
 pub fn message(tag: u8, fields: [u8], id: i32 = 1) -> List<u8> {
   ber.sequence(ber.integer(id) + ber.element(tag, fields))

@@ -1,12 +1,11 @@
 // These tests run the real main on a simulated network and clock.
-import codec
 import json
 import sim
 import server/scenarios { checkpoint, close, send_sigterm, wait, write_bytes }
 import ./ber
 import ./client {
-  all_of, any_of, bind, describe, equals, like, message, negated, people, present, search,
-  sort_control, sort_key, top, with_controls,
+  all_of, any_of, bind, describe, equals, hex, like, message, negated, people, present, search,
+  sort_control, sort_key, with_controls,
 }
 import ./model { Person, Visit, World }
 import ./samples {
@@ -16,22 +15,18 @@ import ./samples {
 
 const serve_command: [Str] = ["serve", "--listen", "127.0.0.1:8090", "--directory", "alumni.json"]
 
-fn with_server(scenario: fn()) { with_file(example_file(), scenario) }
+pub fn with_server(scenario: fn()) { with_file(example_file(), scenario) }
 
-fn with_file(text: Str, scenario: fn()) {
+pub fn with_file(text: Str, scenario: fn()) {
   scenarios.run(main, settings: serve_command, files: [("alumni.json", text)], scenario)
 }
 
 // Sends bytes on the named connection, and describes what arrives within a second.
-fn send(connection: Str, bytes: [u8]) -> List<Text> {
+pub fn send(connection: Str, bytes: [u8]) -> List<Text> {
   reply = write_bytes(connection, bytes, 1s)
   var lines = describe(reply.bytes())
   if reply.is_closed() { lines.push("closed") }
   lines
-}
-
-fn hex(digits: Str) -> List<u8> {
-  codec.from_hex(digits.replace(" ", "")) else panic("not hex")
 }
 
 test "an anonymous bind succeeds, and an unbind closes the connection" with scenarios {
@@ -51,104 +46,17 @@ test "a first message may have any id, even one that makes it look like STUN" wi
 }
 
 // The uids that a search of `people` finds. Its last reply has to be `ending`.
-fn uids_found(connection: Str, request: [u8], ending: Str) -> Text {
+pub fn uids_found(connection: Str, request: [u8], ending: Str) -> Text {
   lines = send(connection, request)
   expect lines.last() == ending
   lines[..lines.size - 1].map(line => copy line.trim_prefix("uid=")).join(" ")
 }
 
-fn found_on(connection: Str, filter: [u8]) -> Text {
+pub fn found_on(connection: Str, filter: [u8]) -> Text {
   uids_found(connection, search(filter), "search 0")
 }
 
-fn found_by(filter: [u8]) -> Text { found_on("anonymous", filter) }
-
-test "each kind of filter finds its entries" with scenarios {
-  with_server(() => {
-    expect found_by(equals("CN", "ADA  byron")) == "ada"
-    expect found_by(equals("cn", "ada byron", tag: 0xa8)) == "ada"
-    expect found_by(present("objectClass")) == "ada ben cleo"
-    expect found_by(like("cn", "*MÜL*")) == "ben"
-    expect found_by(like("cn", "c*o*ka")) == "cleo"
-    expect found_by(all_of(equals("graduationYear", "2009") + like("uid", "*n"))) == "ben"
-    expect found_by(any_of(equals("uid", "cleo") + equals("uid", "ada"))) == "ada cleo"
-    expect found_by(negated(equals("graduationYear", "2009"))) == "cleo"
-  })
-}
-
-test "a test that's hidden, unknown or unsupported finds nobody, even when negated" with scenarios {
-  filter = each(
-    present("employer"),
-    equals("employer", "Alpine Rail"),
-    like("employer", "a*"),
-    present("pet"),
-    present("employer;binary"),
-    equals("cn", hex("ff")),
-    equals("graduationYear", "2010", tag: 0xa5),
-    ber.element(0xa9, ber.element(0x83, "Alpine Rail")),
-  )
-  with_server(() => {
-    expect found_by(filter) == ""
-    expect found_by(negated(filter)) == ""
-    expect found_by(any_of(filter + equals("uid", "ben"))) == "ben"
-    expect found_by(negated(all_of(filter + equals("uid", "ben")))) == "ada cleo"
-  })
-}
-
-test "a search returns the attributes that it asks for and may see" with scenarios {
-  with_server(() => {
-    ada = equals("uid", "ada")
-    whole =
-      "uid=ada objectClass=person uid=ada cn=Ada Okafor|Ada Byron graduationYear=2009 city=London"
-    expect send("a", search(ada, [])) == [whole, "search 0"]
-    expect send("a", search(ada, ["*", "mail"])) == [whole, "search 0"]
-    expect send("a", search(ada, ["CITY", "city", "mail", "pet"]))
-      == ["uid=ada city=London", "search 0"]
-    expect send("a", search(ada, ["city", "mail"], types_only: true))
-      == ["uid=ada city=", "search 0"]
-  })
-}
-
-test "a search keeps to its base, scope and size limit" with scenarios {
-  with_server(() => {
-    all = present("objectClass")
-    expect send("a", search(all, base: "DC=Alumni, DC=Example", scope: 0)) == [top, "search 0"]
-    expect send("a", search(all, base: top, scope: 1)) == [people, "search 0"]
-    expect send("a", search(all, scope: 2, size_limit: 2)) == [people, "uid=ada", "search 4"]
-    expect send("a", search(all, base: "cn=x,uid=zed,{people}")) == ["search 32 {people}"]
-    expect send("a", search(all, base: "dc=elsewhere")) == ["search 32"]
-    expect send("a", search(all, base: "people")) == ["search 34"]
-    expect send("a", search(all, scope: 3)) == ["search 2"]
-    expect send("a", search(all, size_limit: -1)) == ["search 2"]
-  })
-}
-
-test "the root says where the tree begins, and isn't part of it" with scenarios {
-  with_server(() => {
-    all = present("objectClass")
-    expect send("a", search(all, [], base: "", scope: 0)) == [" objectClass=top", "search 0"]
-    expect send("a", search(all, ["+"], base: "", scope: 0)) == [
-      " namingContexts={top} supportedLDAPVersion=3 supportedControl=1.2.840.113556.1.4.473",
-      "search 0",
-    ]
-    expect send("a", search(all, base: "", scope: 2, size_limit: 2)) == [top, people, "search 4"]
-  })
-}
-
-test "a filter may have 1,000 parts, nested 100 deep" with scenarios {
-  with_server(() => {
-    ada = equals("uid", "ada")
-    expect found_by(any_of((List.filled(999, ada)).join([]))) == "ada"
-    expect send("a", search(any_of((List.filled(1000, ada)).join([])))) == ["search 11"]
-
-    var nested = copy ada
-    for _ in 1..100 { nested = all_of(nested) }
-    expect found_by(nested) == "ada"
-    expect send("a", search(all_of(nested))) == ["search 11"]
-  })
-}
-
-fn sign_in_as(uid: Str) -> List<u8> { bind("uid={uid},{people}", "{uid}-example-password") }
+pub fn sign_in_as(uid: Str) -> List<u8> { bind("uid={uid},{people}", "{uid}-example-password") }
 
 fn details_of(uid: Str) -> List<u8> { search(equals("uid", uid), ["city", "employer", "mail"]) }
 
@@ -220,21 +128,6 @@ test "a password has to be exact, and its hash isn't one" with scenarios {
   with_file(file, () => {
     expect send("a", sign_in_as("ada")) == ["bind 0"]
     expect send("a", bind("uid=ada,{people}", wrong)) == ["bind 49"]
-  })
-}
-
-test "a compare can't confirm a guess at a hidden value" with scenarios {
-  with_server(() => {
-    (ada, cleo) = ("uid=ada,{people}", "uid=cleo,{people}")
-    expect send("a", client.compare(ada, "city", "LONDON")) == ["compare 6"]
-    expect send("a", client.compare(ada, "city", "Paris")) == ["compare 5"]
-    expect send("a", client.compare(ada, "employer", "Analytical Engines")) == ["compare 50"]
-    expect send("a", client.compare(ada, "employer", "Alpine Rail")) == ["compare 50"]
-    expect send("a", client.compare(cleo, "employer", "Alpine Rail")) == ["compare 50"]
-    expect send("a", client.compare(ada, "pet", "cat")) == ["compare 17"]
-    expect send("a", client.compare("uid=zed,{people}", "city", "Paris")) == ["compare 32 {people}"]
-    expect send("a", sign_in_as("ada")) == ["bind 0"]
-    expect send("a", client.compare(ada, "employer", "Analytical Engines")) == ["compare 6"]
   })
 }
 
@@ -626,7 +519,7 @@ test "the top entry needs the value in its name too" with scenarios {
   expect stderr.contains("dc=example") and stderr.contains(" dc ") and not stderr.contains("other")
 }
 
-fn search_top(filter: [u8], attributes: [Str] = ["1.1"], size_limit: i32 = 0) -> List<Text> {
+pub fn search_top(filter: [u8], attributes: [Str] = ["1.1"], size_limit: i32 = 0) -> List<Text> {
   send("anonymous", search(filter, attributes, base: "dc=example", size_limit: size_limit))
 }
 
@@ -656,18 +549,6 @@ test "a name with two pairs is refused for the one that has no value" with scena
   expect not stderr.contains("Ada Byron") and not stderr.contains("byron, ada")
 }
 
-test "a substring filter's pieces have to come in its order" with scenarios {
-  file = file_of([
-    entry("uid=a,dc=example", [("uid", ["a"]), ("cn", ["Ada Mary King"])]),
-    entry("uid=b,dc=example", [("uid", ["b"]), ("cn", ["Mary Ada King"])]),
-  ])
-
-  with_file(file, () => {
-    expect search_top(like("cn", "*ada*mary*")) == ["uid=a,dc=example", "search 0"]
-    expect search_top(like("cn", "*mary*ada*")) == ["uid=b,dc=example", "search 0"]
-  })
-}
-
 test "Jo Anne and Joanne are different members" with scenarios {
   sim.fast_hashes()
   file = file_of([
@@ -680,17 +561,6 @@ test "Jo Anne and Joanne are different members" with scenarios {
     expect send("a", bind("cn=Joanne,dc=example", "a long password")) == ["bind 49"]
     expect send("a", search(present("cn"), ["cn"], base: "cn=Joanne,dc=example", scope: 0))
       == ["cn=Joanne,dc=example cn=Joanne", "search 0"]
-  })
-}
-
-test "a size limit in the hundreds gives the first entries, and says if there are more"
-    with scenarios {
-  everyone = List.filled_by(300, i => member_name(i + 1))
-  with_file(file_of_members(300), () => {
-    expect search_top(present("uid"), size_limit: 128) == everyone[..128] + ["search 4"]
-    expect search_top(present("uid"), size_limit: 299) == everyone[..299] + ["search 4"]
-    expect search_top(present("uid"), size_limit: 300) == everyone + ["search 0"]
-    expect search_top(present("uid"), size_limit: 2_147_483_647) == everyone + ["search 0"]
   })
 }
 
@@ -726,7 +596,7 @@ fn reload_as_it_is() -> Text {
   line
 }
 
-fn reload_with(file: [u8]) -> Text {
+pub fn reload_with(file: [u8]) -> Text {
   scenarios.write_file("alumni.json", file)
   reload_as_it_is()
 }
@@ -968,142 +838,6 @@ test "callers who act during a reload get one file's answer, and never each othe
       expect answers[at] == before[at] or answers[at] == after[at]
       expect send(uid, request) == after[at]
     }
-  })
-}
-
-fn members_with(controls: [u8], size_limit: i32 = 0) -> List<u8> {
-  with_controls(search(present("objectClass"), size_limit: size_limit), controls)
-}
-
-fn by(attribute: Str, is_reversed: Bool = false) -> List<u8> {
-  sort_control(sort_key(attribute, is_reversed))
-}
-
-fn sorted_on(connection: Str, attribute: Str, is_reversed: Bool = false) -> Text {
-  uids_found(connection, members_with(by(attribute, is_reversed)), "search 0 sort 0")
-}
-
-test "a search is sorted by an attribute that it doesn't return, before its size limit"
-    with scenarios {
-  control = client.control(client.sort_oid, true, ber.string(hex("3009 3007 0402636e 8101ff")))
-  ask = [0, 2, 3].map(limit => {
-    with_controls(search(present("objectClass"), ["uid"], size_limit: i32(limit)), control)
-  })
-
-  everyone: List<Text> = ["uid=cleo uid=cleo", "uid=ben uid=ben", "uid=ada uid=ada"]
-  with_server(() => {
-    reply = write_bytes("a", ask[0], 1s).bytes()
-    expect describe(reply) == everyone + ["search 0 sort 0"]
-    expect reply.ends_with(ber.string("1.2.840.113556.1.4.474") + hex("0405 3003 0a0100"))
-    expect send("a", ask[1]) == everyone[..2] + ["search 4 sort 0"]
-    expect send("a", ask[2]) == everyone + ["search 0 sort 0"]
-  })
-}
-
-test "ties keep the file's order, and entries with no value are at the far end" with scenarios {
-  tree = search(present("objectClass"), base: top, scope: 2)
-  with_server(() => {
-    expect sorted_on("a", "graduationYear") == "ada ben cleo"
-    expect sorted_on("a", "graduationYear", is_reversed: true) == "cleo ada ben"
-    expect send("a", with_controls(tree, by("CN")))
-      == ["uid=ada", "uid=ben", "uid=cleo", top, people, "search 0 sort 0"]
-    expect send("a", with_controls(tree, by("CN", is_reversed: true)))
-      == [top, people, "uid=cleo", "uid=ben", "uid=ada", "search 0 sort 0"]
-  })
-}
-
-test "an entry is placed by its least value, and its values keep their order" with scenarios {
-  file = example_file()
-  changed = file
-    .replace(`["Ben Müller"]`, `["Zed Müller", "aaron müller"]`)
-    .replace(`["Cleo Tanaka"]`, `["ADA  BYRON"]`)
-  with_file(file, () => {
-    expect reload_with(changed) == "reload 1: ok, entries: 5"
-    expect sorted_on("a", "cn") == "ben ada cleo"
-    expect sorted_on("a", "cn", is_reversed: true) == "ada cleo ben"
-    expect send("a", with_controls(search(equals("uid", "ben"), ["cn"]), by("cn")))
-      == ["uid=ben cn=Zed Müller|aaron müller", "search 0 sort 0"]
-  })
-}
-
-test "callers who sort at once each get the order of what they may see" with scenarios {
-  with_server(() => {
-    for uid in ["ben", "cleo"] { expect send(uid, sign_in_as(uid)) == ["bind 0"] }
-    orders = simulate(only: [], () => tasks.map(["cleo", "ben", "anonymous"], caller => {
-      (sorted_on(caller, "city"), sorted_on(caller, "city", is_reversed: true))
-    }))
-
-    expect orders[0] == ("ada cleo ben", "ben ada cleo")
-    expect orders[1] == ("ada ben cleo", "cleo ben ada")
-    expect orders[2] == ("ada ben cleo", "ben cleo ada")
-  })
-}
-
-test "a sort succeeds when nobody matches, and beside a control that isn't critical"
-    with scenarios {
-  with_server(() => {
-    expect send("a", with_controls(search(equals("uid", "zed")), by("cn"))) == ["search 0 sort 0"]
-
-    // The criticality may be left out, and the direction may be given as false.
-    forward = ber.string(hex("3009 3007 0402636e 810100"))
-    controls =
-      client.control("1.2.3.4", false) + ber.sequence(ber.string(client.sort_oid) + forward)
-    expect send("a", members_with(controls))
-      == ["uid=ada", "uid=ben", "uid=cleo", "search 0 sort 0"]
-  })
-}
-
-test "a sort that can't be done fails the search only if it's critical" with scenarios {
-  is_critical = each(false, true)
-  backward = sort_key("cn", is_reversed: true)
-  rule = ber.element(0x80, "2.5.13.3")
-  (controls, sort_result) = each(
-    (sort_control(sort_key("shoeSize"), is_critical), 16),
-    (sort_control(sort_key("supportedLDAPVersion"), is_critical), 16),
-    (sort_control(hex("3003 0401ff"), is_critical), 16),
-    (sort_control([], is_critical), 53),
-    (sort_control(backward + sort_key("uid"), is_critical), 53),
-    (sort_control(sort_key("shoeSize") + backward, is_critical), 53),
-    (sort_control(ber.sequence(ber.string("shoeSize") + rule), is_critical), 53),
-    (sort_control(ber.sequence(ber.string("cn") + hex("8101ff") + rule), is_critical), 53),
-    (sort_control(hex("3006 0402636e 8100"), is_critical), 53),
-    (sort_control(hex("3004 0405636e"), is_critical), 53),
-    (client.control(client.sort_oid, is_critical), 53),
-    (client.control(client.sort_oid, is_critical, ber.string("")), 53),
-    (client.control(client.sort_oid, is_critical, ber.string(ber.sequence(backward) + [0])), 53),
-    (sort_control(backward, is_critical) + sort_control(backward, false), 53),
-    (sort_control(sort_key("shoeSize"), false) + sort_control(backward, is_critical), 53),
-  )
-  with_server(() => {
-    (whole, limited) = (send("a", members_with(controls)), send("a", members_with(controls, 1)))
-    if is_critical {
-      expect whole == ["search 12 sort {sort_result}"] and limited == whole
-    } else {
-      expect whole == ["uid=ada", "uid=ben", "uid=cleo", "search 0 sort {sort_result}"]
-      expect limited == ["uid=ada", "search 4 sort {sort_result}"]
-    }
-  })
-}
-
-test "a search that fails for another reason has no sort result" with scenarios {
-  control = sort_control(sort_key(each("cn", "shoeSize")), each(false, true))
-  all = present("objectClass")
-  with_server(() => {
-    expect send("a", members_with(client.control("1.2.3.4", true) + control)) == ["search 12"]
-    expect send("a", members_with(control + client.control("1.2.3.4", true))) == ["search 12"]
-    expect send("a", with_controls(search(all, base: "ou=pets,{top}"), control))
-      == ["search 32 {top}"]
-    expect send("a", with_controls(search(all, base: "people"), control)) == ["search 34"]
-    expect send("a", with_controls(search(all, scope: 3), control)) == ["search 2"]
-  })
-}
-
-test "on any other operation, a sort control is like an unknown one" with scenarios {
-  compare = client.compare("uid=ada,{people}", "city", "London")
-  with_server(() => {
-    expect send("a", with_controls(compare, by("cn"))) == ["compare 12"]
-    expect send("a", with_controls(compare, sort_control(sort_key("cn"), false))) == ["compare 6"]
-    expect send("a", with_controls(bind("", ""), by("cn"))) == ["bind 12"]
   })
 }
 
