@@ -9,7 +9,7 @@ import ./client {
 }
 import ./model { Person, Visit, World }
 import ./samples {
-  adas_hash, entry, example, example_file, file_of, file_of_members, member_name, with_entries,
+  entry, example, example_file, file_of, file_of_members, member_name, with_entries,
   with_new_password,
 }
 
@@ -19,6 +19,11 @@ pub fn with_server(scenario: fn()) { with_file(example_file(), scenario) }
 
 pub fn with_file(text: Str, scenario: fn()) {
   scenarios.run(main, settings: serve_command, files: [("alumni.json", text)], scenario)
+}
+
+// For a scene that runs the program's commands, or starts the server itself.
+pub fn without_server(scenario: fn()) {
+  scenarios.run(main, autostart: false, settings: serve_command, scenario)
 }
 
 // Sends bytes on the named connection, and describes what arrives within a second.
@@ -58,184 +63,21 @@ pub fn found_on(connection: Str, filter: [u8]) -> Text {
 
 pub fn sign_in_as(uid: Str) -> List<u8> { bind("uid={uid},{people}", "{uid}-example-password") }
 
-fn details_of(uid: Str) -> List<u8> { search(equals("uid", uid), ["city", "employer", "mail"]) }
+pub fn details_of(uid: Str) -> List<u8> { search(equals("uid", uid), ["city", "employer", "mail"]) }
 
-const adas_public_details = "uid=ada city=London"
+pub const adas_public_details = "uid=ada city=London"
 
-const adas_own_details =
+pub const adas_own_details =
   "{adas_public_details} employer=Analytical Engines mail=ada@engines.example"
 
-test "members see their own hidden attributes, and what others share with members" with scenarios {
-  with_server(() => {
-    expect send("ada", bind("UID=Ada, {people}", "ada-example-password")) == ["bind 0"]
-    expect send("ada", details_of("ada")) == [adas_own_details, "search 0"]
-    expect send("ada", details_of("ben"))
-      == ["uid=ben city=Zürich employer=Alpine Rail mail=ben@rail.example", "search 0"]
-    expect send("ada", details_of("cleo")) == ["uid=cleo", "search 0"]
-    expect send("ada", search(negated(present("employer")))) == ["search 0"]
-    expect send("cleo", sign_in_as("cleo")) == ["bind 0"]
-    expect send("cleo", search(negated(present("employer")))) == ["uid=cleo", "search 0"]
-    expect send("anonymous", details_of("ben")) == ["uid=ben", "search 0"]
-  })
-}
-
-test "after any other bind, a member is no longer signed in" with scenarios {
-  (second_bind, answer) = each(
-    (bind("", ""), "bind 0"),
-    (bind("uid=ada,{people}", "wrong"), "bind 49"),
-    (bind("uid=ada,{people}", "ben-example-password"), "bind 49"),
-    (bind("uid=zed,{people}", "ada-example-password"), "bind 49"),
-    (bind(people, "ada-example-password"), "bind 49"),
-    (bind("", "ada-example-password"), "bind 49"),
-    (bind("uid=ada,{people}", ""), "bind 53"),
-    (bind("ada", "ada-example-password"), "bind 34"),
-    (client.with_paging(sign_in_as("ada"), true), "bind 12"),
-  )
-  with_server(() => {
-    expect send("a", sign_in_as("ada")) == ["bind 0"]
-    expect send("a", second_bind) == [answer]
-    expect send("a", details_of("ada")) == [adas_public_details, "search 0"]
-    expect send("a", details_of("ben")) == ["uid=ben", "search 0"]
-  })
-}
-
-test "a password opens its own member's entry and no other, even just after it was used"
-    with scenarios {
-  members = ["ada", "ben", "cleo"]
-  with_server(() => {
-    // The server library remembers a right password for a while, so each is used first.
-    for uid in members { expect send("a", sign_in_as(uid)) == ["bind 0"] }
-    for uid in members {
-      for owner in members {
-        answer = send("a", bind("uid={uid},{people}", "{owner}-example-password"))
-        expect answer == [if owner == uid { "bind 0" } else { "bind 49" }]
-      }
-    }
-  })
-}
-
-test "a password has to be exact, and its hash isn't one" with scenarios {
-  file = example_file()
-  right = "ada-example-password"
-  wrong = each(
-    right.upper_ascii(),
-    "{right} ",
-    " {right}",
-    "{right}\0",
-    copy right[..19],
-    adas_hash(file),
-  )
-  with_file(file, () => {
-    expect send("a", sign_in_as("ada")) == ["bind 0"]
-    expect send("a", bind("uid=ada,{people}", wrong)) == ["bind 49"]
-  })
-}
-
-test "guessing is slowed down, however the name is spelled" with scenarios {
-  with_server(() => {
-    guesses = List.filled_by(6, i => bind("uid=ada{" ".repeat(i)},{people}", "guess {i}")).join([])
-    expect send("a", guesses) == List<Text>.filled(5, "bind 49") + ["bind 51"]
-    wait(2s)
-    expect send("a", sign_in_as("ada")) == ["bind 0"]
-  })
-}
-
-test "members whose names are nearly the same have their own counts of wrong passwords"
-    with scenarios {
-  long = "a".repeat(5000)
-  (guessed, other) = each(("{long}1{long}", "{long}2{long}"), ("é", "è"), ("a b", "ab"))
-  sim.fast_hashes()
-  hash = account.hash("a long password")
-  members = [guessed, other].map(uid => entry("uid={uid},dc=example", [("uid", [uid])], hash))
-  with_file(file_of(members), () => {
-    guesses = List.filled_by(6, i => bind("uid={guessed},dc=example", "guess {i}")).join([])
-    expect send("a", guesses) == List<Text>.filled(5, "bind 49") + ["bind 51"]
-    expect send("a", bind("uid={other},dc=example", "a long password")) == ["bind 0"]
-  })
-}
-
 // Tries a password on `count` members in turn, and waits for all the answers, which may be queued.
-fn try_password(connection: Str, password: Str, first: Int, count: Size = 1) -> List<Text> {
+pub fn try_password(connection: Str, password: Str, first: Int, count: Size = 1) -> List<Text> {
   binds = List.filled_by(count, i => bind(member_name(first + i), password)).join([])
   reply = scenarios.write_bytes_until(connection, binds, 5m, so_far => {
     (describe(so_far.bytes()).size catch _ { 0 }) == count
   })
 
   describe(reply.bytes())
-}
-
-const flood_warning = "account: there have been more than 200 wrong passwords"
-
-test "20 s of wrong passwords are warned of once, and a member can still sign in" with scenarios {
-  with_file(file_of_members(1000), () => {
-    since = checkpoint()
-    var guessed = 0
-    while checkpoint().at - since.at < 20_000 {
-      expect try_password("guesser", "a guess", guessed + 1, 20) == List<Text>.filled(20, "bind 49")
-      guessed += 20
-    }
-
-    expect since.log_lines().count(line => line.starts_with(flood_warning)) == 1
-    expect guessed < 1000 and try_password("member", "a long password", 1000) == ["bind 0"]
-  })
-}
-
-type Seconds = Int where 0 <= it <= 70
-type Guessers = Int where 1 <= it <= 3
-
-// After a pause, the guessers send 210 wrong passwords between them, at the same time.
-data Flood { pause: Seconds, guessers: Guessers }
-
-test "however wrong passwords come, no line is logged twice within a minute" (floods: [Flood; 3])
-    with scenarios {
-  with_file(file_of_members(630), () => {
-    var logged_after = Map<Text, Int>()
-    for at, flood in floods {
-      wait(Duration.from_seconds(flood.pause))
-      since = checkpoint()
-      share = 210 / flood.guessers
-      answers = tasks.map_index(flood.guessers, i => {
-        try_password("guesser-{at}-{i}", "a guess", 210 * at + share * i + 1, share)
-      })
-
-      expect answers.join([]) == List<Text>.filled(210, "bind 49")
-      if at == 0 or flood.pause >= 60 { expect since.was_logged(flood_warning) }
-      for line in since.log_lines() {
-        if logged_after.get(line) is some(earlier) { expect checkpoint().at - earlier >= 60_000 }
-        logged_after[line] = since.at
-      }
-    }
-  })
-}
-
-test "a flood that goes on is warned of at once, and again after a minute" with scenarios {
-  with_file(file_of_members(1000), () => {
-    since = checkpoint()
-    _ = try_password("guesser", "a guess", 1, 220)
-    expect since.was_logged(flood_warning)
-
-    // From here on, eight guesses are answered each second.
-    _ = try_password("guesser", "a guess", 221, 8 * 55)
-    expect since.log_lines().size == 1
-    _ = try_password("guesser", "a guess", 661, 8 * 5)
-    expect since.log_lines().map(line => line.starts_with(flood_warning)) == [true, true]
-  })
-}
-
-test "callers who act at once each get their own view" with scenarios {
-  requests: List<List<u8>> = [
-    sign_in_as("ada") + details_of("ada"),
-    sign_in_as("ben") + details_of("ada"),
-    bind("uid=ada,{people}", "wrong") + details_of("ada"),
-    sign_in_as("ada") + hex("3000") + details_of("ada"),
-  ]
-  with_server(() => {
-    replies = simulate(only: [], () => tasks.map_index(4, i => send("client-{i}", requests[i])))
-    expect replies[0] == ["bind 0", adas_own_details, "search 0"]
-    expect replies[1] == ["bind 0", adas_public_details, "search 0"]
-    expect replies[2] == ["bind 49", adas_public_details, "search 0"]
-    expect replies[3] == ["bind 0", "notice 2", "closed"]
-  })
 }
 
 // The visits share one connection. The twin has other values wherever the last visit's caller can't
@@ -286,24 +128,6 @@ test "after a reload, answers match the model of the new file" (
     expect send("a", second.encode(staying)) == second.answer(staying, caller)
     expect send("a", second.encode(visits[1]))
       == second.answer(visits[1], visits[1].bind.caller_after(caller))
-  })
-}
-
-test "hash-password wants one line with a good password" with scenarios {
-  scenarios.run(main, autostart: false, () => {
-    expect scenarios.run_command("hash-password", "a long password\n").exit_code == 0
-    refused = scenarios.run_command("hash-password", each("", "short\n", "password one\ntwo\n"))
-    expect refused.exit_code == 1 and refused.stdout == ""
-  })
-}
-
-test "what hash-password prints loads, and signs its member in" with scenarios {
-  input = each("", "\u{feff}") + "a long password" + each("", "\n", "\r\n")
-  scenarios.run(main, autostart: false, settings: serve_command, () => {
-    printed = scenarios.run_command("hash-password", input).stdout.trim()
-    scenarios.write_file("alumni.json", example.replace(adas_hash(), printed))
-    scenarios.start([])
-    expect send("a", bind("uid=ada,{people}", "a long password")) == ["bind 0"]
   })
 }
 
@@ -547,21 +371,6 @@ test "a name with two pairs is refused for the one that has no value" with scena
   stderr = refusal_of(file_of([member]))
   expect stderr.contains(lacking) and not stderr.contains(other)
   expect not stderr.contains("Ada Byron") and not stderr.contains("byron, ada")
-}
-
-test "Jo Anne and Joanne are different members" with scenarios {
-  sim.fast_hashes()
-  file = file_of([
-    entry("cn=Jo Anne,dc=example", [("cn", ["Jo Anne"])], account.hash("a long password")),
-    entry("cn=Joanne,dc=example", [("cn", ["Joanne"])]),
-  ])
-
-  with_file(file, () => {
-    expect send("a", bind("cn=jo  anne,dc=example", "a long password")) == ["bind 0"]
-    expect send("a", bind("cn=Joanne,dc=example", "a long password")) == ["bind 49"]
-    expect send("a", search(present("cn"), ["cn"], base: "cn=Joanne,dc=example", scope: 0))
-      == ["cn=Joanne,dc=example cn=Joanne", "search 0"]
-  })
 }
 
 test "a client that stalls or leaves partway through a message holds nobody up" with scenarios {
