@@ -39,6 +39,8 @@ pub fn with_entries(file: Str, order: [Int]) -> Text {
     .finish()
 }
 
+pub const empty_file = `{"attributes": {}, "entries": []}`
+
 // A file of these entries, below a top entry named dc=example.
 pub fn file_of(entries: [Text]) -> Text {
   all = [entry("dc=example", [("dc", ["example"])])] + entries

@@ -1,12 +1,12 @@
 // Which files load, and the reason that the start, a check and a reload give for refusing one.
 import json
 import server/scenarios { checkpoint }
-import ../client { equals, people }
+import ../client { equals, people, top }
 import ../main {
   found_on, reload_as_it_is, reload_with, search_top, send, serve_command, sign_in_as, with_file,
   with_server, without_server,
 }
-import ../samples { entry, example, example_file, file_of, with_entries }
+import ../samples { empty_file, entry, example, example_file, file_of, with_entries }
 
 with scenarios
 
@@ -36,8 +36,9 @@ fn refusal_everywhere(file: Str) -> Text {
   stderr
 }
 
-test "check counts a good file's entries" {
-  (file, count) = each((example.utf8_lossy(), 5), (`{"attributes": {}, "entries": []}`, 0))
+test "check counts a good file's entries, even after a byte-order mark" {
+  text = example.utf8_lossy()
+  (file, count) = each((text, 5), ("\u{feff}{text}", 5), (empty_file, 0))
   without_server(() => {
     scenarios.write_file("alumni.json", file)
     ended = scenarios.run_command("check --directory alumni.json")
@@ -86,6 +87,59 @@ test "a refused file changes no answer and no sign-in" {
     expect reload_with(file) == "reload 6: ok, entries: 5"
     expect found_on("cleo", london) == "ada cleo"
   })
+}
+
+test "a declaration is refused by its name" {
+  (declaration, reason) = each(
+    (`"first name": "public"`, `"first name" can't be the name of an attribute`),
+    (`"CN": "public"`, "the attribute cn is declared already"),
+  )
+  first = `"objectClass": "public"`
+  expect refusal_of(example_file().replace(first, "{declaration}, {first}")) == "error: {reason}\n"
+}
+
+const bens_choices = `{"mail": "members"}`
+
+test "a bad name is refused with the name as the file has it, and what's wrong with it" {
+  (name, words) = each(
+    ("UID=Ada,{people}", "has the same name as an earlier one"),
+    ("uid=ben,ou=pets,{top}", "has to come after its parent"),
+    ("ben,{people}", "doesn't have a valid name"),
+    ("pet=ben,{people}", "has the attribute pet, which isn't declared"),
+  )
+  expect refusal_of(example_file().replace("uid=ben,{people}", name))
+    == "error: the entry \"{name}\" {words}\n"
+}
+
+test "a choice that hides part of a name, or is repeated, is refused by its attribute" {
+  (choices, words) = each(
+    (`{"uid": "members"}`, "can't hide uid, which everyone can read in its name"),
+    (`{"mail": "members", "MAIL": "private"}`, "has the attribute MAIL twice"),
+  )
+  expect refusal_of(example_file().replace(bens_choices, choices))
+    == "error: the entry \"uid=ben,{people}\" {words}\n"
+}
+
+test "a file with two mistakes is refused for one of them" {
+  (ada, ben, stray) = ("uid=ada,{people}", "uid=ben,{people}", "uid=ada,ou=pets,{top}")
+  misspelled = example_file().replace(`"employer": ["Analytical`, `"employr": ["Analytical`)
+  misplaced = example_file().replace(ada, stray)
+  (file, name, ending) = each(
+    (
+      misspelled.replace(`"public", "employer"`, `"public", "employr"`),
+      ada,
+      "at position 2 in its privacy choices",
+    ),
+    (
+      misspelled.replace(bens_choices, `{"mail": "membrs"}`),
+      ada,
+      "at position 6 in its attributes",
+    ),
+    (misplaced.replace(bens_choices, `{"mail": "membrs"}`), ben, "as its level for mail"),
+    (misplaced.replace(bens_choices, `{"mial": "members"}`), stray, "has to come after its parent"),
+  )
+  stderr = refusal_of(file)
+  expect stderr.starts_with("error: the entry \"{name}\" ") and stderr.ends_with(" {ending}\n")
 }
 
 test "a value that's typed in place of an attribute's name is refused by its place" {

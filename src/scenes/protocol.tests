@@ -81,6 +81,26 @@ test "what's left out gets the result that the RFC gives for it" {
   })
 }
 
+test "a refusal carries its message" {
+  ada = "uid=ada,{people}"
+  too_many_parts = any_of(List.filled(1000, present("cn")).join([]))
+  (request, tag, code, text): (List<u8>, u8, u8, Str) = each(
+    (message(0x4a, ada), 0x6b, 53, "the directory is read-only"),
+    (bind(ada, ""), 0x61, 53, "a name needs a password"),
+    (search(too_many_parts), 0x65, 11, "the filter has too many parts"),
+    (
+      client.compare(ada, "pet", "cat"),
+      0x6f,
+      17,
+      "the attribute is unknown, or the value isn't text",
+    ),
+  )
+  with_server(() => {
+    expect write_bytes("a", request, 1s).bytes()
+      == message(tag, ber.element(0x0a, [code]) + ber.string("") + ber.string(text))
+  })
+}
+
 test "a control is ignored unless it's critical, and so is an extra field" {
   with_server(() => {
     expect send("a", client.with_paging(bind("", ""), false)) == ["bind 0"]

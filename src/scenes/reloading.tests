@@ -3,9 +3,12 @@ import json
 import tasks
 import server/scenarios { checkpoint, close, wait, write_bytes }
 import ../client { bind, describe, equals, negated, people, present, search }
-import ../main { found_on, reload_as_it_is, reload_with, send, sign_in_as, try_password, with_file }
+import ../main {
+  found_on, reload_as_it_is, reload_with, send, sign_in_as, try_password, with_file, with_server,
+}
 import ../samples {
-  entry, example_file, file_of, file_of_members, member_name, with_entries, with_new_password,
+  empty_file, entry, example_file, file_of, file_of_members, member_name, with_entries,
+  with_new_password,
 }
 
 with scenarios
@@ -30,6 +33,21 @@ test "a city that's made private is hidden from the reload on, and not before" {
     expect found_on("anonymous", london) == "" and found_on("anonymous", negated(london)) == ""
     expect send("anonymous", client.compare("uid=ada,{people}", "city", "London")) == ["compare 50"]
     expect found_on("ada", london) == "ada"
+  })
+}
+
+test "a file with no entries leaves just the root, which names no tree until there's one again" {
+  all = present("objectClass")
+  root = search(all, ["+"], base: "", scope: 0)
+  supported = "supportedLDAPVersion=3 supportedControl={client.sort_oid}"
+  with_server(() => {
+    expect reload_with(empty_file) == "reload 1: ok, entries: 0"
+    expect send("a", root) == [" {supported}", "search 0"]
+    expect send("a", search(all, base: "", scope: 2)) == ["search 0"]
+    expect send("a", search(all)) == ["search 32"]
+
+    expect reload_with(example_file()) == "reload 2: ok, entries: 5"
+    expect send("a", root) == [" namingContexts={client.top} {supported}", "search 0"]
   })
 }
 

@@ -64,6 +64,20 @@ test "an entry is placed by its least value, and its values keep their order" {
   })
 }
 
+test "an empty value is the least, and values that match alike are both returned" {
+  file = example_file()
+    .replace(`["Ada Okafor", "Ada Byron"]`, `["Zed", "zed"]`)
+    .replace(`["Cleo Tanaka"]`, `[""]`)
+  with_file(file, () => {
+    reply = write_bytes("a", with_controls(search(present("cn"), ["cn"]), by("cn")), 1s).bytes()
+    expect describe(reply)
+      == ["uid=cleo cn=", "uid=ben cn=Ben Müller", "uid=ada cn=Zed|zed", "search 0 sort 0"]
+
+    // That line would be the same if Cleo had no value.
+    expect reply.contains(ber.string("cn") + hex("3102 0400"))
+  })
+}
+
 test "callers who sort at once each get the order of what they may see" {
   with_server(() => {
     for uid in ["ben", "cleo"] { expect send(uid, sign_in_as(uid)) == ["bind 0"] }
