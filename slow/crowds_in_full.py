@@ -7,16 +7,13 @@ from pathlib import Path
 
 sys.path.insert(0, str(Path(__file__).parent / "../test"))
 
-from crowds import ANYONE, GROUP, PEOPLE, check_not_held_up, check_not_refused, copied_members, example
-from crowds import numbered_members, search_people, slow_filter, write_files
-from harness import MEMBERS, MEMORY, Client, bind, contains, element, equals, put_in_place, reload, search, server
-from harness import sort_control, sort_key
+from client import ANYONE, BY_NAME, EXPANDING_TEXT, EXPANDS, LARGE_FILTER, ROOM, Client, any_of, bind, contains, equals
+from client import search
+from crowds import GROUP, PEOPLE, check_not_held_up, check_not_refused, copied_members, example, numbered_members
+from crowds import search_people, slow_filter, write_files
+from harness import MEMBERS, MEMORY, put_in_place, reload, server
 
-BY_NAME = sort_control(sort_key("cn"))
-EXPANDS = "\ufdfa"  # It folds to four words.
-EXPANDING_FILTER = element(0xA1, ANYONE + contains("cn", *[EXPANDS] * 780))
-ROOM = 256 * 1024 - 200
-LONG_TEXT = EXPANDS * (ROOM // 3)
+EXPANDING_FILTER = any_of(ANYONE + contains("cn", *[EXPANDS] * 780))
 LARGE_MESSAGE = search_people(equals("cn", "x" * ROOM))
 SLOW_PART = contains("cn", *"adaokaforz")
 
@@ -24,14 +21,14 @@ SLOW_PART = contains("cn", *"adaokaforz")
 CROWDS = {
     "everyone": search_people(ANYONE) * 2000,
     "a filter that expands": search_people(EXPANDING_FILTER) + LARGE_MESSAGE,
-    "a slow filter": search_people(element(0xA1, SLOW_PART * 18 + ANYONE)) * 100,
-    "a large filter": search_people(element(0xA1, SLOW_PART * 60 + ANYONE)) * 50,
+    "a slow filter": search_people(any_of(SLOW_PART * 18 + ANYONE)) * 100,
+    "a large filter": search_people(any_of(SLOW_PART * 60 + ANYONE)) * 50,
     "sorts": search_people(ANYONE, controls=BY_NAME) * 2000,
-    "large sorts": search_people(element(0xA1, ANYONE * 25), controls=BY_NAME) * 200,
+    "large sorts": search_people(LARGE_FILTER, controls=BY_NAME) * 200,
     "a large entry": search(ANYONE, base=GROUP, scope=0) * 2000,
     "a large value": search(ANYONE, base=f"uid=m1,{PEOPLE}", scope=0) * 2000,
-    "large messages that expand": search_people(element(0xA1, ANYONE + equals("cn", LONG_TEXT))) * 2,
-    "names that expand": search(ANYONE, base=f"cn={LONG_TEXT}") + search_people(ANYONE) + LARGE_MESSAGE,
+    "large messages that expand": search_people(any_of(ANYONE + equals("cn", EXPANDING_TEXT))) * 2,
+    "names that expand": search(ANYONE, base=f"cn={EXPANDING_TEXT}") + search_people(ANYONE) + LARGE_MESSAGE,
     "unfinished messages": search_people(equals("uid", "m0")) + LARGE_MESSAGE[:-1],
     "guesses": b"".join(bind(f"uid=m{n},{PEOPLE}", "a guess") for n in range(10, 1000)),
     "lookups": search_people(equals("uid", "nobody")) * 2000,

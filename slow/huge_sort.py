@@ -8,8 +8,9 @@ from pathlib import Path
 
 sys.path.insert(0, str(Path(__file__).parent / "../test"))
 
-from crowds import ANYONE, PEOPLE, example, search_people
-from harness import Client, element, equals, reload, server, sort_control, sort_key, string
+from client import ANYONE, BY_NAME, BY_NAME_REVERSED, LARGE_FILTER, Client, equals, sort_control, sort_key, string
+from crowds import PEOPLE, example, search_people
+from harness import reload, server
 
 NAMES = [f"Member {n:07}" for n in range(2_400_000)]
 
@@ -23,18 +24,12 @@ def write_huge_directory(path, members):
     Path(path).write_text(json.dumps(file))
 
 
-def names(client, query, control, **options):
-    """Returns the entries' names, the result code, and the sort result."""
-    client.socket.sendall(search_people(query, attributes=string("cn"), controls=control, **options))
-    entries, code = client.results()
-    return [entry[-14:].decode() for entry in entries], code, client.last_controls[-1]
-
-
 def check_first_fifty():
     client = Client()
     for is_critical in [True, False]:
         started = time.monotonic()
-        assert names(client, ANYONE, sort_control(sort_key("cn"), is_critical), size_limit=50) == (NAMES[:50], 4, 0)
+        control = sort_control(sort_key("cn"), is_critical)
+        assert client.sorted_names(control, base=PEOPLE, size_limit=50) == (NAMES[:50], 4, 0)
         print(f"the first 50 by name: {time.monotonic() - started:.1f} s")
     assert client.ask(search_people(equals("uid", "m7"))) == (1, 0)
 
@@ -42,9 +37,9 @@ def check_first_fifty():
 def check_every_kind_of_answer():
     """Whatever is asked of a directory that loads is answered, however much the answer takes to work out."""
     client = Client()
-    for query in [ANYONE, element(0xA1, ANYONE * 25)]:  # The second is worked on by a helper thread.
-        assert names(client, query, sort_control(sort_key("cn", True)), scope=1, size_limit=50) == (NAMES[:-51:-1], 4, 0)
-        assert names(client, query, sort_control(sort_key("cn")), scope=1) == (NAMES, 0, 0)
+    for query in [ANYONE, LARGE_FILTER]:
+        assert client.sorted_names(BY_NAME_REVERSED, query, base=PEOPLE, scope=1, size_limit=50) == (NAMES[::-1][:50], 4, 0)
+        assert client.sorted_names(BY_NAME, query, base=PEOPLE, scope=1) == (NAMES, 0, 0)
         assert client.ask(search_people(query, attributes=string("1.1"))) == (len(NAMES) + 1, 0)
 
 

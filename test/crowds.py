@@ -5,11 +5,11 @@ import socket
 import time
 from pathlib import Path
 
-from harness import MEMBERS, PORT, Client, contains, element, equals, put_in_place, reload, search, server
+from client import PORT, Client, all_of, any_of, contains, equals, search
+from harness import MEMBERS, put_in_place, reload, server
 
 PEOPLE = "ou=people,dc=alumni,dc=example"
 GROUP = f"cn=everyone,{PEOPLE}"
-ANYONE = element(0x87, "objectClass")
 OTHER_ADDRESS = "127.0.2.1"
 
 
@@ -19,7 +19,7 @@ def search_people(query, **options):
 
 def slow_filter(copies):
     """Each copy nearly matches every "Member Number N"."""
-    return element(0xA1, contains("cn", *"membernumberz") * copies)
+    return any_of(contains("cn", *"membernumberz") * copies)
 
 
 def example():
@@ -89,7 +89,7 @@ def check_prompt_reload(what, process, name, entries=MEMBERS + 2):
 def check_not_held_up(what, count, request, addresses=1, leaves=False, **settings):
     """The first reload has to get past the crowd's work, and the second has to see it ended."""
     put_in_place("shown")
-    in_london = search_people(element(0xA0, equals("uid", "m7") + equals("city", "london")))
+    in_london = search_people(all_of(equals("uid", "m7") + equals("city", "london")))
     with server(**settings) as process, contextlib.ExitStack() as strangers:
         assert Client().ask(in_london) == (1, 0)
         strangers.enter_context(crowd(count, request, addresses))

@@ -6,23 +6,19 @@ import struct
 import time
 from concurrent.futures import ThreadPoolExecutor
 
-from harness import MEMBERS, PORT, TOP, Client, bind, compare, contains, element, equals, message, search, server
-from harness import string, write_directory
+from client import ANYONE, EXPANDING_TEXT, MAX_MESSAGE, PORT, ROOM, TOP, Client, any_of, bind, compare, contains, equals
+from client import search, string, unbind
+from harness import MEMBERS, server, write_directory
 
-MAX_MESSAGE = 256 * 1024
-EXPANDING_TEXT = "\ufdfa" * (MAX_MESSAGE // 3 - 50)  # Each of these folds to four words.
+LOOKUP = search(equals("uid", "m7"), base=f"uid=m7,{TOP}", scope=0)
+HEAVY_SEARCH = search(any_of(contains("cn", "ez") * 200))
+HEAVIEST_SEARCH = search(any_of(contains("cn", "e", "e", "ez") * 999))
 
 
 def nested(query, depth):
     """Puts a filter inside that many nots."""
     headers = [b"\xa2\x84" + (len(query) + 6 * inside).to_bytes(4, "big") for inside in range(depth)]
     return b"".join(reversed(headers)) + query
-
-
-ANYONE = element(0x87, "objectClass")
-LOOKUP = search(equals("uid", "m7"), base=f"uid=m7,{TOP}", scope=0)
-HEAVY_SEARCH = search(element(0xA1, contains("cn", "ez") * 200))
-HEAVIEST_SEARCH = search(element(0xA1, contains("cn", "e", "e", "ez") * 999))
 
 
 def check(what, request, expected, repeats=1, clients=1):
@@ -48,20 +44,19 @@ def check(what, request, expected, repeats=1, clients=1):
 
 
 def check_largest_requests():
-    room = MAX_MESSAGE - 100
     nobody = equals("uid", "nobody")
     check("every entry", search(ANYONE), (MEMBERS + 1, 0))
     check("the most parts", HEAVIEST_SEARCH, (0, 0))
-    check("the deepest filter", search(nested(nobody, room // 6 - 10)), (0, 11))
-    check("the most pieces", search(contains("cn", *["e"] * (room // 3))), (0, 0))
-    check("the longest piece", search(contains("cn", "e" * room)), (0, 0))
-    check("a value that expands", search(equals("cn", "\ufdfa" * (room // 3))), (0, 0))
-    check("unsorted accents", search(equals("cn", "a" + "\u0301\u0316" * (room // 4))), (0, 0))
-    check("the most attributes", search(nobody, attributes=string("cn") * (room // 4)), (0, 0))
-    check("the deepest name", search(nobody, base="a=," * (room // 3) + TOP), (0, 32))
-    check("the widest name", search(nobody, base="a=+" * (room // 3) + TOP), (0, 32))
+    check("the deepest filter", search(nested(nobody, ROOM // 6 - 10)), (0, 11))
+    check("the most pieces", search(contains("cn", *["e"] * (ROOM // 3))), (0, 0))
+    check("the longest piece", search(contains("cn", "e" * ROOM)), (0, 0))
+    check("a value that expands", search(equals("cn", EXPANDING_TEXT)), (0, 0))
+    check("unsorted accents", search(equals("cn", "a" + "\u0301\u0316" * (ROOM // 4))), (0, 0))
+    check("the most attributes", search(nobody, attributes=string("cn") * (ROOM // 4)), (0, 0))
+    check("the deepest name", search(nobody, base="a=," * (ROOM // 3) + TOP), (0, 32))
+    check("the widest name", search(nobody, base="a=+" * (ROOM // 3) + TOP), (0, 32))
     check("many missing names", search(nobody, base=f"uid=x,{TOP}"), (0, 32), repeats=500)
-    check("the longest password", bind(f"uid=m1,{TOP}", "p" * room), (0, 49))
+    check("the longest password", bind(f"uid=m1,{TOP}", "p" * ROOM), (0, 49))
     check("a message that's too long", search(equals("cn", "e" * MAX_MESSAGE)), (0, 2))
 
 
@@ -89,7 +84,7 @@ def check_burst(what, request, expected):
 def check_bursts():
     """Puts the text that's slowest to decode in each place where a request has text."""
     text = EXPANDING_TEXT
-    check_burst("malformed filters", search(element(0xA1, equals("cn", text) + string("not a filter"))), (0, 2))
+    check_burst("malformed filters", search(any_of(equals("cn", text) + string("not a filter"))), (0, 2))
     check_burst("values", search(equals("cn", text), scope=0), (0, 0))
     check_burst("pieces", search(contains("cn", text), scope=0), (0, 0))
     check_burst("bases", search(equals("cn", "x"), base=f"cn={text}"), (0, 32))
@@ -136,7 +131,7 @@ def check_leavers(what, leave):
 
 def check_half_closed_client():
     client = Client()
-    client.socket.sendall(search(element(0xA1, equals("uid", "m7") * 25)) * 2)
+    client.socket.sendall(search(any_of(equals("uid", "m7") * 25)) * 2)
     client.socket.shutdown(socket.SHUT_WR)
     assert client.answers(2) == [(1, 0)] * 2
 
@@ -164,11 +159,11 @@ with server():
     check_answers_are_not_held_back()
     check("many heavy searches", HEAVY_SEARCH, (0, 0), clients=16)
     check_leavers("a close", lambda leaver: None)
-    check_leavers("an unbind", lambda leaver: leaver.sendall(message(0x42, b"")))
+    check_leavers("an unbind", lambda leaver: leaver.sendall(unbind()))
     check_leavers("a reset", lambda leaver: leaver.setsockopt(socket.SOL_SOCKET, socket.SO_LINGER, struct.pack("ii", 1, 0)))
     check_half_closed_client()
 with server(STET_MEMORY="400M"):
     check("large requests in little memory", search(equals("cn", EXPANDING_TEXT)), (0, 0), clients=50)
 check_hoarders("unread results", search(ANYONE))
-check_hoarders("unread results of a large filter", search(element(0xA1, ANYONE + equals("cn", EXPANDING_TEXT))))
+check_hoarders("unread results of a large filter", search(any_of(ANYONE + equals("cn", EXPANDING_TEXT))))
 check_hoarders("unfinished messages", search(equals("cn", EXPANDING_TEXT))[:-1])

@@ -9,11 +9,11 @@ import time
 from concurrent.futures import ThreadPoolExecutor
 from pathlib import Path
 
-from harness import MEMBERS, MEMORY, PORT, TOP, Client, bind, element, equals, message, outcomes, put_in_place, reload
-from harness import search, server, string, wait_until, write_directory
+from client import EXPANDS, PORT, TOP, Client, any_of, bind, equals, only_value, present, search, string, unbind
+from harness import MEMBERS, MEMORY, outcomes, put_in_place, reload, server, wait_until, write_directory
 
 OK = f"ok, entries: {MEMBERS + 1}"
-HAS_CITY = element(0x87, "city")
+HAS_CITY = present("city")
 LOOKUP = search(equals("uid", "m7"), attributes=string("city"))
 
 
@@ -21,7 +21,7 @@ def cities(client, request):
     """Returns the number of entries, the cities in them, and the result code."""
     client.socket.sendall(request)
     entries, code = client.results()
-    return len(entries), {entry[-3:].decode() for entry in entries}, code
+    return len(entries), {only_value(entry) for entry in entries}, code
 
 
 def megabytes(process):
@@ -96,7 +96,7 @@ def check_slow_readers(process):
         "everyone": everyone,
         "a shorter result": shorter,
         "and then another": shorter + everyone,
-        "and then an unbind": shorter + message(0x42, b""),
+        "and then an unbind": shorter + unbind(),
         "and then a malformed message": shorter + b"\0\0",
     }
     idle = Client()
@@ -122,7 +122,7 @@ def check_growth(process, first, second, members):
     assert reload(process, first) == ok
 
     # This is the most that a small message was found to hold, while its result goes unread.
-    request = search(element(0xA1, HAS_CITY + equals("cn", "\ufdfa" * 1300)))
+    request = search(any_of(HAS_CITY + equals("cn", EXPANDS * 1300)))
     with contextlib.ExitStack() as hoarders:
         for _ in range(700):
             hoarder = hoarders.enter_context(socket.create_connection(("127.0.0.1", PORT), timeout=120))

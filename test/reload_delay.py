@@ -2,14 +2,15 @@
 """Checks that strangers' searches of 100,000 members don't hold up a reload."""
 import time
 
+from client import Client, all_of, equals, negated
 from crowds import check_not_held_up, check_prompt_reload, numbered_members, search_people, slow_filter, write_files
-from harness import MEMORY, Client, element, equals, put_in_place, server
+from harness import MEMORY, put_in_place, server
 
 
 def check_search_that_makes_way():
     """A large search that's under way is still answered, and from the old file."""
     put_in_place("shown")
-    query = element(0xA0, element(0xA2, slow_filter(50)) + equals("uid", "m7") + equals("city", "london"))
+    query = all_of(negated(slow_filter(50)) + equals("uid", "m7") + equals("city", "london"))
     with server() as process:
         client = Client()
         client.socket.sendall(search_people(query))

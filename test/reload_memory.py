@@ -2,9 +2,10 @@
 """Checks that clients that don't read can't get a good file of 100,000 members refused."""
 import time
 
-from crowds import ANYONE, GROUP, OTHER_ADDRESS, PEOPLE, check_not_refused, copied_members, crowd, look_up_m0
-from crowds import search_people, write_files
-from harness import MEMBERS, MEMORY, Client, put_in_place, reload, search, server
+from client import ANYONE, Client, search
+from crowds import GROUP, OTHER_ADDRESS, PEOPLE, check_not_refused, copied_members, crowd, look_up_m0, search_people
+from crowds import write_files
+from harness import MEMBERS, MEMORY, put_in_place, reload, server
 
 
 def check_large_entry():

@@ -8,13 +8,13 @@ import threading
 import time
 from concurrent.futures import ThreadPoolExecutor
 
-from harness import MEMBERS, PORT, TOP, Client, element, equals, search, server, sort_control, sort_key, string
+from client import ANYONE, BY_NAME, BY_NAME_REVERSED, LARGE_FILTER, PORT, ROOM, TOP, Client, element, equals, search
+from client import sort_control, sort_key, string
+from harness import MEMBERS, server
 
-ANYONE = element(0x87, "objectClass")
-LARGE_FILTER = element(0xA1, ANYONE * 25)  # It's searched for on a helper thread.
 LOOKUP = search(equals("uid", "m7"))
 NAMES = [f"Member {n:05}" for n in range(MEMBERS)]
-ROOM = 256 * 1024 - 200
+LAST_FIFTY = (NAMES[::-1][:50], 4, 0)
 
 
 def write_shuffled_directory():
@@ -25,36 +25,28 @@ def write_shuffled_directory():
         json.dump({"attributes": {"dc": "public", "uid": "public", "cn": "public"}, "entries": entries}, file)
 
 
-def members(controls, query=ANYONE, size_limit=0):
-    return search(query, scope=1, attributes=string("cn"), size_limit=size_limit, controls=controls)
-
-
-def names(client, request):
-    """Returns the entries' names, the result code, and the sort result."""
-    client.socket.sendall(request)
-    entries, code = client.results()
-    return [entry[-12:].decode() for entry in entries], code, client.last_controls[-1]
-
-
-BY_NAME, BY_NAME_REVERSED = sort_control(sort_key("cn")), sort_control(sort_key("cn", True))
-LAST_FIFTY = members(BY_NAME_REVERSED, size_limit=50)
-LAST_FIFTY_ANSWER = (NAMES[:-51:-1], 4, 0)
+def last_fifty(client, query=ANYONE, other_controls=b""):
+    return client.sorted_names(other_controls + BY_NAME_REVERSED, query, scope=1, size_limit=50)
 
 
 def check_one_client():
     client, started = Client(), time.monotonic()
-    assert names(client, LAST_FIFTY) == LAST_FIFTY_ANSWER
+    assert last_fifty(client) == LAST_FIFTY
     took = time.monotonic() - started
     print(f"the last 50 by name: {took:.3f} s")
     assert took < 1
 
-    assert names(client, members(BY_NAME)) == (NAMES, 0, 0)
-    assert names(client, members(BY_NAME_REVERSED, LARGE_FILTER)) == (NAMES[::-1], 0, 0)
-    assert names(client, members(sort_control(sort_key("e" * ROOM)))) == ([], 12, 16)
-    assert names(client, members(sort_control(sort_key("cn") * (ROOM // 6)))) == ([], 12, 53)
-    assert names(client, members(BY_NAME * (ROOM // len(BY_NAME)))) == ([], 12, 53)
-    ignored = element(0x30, string("")) * (ROOM // 4)
-    assert names(client, members(ignored + BY_NAME_REVERSED, size_limit=50)) == LAST_FIFTY_ANSWER
+    assert client.sorted_names(BY_NAME, scope=1) == (NAMES, 0, 0)
+    assert client.sorted_names(BY_NAME_REVERSED, LARGE_FILTER, scope=1) == (NAMES[::-1], 0, 0)
+
+
+def check_largest_controls():
+    client = Client()
+    room = ROOM - 100  # A control has fields of its own.
+    assert client.sorted_names(sort_control(sort_key("e" * room)), scope=1) == ([], 12, 16)
+    assert client.sorted_names(sort_control(sort_key("cn") * (room // 6)), scope=1) == ([], 12, 53)
+    assert client.sorted_names(BY_NAME * (room // len(BY_NAME)), scope=1) == ([], 12, 53)
+    assert last_fifty(client, other_controls=element(0x30, string("")) * (room // 4)) == LAST_FIFTY
 
 
 def check_lookups_beside(count):
@@ -63,7 +55,7 @@ def check_lookups_beside(count):
 
     def keep_sorting(client):
         while not done.is_set():
-            assert names(client, LAST_FIFTY) == LAST_FIFTY_ANSWER
+            assert last_fifty(client) == LAST_FIFTY
 
     other, longest_wait, deadline = Client(), 0, time.monotonic() + 3
     with ThreadPoolExecutor(count) as pool:
@@ -91,15 +83,16 @@ def check_crowd(what, query):
         started = time.monotonic()
         for hoarder in sockets:
             with contextlib.suppress(ConnectionError):  # A full server turns it away.
-                hoarder.sendall(members(BY_NAME, query))
+                hoarder.sendall(search(query, scope=1, attributes=string("cn"), controls=BY_NAME))
         time.sleep(0.5)
-        assert names(other, members(BY_NAME_REVERSED, query, 50)) == LAST_FIFTY_ANSWER, what
+        assert last_fifty(other, query) == LAST_FIFTY, what
         print(f"a crowd of {what}: {time.monotonic() - started:.1f} s")
 
 
 write_shuffled_directory()
 with server():
     check_one_client()
+    check_largest_controls()
     check_lookups_beside(4)
     check_lookups_beside(60)
 check_crowd("small filters", ANYONE)
