@@ -1,37 +1,37 @@
 #!/usr/bin/env python3
 """Reloads 100,000 members beside each kind of crowd, in files that only just reload on a quiet server."""
-import json
 import sys
 import time
 from pathlib import Path
 
 sys.path.insert(0, str(Path(__file__).parent / "../test"))
 
-from client import ANYONE, BY_NAME, EXPANDING_TEXT, EXPANDS, LARGE_FILTER, ROOM, Client, any_of, bind, contains, equals
-from client import search
-from crowds import GROUP, PEOPLE, check_not_held_up, check_not_refused, copied_members, example, numbered_members
-from crowds import search_people, slow_filter, write_files
-from harness import MEMBERS, MEMORY, put_in_place, reload, server
+from client import ANYONE, BY_NAME, EXPANDING_TEXT, EXPANDS, LARGE_FILTER, PEOPLE, ROOM, Client, any_of, bind, contains
+from client import equals, search
+from crowds import check_not_held_up, check_not_refused, slow_filter, write_files
+from directories import ENTRIES, GROUP, copied_members, directory, example, member_name, numbered_members
+from directories import unused_attributes, with_group, write
+from harness import MEMORY, put_in_place, reload, server
 
 EXPANDING_FILTER = any_of(ANYONE + contains("cn", *[EXPANDS] * 780))
-LARGE_MESSAGE = search_people(equals("cn", "x" * ROOM))
+LARGE_MESSAGE = search(equals("cn", "x" * ROOM))
 SLOW_PART = contains("cn", *"adaokaforz")
 
 # Each way to make the server hold memory or work, with more requests waiting behind it.
 CROWDS = {
-    "everyone": search_people(ANYONE) * 2000,
-    "a filter that expands": search_people(EXPANDING_FILTER) + LARGE_MESSAGE,
-    "a slow filter": search_people(any_of(SLOW_PART * 18 + ANYONE)) * 100,
-    "a large filter": search_people(any_of(SLOW_PART * 60 + ANYONE)) * 50,
-    "sorts": search_people(ANYONE, controls=BY_NAME) * 2000,
-    "large sorts": search_people(LARGE_FILTER, controls=BY_NAME) * 200,
+    "everyone": search(ANYONE) * 2000,
+    "a filter that expands": search(EXPANDING_FILTER) + LARGE_MESSAGE,
+    "a slow filter": search(any_of(SLOW_PART * 18 + ANYONE)) * 100,
+    "a large filter": search(any_of(SLOW_PART * 60 + ANYONE)) * 50,
+    "sorts": search(ANYONE, controls=BY_NAME) * 2000,
+    "large sorts": search(LARGE_FILTER, controls=BY_NAME) * 200,
     "a large entry": search(ANYONE, base=GROUP, scope=0) * 2000,
-    "a large value": search(ANYONE, base=f"uid=m1,{PEOPLE}", scope=0) * 2000,
-    "large messages that expand": search_people(any_of(ANYONE + equals("cn", EXPANDING_TEXT))) * 2,
-    "names that expand": search(ANYONE, base=f"cn={EXPANDING_TEXT}") + search_people(ANYONE) + LARGE_MESSAGE,
-    "unfinished messages": search_people(equals("uid", "m0")) + LARGE_MESSAGE[:-1],
-    "guesses": b"".join(bind(f"uid=m{n},{PEOPLE}", "a guess") for n in range(10, 1000)),
-    "lookups": search_people(equals("uid", "nobody")) * 2000,
+    "a large value": search(ANYONE, base=member_name(1), scope=0) * 2000,
+    "large messages that expand": search(any_of(ANYONE + equals("cn", EXPANDING_TEXT))) * 2,
+    "names that expand": search(ANYONE, base=f"cn={EXPANDING_TEXT}") + search(ANYONE) + LARGE_MESSAGE,
+    "unfinished messages": search(equals("uid", "m0")) + LARGE_MESSAGE[:-1],
+    "guesses": b"".join(bind(member_name(n), "a guess") for n in range(10, 1000)),
+    "lookups": search(equals("uid", "nobody")) * 2000,
     "missing names": search(ANYONE, base=f"uid=nobody,{PEOPLE}") * 2000,
 }
 CROWDS["all of those"] = list(CROWDS.values())
@@ -41,15 +41,15 @@ CROWDS["the greediest together"] = [CROWDS["a filter that expands"]] * 40 + [
 
 
 def check_slow_searches():
-    write_files(numbered_members(), member=7)
-    check_not_held_up("300 sorts", 300, search_people(slow_filter(19), controls=BY_NAME))
-    check_not_held_up("100 searches of 1,000 parts", 100, search_people(slow_filter(999)))
+    write_files(directory(numbered_members("London"), city="public"), member=7)
+    check_not_held_up("300 sorts", 300, search(slow_filter(19), controls=BY_NAME))
+    check_not_held_up("100 searches of 1,000 parts", 100, search(slow_filter(999)))
 
 
 def check_pairs_of_searches():
-    write_files(copied_members(), member=0)
+    write_files(directory(copied_members()), member=0)
     put_in_place("shown")
-    requests = search_people(EXPANDING_FILTER) + search_people(equals("cn", "x" * 100_000))
+    requests = search(EXPANDING_FILTER) + search(equals("cn", "x" * 100_000))
     with server(STET_MEMORY=MEMORY) as process:
         check_not_refused("430 pairs of searches", process, 430, requests, pause=30)
 
@@ -68,9 +68,9 @@ def reloads_when_quiet():
         return reload(process, "hidden").startswith("ok")
 
 
-def write_heaviest_files(unused_attributes):
+def write_heaviest_files(unused):
     """Writes a file that only just reloads on a quiet server, with a large entry and a large value."""
-    file = copied_members(unused_attributes, has_group=True)
+    file = with_group(directory(copied_members(), **unused_attributes(unused)))
     file["entries"][3]["attributes"]["cn"] = ["x" * 5_000_000]
     fits, too_heavy = 0, 64
     while too_heavy - fits > 1:
@@ -79,7 +79,7 @@ def write_heaviest_files(unused_attributes):
         fits, too_heavy = (weight, too_heavy) if reloads_when_quiet() else (fits, weight)
 
     # The runtime's count of memory varies by a few MB from run to run.
-    print(f"with {unused_attributes} unused attributes, {fits},000 long values fit")
+    print(f"with {unused} unused attributes, {fits},000 long values fit")
     assert 1 <= fits < 63
     write_heavy_files(file, fits - 1)
 
@@ -90,32 +90,32 @@ def check_every_crowd():
         seconds = 4 if what in ["missing names", "lookups"] else 1
         put_in_place("shown")
         with server(STET_MEMORY=MEMORY) as process:
-            check_not_refused(what, process, 500, request, pause=10, addresses=250, entries=MEMBERS + 3, seconds=seconds)
+            check_not_refused(what, process, 500, request, pause=10, addresses=250, entries=ENTRIES + 1, seconds=seconds)
 
 
 def check_crowd_that_came_early():
     """The crowd is admitted while the directory is small, and asks for everyone once it's large."""
-    Path("alumni.json").write_text(json.dumps(example()))
+    write("alumni", example())
     with server(STET_MEMORY=MEMORY) as process:
         clients = [Client() for _ in range(1500)]
         admitted = [client for client in clients if is_answered(client)]
         assert reload(process, "shown").startswith("ok")
         for client in admitted:
-            client.socket.sendall(search_people(ANYONE))
+            client.socket.sendall(search(ANYONE))
         time.sleep(5)
         assert reload(process, "hidden").startswith("ok")
 
 
 def is_answered(client):
     try:
-        return client.ask(search_people(equals("uid", "ada"))) == (1, 0)
+        return client.ask(search(equals("uid", "ada"))) == (1, 0)
     except (ConnectionError, ValueError):  # A full server turns it away.
         return False
 
 
 check_slow_searches()
 check_pairs_of_searches()
-for unused_attributes in [0, 30]:
-    write_heaviest_files(unused_attributes)
+for unused in [0, 30]:
+    write_heaviest_files(unused)
     check_every_crowd()
     check_crowd_that_came_early()

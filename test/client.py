@@ -4,7 +4,7 @@ import os
 import socket
 
 PORT = int(os.environ["PORT"])
-TOP = "dc=example"
+PEOPLE = "ou=people,dc=alumni,dc=example"
 
 MAX_MESSAGE = 256 * 1024
 ROOM = MAX_MESSAGE - 100  # What's left for one field, beside the rest of a request.
@@ -35,7 +35,7 @@ def unbind():
     return message(0x42, b"")
 
 
-def search(query, base=TOP, attributes=b"", scope=2, size_limit=0, controls=b""):
+def search(query, base=PEOPLE, attributes=b"", scope=2, size_limit=0, controls=b""):
     limit = element(0x02, size_limit.to_bytes(size_limit.bit_length() // 8 + 1, "big"))
     options = element(0x0A, bytes([scope])) + bytes.fromhex("0a0100") + limit + bytes.fromhex("020100 010100")
     return message(0x63, string(base) + options + query + element(0x30, attributes), controls)

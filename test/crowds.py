@@ -1,20 +1,13 @@
 """For the scripts in which a member withdraws their city while a crowd of strangers gets in the way."""
 import contextlib
-import json
 import socket
 import time
-from pathlib import Path
 
 from client import PORT, Client, all_of, any_of, contains, equals, search
-from harness import MEMBERS, put_in_place, reload, server
+from directories import ENTRIES, write
+from harness import put_in_place, reload, server
 
-PEOPLE = "ou=people,dc=alumni,dc=example"
-GROUP = f"cn=everyone,{PEOPLE}"
 OTHER_ADDRESS = "127.0.2.1"
-
-
-def search_people(query, **options):
-    return search(query, base=PEOPLE, **options)
 
 
 def slow_filter(copies):
@@ -22,44 +15,13 @@ def slow_filter(copies):
     return any_of(contains("cn", *"membernumberz") * copies)
 
 
-def example():
-    return json.loads((Path(__file__).parent / "../example/alumni.json").read_text())
-
-
-def numbered_members():
-    file = example()
-    file["attributes"]["city"] = "public"
-    file["entries"][2:] = [
-        {"name": f"uid=m{n},{PEOPLE}", "attributes": {"uid": [f"m{n}"], "cn": [f"Member Number {n}"], "city": ["London"]}}
-        for n in range(MEMBERS)
-    ]
-    return file
-
-
-def copied_members(unused_attributes=0, has_group=False):
-    """Returns the example with copies of Ada, Ben and Cleo in turn."""
-    file = example()
-    originals = file["entries"][2:]
-    members = [
-        originals[n % 3] | {"name": f"uid=m{n},{PEOPLE}", "attributes": originals[n % 3]["attributes"] | {"uid": [f"m{n}"]}}
-        for n in range(MEMBERS)
-    ]
-    file["entries"][2:] = members
-    file["attributes"] |= {f"unused{n}": "public" for n in range(unused_attributes)}
-    if has_group:
-        file["attributes"]["member"] = "public"
-        names = [member["name"] for member in members]
-        file["entries"].append({"name": GROUP, "attributes": {"cn": ["everyone"], "member": names}})
-    return file
-
-
 def write_files(file, member):
     """Writes the file as shown.json, and as hidden.json with that member's city private."""
-    Path("shown.json").write_text(json.dumps(file, indent=2))
+    write("shown", file, indent=2)
     entries = list(file["entries"])
     entry = entries[2 + member]
     entries[2 + member] = entry | {"privacy": entry.get("privacy", {}) | {"city": "private"}}
-    Path("hidden.json").write_text(json.dumps(file | {"entries": entries}, indent=2))
+    write("hidden", file | {"entries": entries}, indent=2)
 
 
 @contextlib.contextmanager
@@ -77,7 +39,7 @@ def crowd(count, request, addresses=1):
         yield
 
 
-def check_prompt_reload(what, process, name, entries=MEMBERS + 2):
+def check_prompt_reload(what, process, name, entries=ENTRIES):
     started = time.monotonic()
     outcome = reload(process, name)
     assert outcome == f"ok, entries: {entries}", (what, outcome)
@@ -89,7 +51,7 @@ def check_prompt_reload(what, process, name, entries=MEMBERS + 2):
 def check_not_held_up(what, count, request, addresses=1, leaves=False, **settings):
     """The first reload has to get past the crowd's work, and the second has to see it ended."""
     put_in_place("shown")
-    in_london = search_people(all_of(equals("uid", "m7") + equals("city", "london")))
+    in_london = search(all_of(equals("uid", "m7") + equals("city", "london")))
     with server(**settings) as process, contextlib.ExitStack() as strangers:
         assert Client().ask(in_london) == (1, 0)
         strangers.enter_context(crowd(count, request, addresses))
@@ -104,13 +66,13 @@ def check_not_held_up(what, count, request, addresses=1, leaves=False, **setting
 def look_up_m0(client, seconds=1):
     """Returns the entry's bytes, which have to come in time."""
     started = time.monotonic()
-    client.socket.sendall(search_people(equals("uid", "m0")))
+    client.socket.sendall(search(equals("uid", "m0")))
     [entry], code = client.results()
     assert code == 0 and time.monotonic() - started < seconds
     return entry
 
 
-def check_not_refused(what, process, count, request, pause, addresses=1, entries=MEMBERS + 2, seconds=1):
+def check_not_refused(what, process, count, request, pause, addresses=1, entries=ENTRIES, seconds=1):
     """A client that came before the crowd sees m0's city withdrawn."""
     other = Client(OTHER_ADDRESS)
     assert b"London" in look_up_m0(other), what

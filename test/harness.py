@@ -1,6 +1,5 @@
-"""What the scripts share: a large directory, and the built server."""
+"""Runs the built server, and has it reload."""
 import contextlib
-import json
 import os
 import re
 import shutil
@@ -9,25 +8,10 @@ import subprocess
 import time
 from pathlib import Path
 
-from client import PORT, TOP
+from client import PORT
 
-MEMBERS = 100_000
-MEMORY = "1500M"  # what README.md asks for
+MEMORY = "1500M"  # README.md asks for this much for 100,000 members.
 PROGRAM = os.environ["PROGRAM"]
-
-
-def write_directory(path="alumni.json", public_city=None, members=MEMBERS):
-    password_hash = subprocess.check_output([PROGRAM, "hash-password"], input="a long password", text=True)
-    entries = [{"name": TOP, "attributes": {"dc": ["example"]}}]
-    for n in range(members):
-        attributes = {"uid": [f"m{n}"], "cn": [f"Member Number {n}"], "city": [public_city or f"City {n % 100}"]}
-        attributes["employer"] = ["Secret Works"]
-        entries.append({"name": f"uid=m{n},{TOP}", "password_hash": password_hash.strip(), "attributes": attributes})
-    levels = {"dc": "public", "uid": "public", "cn": "public", "city": "members", "employer": "private"}
-    if public_city:
-        levels["city"] = "public"
-    with open(path, "w") as file:
-        json.dump({"attributes": levels, "entries": entries}, file)
 
 
 @contextlib.contextmanager

@@ -6,11 +6,12 @@ import struct
 import time
 from concurrent.futures import ThreadPoolExecutor
 
-from client import ANYONE, EXPANDING_TEXT, MAX_MESSAGE, PORT, ROOM, TOP, Client, any_of, bind, compare, contains, equals
-from client import search, string, unbind
-from harness import MEMBERS, server, write_directory
+from client import ANYONE, EXPANDING_TEXT, MAX_MESSAGE, PEOPLE, PORT, ROOM, Client, any_of, bind, compare, contains
+from client import equals, search, string, unbind
+from directories import MEMBERS, PASSWORD, directory, member_name, numbered_members, with_secrets, write
+from harness import server
 
-LOOKUP = search(equals("uid", "m7"), base=f"uid=m7,{TOP}", scope=0)
+LOOKUP = search(equals("uid", "m7"), base=member_name(7), scope=0)
 HEAVY_SEARCH = search(any_of(contains("cn", "ez") * 200))
 HEAVIEST_SEARCH = search(any_of(contains("cn", "e", "e", "ez") * 999))
 
@@ -53,10 +54,10 @@ def check_largest_requests():
     check("a value that expands", search(equals("cn", EXPANDING_TEXT)), (0, 0))
     check("unsorted accents", search(equals("cn", "a" + "\u0301\u0316" * (ROOM // 4))), (0, 0))
     check("the most attributes", search(nobody, attributes=string("cn") * (ROOM // 4)), (0, 0))
-    check("the deepest name", search(nobody, base="a=," * (ROOM // 3) + TOP), (0, 32))
-    check("the widest name", search(nobody, base="a=+" * (ROOM // 3) + TOP), (0, 32))
-    check("many missing names", search(nobody, base=f"uid=x,{TOP}"), (0, 32), repeats=500)
-    check("the longest password", bind(f"uid=m1,{TOP}", "p" * ROOM), (0, 49))
+    check("the deepest name", search(nobody, base="a=," * (ROOM // 3) + PEOPLE), (0, 32))
+    check("the widest name", search(nobody, base="a=+" * (ROOM // 3) + PEOPLE), (0, 32))
+    check("many missing names", search(nobody, base=f"uid=x,{PEOPLE}"), (0, 32), repeats=500)
+    check("the longest password", bind(member_name(1), "p" * ROOM), (0, 49))
     check("a message that's too long", search(equals("cn", "e" * MAX_MESSAGE)), (0, 2))
 
 
@@ -90,13 +91,13 @@ def check_bursts():
     check_burst("bases", search(equals("cn", "x"), base=f"cn={text}"), (0, 32))
     check_burst("bind names", bind(f"cn={text}", "a guess"), (0, 49))
     check_burst("compared names", compare(f"cn={text}", "cn", "x"), (0, 32))
-    check_burst("compared values", compare(TOP, "cn", text), (0, 5))
+    check_burst("compared values", compare(PEOPLE, "cn", text), (0, 5))
 
 
 def check_members_at_once():
     def visit(n):
         client = Client()
-        assert client.ask(bind(f"uid=m{n},{TOP}", "a long password")) == (0, 0)
+        assert client.ask(bind(member_name(n), PASSWORD)) == (0, 0)
         assert client.ask(search(equals("employer", "secret works"))) == (1, 0)
         assert client.ask(search(equals("city", "city 7"))) == (MEMBERS // 100, 0)
 
@@ -114,7 +115,7 @@ def check_answers_are_not_held_back():
 
 def time_a_visit():
     client, started = Client(), time.monotonic()
-    assert client.ask(bind(f"uid=m2,{TOP}", "a long password")) == (0, 0)
+    assert client.ask(bind(member_name(2), PASSWORD)) == (0, 0)
     assert client.ask(HEAVY_SEARCH) == (0, 0)
     return time.monotonic() - started
 
@@ -147,11 +148,11 @@ def check_hoarders(what, request):
                 hoarder.sendall(request)
             time.sleep(0.005)
         time.sleep(1)
-        assert other.ask(bind(f"uid=m1,{TOP}", "a long password")) == (0, 0), what
+        assert other.ask(bind(member_name(1), PASSWORD)) == (0, 0), what
         assert other.ask(search(ANYONE)) == (MEMBERS + 1, 0), what
 
 
-write_directory()
+write("alumni", directory(with_secrets(numbered_members())))
 with server():
     check_largest_requests()
     check_bursts()

@@ -9,10 +9,11 @@ import time
 from concurrent.futures import ThreadPoolExecutor
 from pathlib import Path
 
-from client import EXPANDS, PORT, TOP, Client, any_of, bind, equals, only_value, present, search, string, unbind
-from harness import MEMBERS, MEMORY, outcomes, put_in_place, reload, server, wait_until, write_directory
+from client import EXPANDS, PORT, Client, any_of, bind, equals, only_value, present, search, string, unbind
+from directories import ENTRIES, MEMBERS, PASSWORD, directory, member_name, numbered_members, with_secrets, write
+from harness import MEMORY, outcomes, put_in_place, reload, server, wait_until
 
-OK = f"ok, entries: {MEMBERS + 1}"
+OK = f"ok, entries: {ENTRIES}"
 HAS_CITY = present("city")
 LOOKUP = search(equals("uid", "m7"), attributes=string("city"))
 
@@ -45,7 +46,7 @@ def check_twenty_reloads(process):
             assert cities(client, request) in [(5000, {"Old"}, 4), (5000, {"New"}, 4)]
 
     member, sizes, started = Client(), [], time.monotonic()
-    assert member.ask(bind(f"uid=m1,{TOP}", "a long password")) == (0, 0)
+    assert member.ask(bind(member_name(1), PASSWORD)) == (0, 0)
     with ThreadPoolExecutor() as pool:
         lookups, lists = pool.submit(keep_looking_up), pool.submit(keep_listing)
         try:
@@ -68,10 +69,10 @@ def check_signals_during_a_reload(process):
     earlier, client = len(outcomes()), Client()
     process.send_signal(signal.SIGHUP)
     time.sleep(0.1)
-    put_in_place("few")
+    put_in_place("Few")
     for _ in range(3):
         process.send_signal(signal.SIGHUP)
-    wait_until(lambda: "ok, entries: 11" in outcomes()[earlier:])
+    wait_until(lambda: "ok, entries: 12" in outcomes()[earlier:])
     assert cities(client, LOOKUP) == (1, {"Few"}, 0)
 
 
@@ -90,8 +91,8 @@ def read_slowly(request):
 
 
 def check_slow_readers(process):
-    # The system takes all of the shorter result at once, so the server has nothing left to send.
-    everyone, shorter = search(HAS_CITY), search(HAS_CITY, size_limit=1400)
+    # The system takes all 150 KB of the shorter result at once, so the server has nothing left to send.
+    everyone, shorter = search(HAS_CITY), search(HAS_CITY, size_limit=1200)
     requests = {
         "everyone": everyone,
         "a shorter result": shorter,
@@ -117,7 +118,7 @@ def check_slow_readers(process):
 
 def check_growth(process, first, second, members):
     """The server began with ten members, and mustn't admit more connections than fit with many."""
-    other, ok = Client(), f"ok, entries: {members + 1}"
+    other, ok = Client(), f"ok, entries: {members + 2}"
     assert cities(other, LOOKUP) == (1, {"Few"}, 0)
     assert reload(process, first) == ok
 
@@ -139,14 +140,11 @@ def check_too_large_a_file(process):
     client = Client()
     assert reload(process, "Old").startswith("refused: ")
     assert cities(client, LOOKUP) == (1, {"Few"}, 0)
-    assert reload(process, "few") == "ok, entries: 11"
+    assert reload(process, "Few") == "ok, entries: 12"
 
 
-# The files share a hash, so that members stay signed in.
-write_directory("Old.json", "Old")
-Path("New.json").write_text(Path("Old.json").read_text().replace('["Old"]', '["New"]'))
-write_directory("few.json", "Few", members=10)
-write_directory("Big.json", "Big", members=140_000)
+for city, count in [("Old", MEMBERS), ("New", MEMBERS), ("Few", 10), ("Big", 140_000)]:
+    write(city, directory(with_secrets(numbered_members(city, count)), city="public"))
 
 put_in_place("Old")
 with server(STET_MEMORY=MEMORY) as process:
@@ -155,9 +153,9 @@ with server(STET_MEMORY=MEMORY) as process:
     check_signals_during_a_reload(process)
 with server(STET_MEMORY=MEMORY) as process:
     check_growth(process, "Old", "New", MEMBERS)
-put_in_place("few")
+put_in_place("Few")
 with server(STET_MEMORY=MEMORY) as process:
     check_growth(process, "Big", "Big", 140_000)  # That's more than connections are given room for.
-put_in_place("few")
+put_in_place("Few")
 with server(runs_out_of_memory=True, STET_MEMORY="120M") as process:
     check_too_large_a_file(process)

@@ -1,28 +1,19 @@
 #!/usr/bin/env python3
 """Sorts 100,000 members in the built server, for one client and for many at once."""
 import contextlib
-import json
-import random
 import socket
 import threading
 import time
 from concurrent.futures import ThreadPoolExecutor
 
-from client import ANYONE, BY_NAME, BY_NAME_REVERSED, LARGE_FILTER, PORT, ROOM, TOP, Client, element, equals, search
+from client import ANYONE, BY_NAME, BY_NAME_REVERSED, LARGE_FILTER, PORT, ROOM, Client, element, equals, search
 from client import sort_control, sort_key, string
-from harness import MEMBERS, server
+from directories import MEMBERS, directory, names_in_order, shuffled_members, write
+from harness import server
 
 LOOKUP = search(equals("uid", "m7"))
-NAMES = [f"Member {n:05}" for n in range(MEMBERS)]
+NAMES = names_in_order(MEMBERS)
 LAST_FIFTY = (NAMES[::-1][:50], 4, 0)
-
-
-def write_shuffled_directory():
-    entries = [{"name": TOP, "attributes": {"dc": ["example"]}}]
-    for n, name in enumerate(random.Random(1).sample(NAMES, MEMBERS)):
-        entries.append({"name": f"uid=m{n},{TOP}", "attributes": {"uid": [f"m{n}"], "cn": [name]}})
-    with open("alumni.json", "w") as file:
-        json.dump({"attributes": {"dc": "public", "uid": "public", "cn": "public"}, "entries": entries}, file)
 
 
 def last_fifty(client, query=ANYONE, other_controls=b""):
@@ -89,7 +80,7 @@ def check_crowd(what, query):
         print(f"a crowd of {what}: {time.monotonic() - started:.1f} s")
 
 
-write_shuffled_directory()
+write("alumni", directory(shuffled_members(NAMES)))
 with server():
     check_one_client()
     check_largest_controls()
