@@ -11,7 +11,7 @@ from client import equals, search
 from crowds import check_not_held_up, check_not_refused, slow_filter, write_files
 from directories import ENTRIES, GROUP, copied_members, directory, example, member_name, numbered_members
 from directories import unused_attributes, with_group, write
-from harness import MEMORY, put_in_place, reload, server
+from harness import MEMORY, reload, server, server_that_may_run_out
 
 EXPANDING_FILTER = any_of(ANYONE + contains("cn", *[EXPANDS] * 780))
 LARGE_MESSAGE = search(equals("cn", "x" * ROOM))
@@ -48,9 +48,8 @@ def check_slow_searches():
 
 def check_pairs_of_searches():
     write_files(directory(copied_members()), member=0)
-    put_in_place("shown")
     requests = search(EXPANDING_FILTER) + search(equals("cn", "x" * 100_000))
-    with server(STET_MEMORY=MEMORY) as process:
+    with server("shown", STET_MEMORY=MEMORY) as process:
         check_not_refused("430 pairs of searches", process, 430, requests, pause=30)
 
 
@@ -63,8 +62,7 @@ def write_heavy_files(file, weight):
 
 
 def reloads_when_quiet():
-    put_in_place("shown")
-    with server(runs_out_of_memory=None, STET_MEMORY=MEMORY) as process:
+    with server_that_may_run_out("shown", STET_MEMORY=MEMORY) as process:
         return reload(process, "hidden").startswith("ok")
 
 
@@ -85,18 +83,18 @@ def write_heaviest_files(unused):
 
 
 def check_every_crowd():
+    entries = ENTRIES + 1  # The group is one more.
     for what, request in CROWDS.items():
         # A lookup takes its turn among those of 200 others, and a missing name takes about 7 ms.
         seconds = 4 if what in ["missing names", "lookups"] else 1
-        put_in_place("shown")
-        with server(STET_MEMORY=MEMORY) as process:
-            check_not_refused(what, process, 500, request, pause=10, addresses=250, entries=ENTRIES + 1, seconds=seconds)
+        with server("shown", STET_MEMORY=MEMORY) as process:
+            check_not_refused(what, process, 500, request, pause=10, addresses=250, entries=entries, seconds=seconds)
 
 
 def check_crowd_that_came_early():
     """The crowd is admitted while the directory is small, and asks for everyone once it's large."""
-    write("alumni", example())
-    with server(STET_MEMORY=MEMORY) as process:
+    write("example", example())
+    with server("example", STET_MEMORY=MEMORY) as process:
         clients = [Client() for _ in range(1500)]
         admitted = [client for client in clients if is_answered(client)]
         assert reload(process, "shown").startswith("ok")

@@ -33,14 +33,14 @@ def check_every_kind_of_answer():
         assert client.ask(search(query, attributes=string("1.1"))) == (len(NAMES) + 1, 0)
 
 
-write("alumni", directory(shuffled_members(NAMES[:1_800_000])))
-with server():
+write("huge", directory(shuffled_members(NAMES[:1_800_000])))
+with server("huge"):
     check_first_fifty()
 
 # No limit that's worked out at the start can allow for this.
-write("alumni", directory(shuffled_members(NAMES[:10])))
+write("small", directory(shuffled_members(NAMES[:10])))
 write("grown", directory(shuffled_members(NAMES)))
-with server() as process:
+with server("small") as process:
     assert reload(process, "grown") == f"ok, entries: {len(NAMES) + 2}"
     check_first_fifty()
     check_every_kind_of_answer()

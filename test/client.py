@@ -4,6 +4,7 @@ import os
 import socket
 
 PORT = int(os.environ["PORT"])
+HOME = "127.0.0.1"  # Clients come from here, unless they're given another address.
 PEOPLE = "ou=people,dc=alumni,dc=example"
 
 MAX_MESSAGE = 256 * 1024
@@ -117,9 +118,13 @@ def sort_result(encoded_controls):
     return int.from_bytes(code, "big")
 
 
+def connect(address=HOME):
+    return socket.create_connection(("127.0.0.1", PORT), timeout=120, source_address=(address, 0))
+
+
 class Client:
-    def __init__(self, address="127.0.0.1"):
-        self.socket = socket.create_connection(("127.0.0.1", PORT), timeout=120, source_address=(address, 0))
+    def __init__(self, address=HOME):
+        self.socket = connect(address)
         self.input = self.socket.makefile("rb")
 
     def results(self):

@@ -1,13 +1,37 @@
-"""For the scripts in which a member withdraws their city while a crowd of strangers gets in the way."""
+"""Crowds that read nothing, and checks in which a member withdraws their city while one gets in the way."""
 import contextlib
 import socket
 import time
 
-from client import PORT, Client, all_of, any_of, contains, equals, search
+from client import HOME, Client, all_of, any_of, connect, contains, equals, search
 from directories import ENTRIES, write
-from harness import put_in_place, reload, server
+from harness import reload, server
 
 OTHER_ADDRESS = "127.0.2.1"
+
+
+def elsewhere(count):
+    """Returns that many addresses that nobody else comes from."""
+    return [f"127.0.1.{1 + n}" for n in range(count)]
+
+
+@contextlib.contextmanager
+def crowd(count, request, addresses=(HOME,), gap=0, connects_first=False):
+    """Has that many clients send as much as the server will take, and read nothing.
+
+    They take turns at the addresses, and at the requests if there's a list. Each sends as it connects, `gap` seconds
+    after the one before. With `connects_first`, none sends until all have connected.
+    """
+    requests = request if isinstance(request, list) else [request]
+    with contextlib.ExitStack() as stack:
+        clients = (stack.enter_context(connect(addresses[n % len(addresses)])) for n in range(count))
+        for n, client in enumerate(list(clients) if connects_first else clients):
+            client.setsockopt(socket.SOL_SOCKET, socket.SO_SNDBUF, 1 << 20)
+            client.settimeout(0.05)
+            with contextlib.suppress(ConnectionError, TimeoutError):  # A full server turns it away.
+                client.sendall(requests[n % len(requests)])
+            time.sleep(gap)
+        yield
 
 
 def slow_filter(copies):
@@ -24,21 +48,6 @@ def write_files(file, member):
     write("hidden", file | {"entries": entries}, indent=2)
 
 
-@contextlib.contextmanager
-def crowd(count, request, addresses=1):
-    """Has that many clients send as much as the server will take, and read nothing. They take turns at a list."""
-    requests = request if isinstance(request, list) else [request]
-    with contextlib.ExitStack() as clients:
-        for n in range(count):
-            source = (f"127.0.1.{1 + n % addresses}", 0)
-            client = clients.enter_context(socket.create_connection(("127.0.0.1", PORT), source_address=source))
-            client.setsockopt(socket.SOL_SOCKET, socket.SO_SNDBUF, 1 << 20)
-            client.settimeout(0.05)
-            with contextlib.suppress(ConnectionError, TimeoutError):  # A full server turns it away.
-                client.sendall(requests[n % len(requests)])
-        yield
-
-
 def check_prompt_reload(what, process, name, entries=ENTRIES):
     started = time.monotonic()
     outcome = reload(process, name)
@@ -50,11 +59,10 @@ def check_prompt_reload(what, process, name, entries=ENTRIES):
 
 def check_not_held_up(what, count, request, addresses=1, leaves=False, **settings):
     """The first reload has to get past the crowd's work, and the second has to see it ended."""
-    put_in_place("shown")
     in_london = search(all_of(equals("uid", "m7") + equals("city", "london")))
-    with server(**settings) as process, contextlib.ExitStack() as strangers:
+    with server("shown", **settings) as process, contextlib.ExitStack() as strangers:
         assert Client().ask(in_london) == (1, 0)
-        strangers.enter_context(crowd(count, request, addresses))
+        strangers.enter_context(crowd(count, request, elsewhere(addresses)))
         if leaves:
             strangers.close()
         time.sleep(1)
@@ -76,7 +84,7 @@ def check_not_refused(what, process, count, request, pause, addresses=1, entries
     """A client that came before the crowd sees m0's city withdrawn."""
     other = Client(OTHER_ADDRESS)
     assert b"London" in look_up_m0(other), what
-    with crowd(count, request, addresses):
+    with crowd(count, request, elsewhere(addresses)):
         time.sleep(pause)
         check_prompt_reload(what, process, "hidden", entries)
         assert b"London" not in look_up_m0(other, seconds), what

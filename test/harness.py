@@ -15,8 +15,9 @@ PROGRAM = os.environ["PROGRAM"]
 
 
 @contextlib.contextmanager
-def server(runs_out_of_memory=False, **settings):
-    """Pass None as `runs_out_of_memory` to find out whether it does."""
+def server_that_may_run_out(name, **settings):
+    """Serves the file of that name. `settings` are environment variables."""
+    put_in_place(name)
     command = [PROGRAM, "serve", "--directory", "alumni.json", "--listen", f"127.0.0.1:{PORT}"]
     with open("log", "w") as log:
         process = subprocess.Popen(command, stdout=subprocess.PIPE, stderr=log, text=True, env=os.environ | settings)
@@ -26,11 +27,24 @@ def server(runs_out_of_memory=False, **settings):
             yield process
         finally:
             process.terminate()
+    assert process.returncode == 0, logged()
 
-    # The runtime logs each connection or reload that it ends for a lack of memory.
-    logged = Path("log").read_text()
-    assert process.returncode == 0, logged
-    assert runs_out_of_memory is None or logged.count("task stopped") == int(runs_out_of_memory), logged
+
+@contextlib.contextmanager
+def server(name, **settings):
+    """Also checks that nothing ran out of memory."""
+    with server_that_may_run_out(name, **settings) as process:
+        yield process
+    assert times_out_of_memory() == 0, logged()
+
+
+def logged():
+    return Path("log").read_text()
+
+
+def times_out_of_memory():
+    """The runtime logs each connection or reload that it ends for a lack of memory."""
+    return logged().count("task stopped")
 
 
 def put_in_place(name):
@@ -39,7 +53,7 @@ def put_in_place(name):
 
 
 def outcomes():
-    found = re.findall(r"^reload (\d+): (.*)\n", Path("log").read_text(), re.MULTILINE)
+    found = re.findall(r"^reload (\d+): (.*)\n", logged(), re.MULTILINE)
     assert [int(number) for number, _ in found] == list(range(1, len(found) + 1)), found
     return [outcome for _, outcome in found]
 
@@ -47,7 +61,7 @@ def outcomes():
 def wait_until(condition):
     deadline = time.monotonic() + 60
     while not condition():
-        assert time.monotonic() < deadline, Path("log").read_text()
+        assert time.monotonic() < deadline, logged()
         time.sleep(0.005)
 
 

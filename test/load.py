@@ -1,13 +1,13 @@
 #!/usr/bin/env python3
 """Runs the built server on 100,000 members, with the largest requests and many clients at once."""
-import contextlib
 import socket
 import struct
 import time
 from concurrent.futures import ThreadPoolExecutor
 
-from client import ANYONE, EXPANDING_TEXT, MAX_MESSAGE, PEOPLE, PORT, ROOM, Client, any_of, bind, compare, contains
+from client import ANYONE, EXPANDING_TEXT, MAX_MESSAGE, PEOPLE, ROOM, Client, any_of, bind, compare, connect, contains
 from client import equals, search, string, unbind
+from crowds import crowd
 from directories import MEMBERS, PASSWORD, directory, member_name, numbered_members, with_secrets, write
 from harness import server
 
@@ -120,11 +120,15 @@ def time_a_visit():
     return time.monotonic() - started
 
 
+def reset_on_close(leaver):
+    leaver.setsockopt(socket.SOL_SOCKET, socket.SO_LINGER, struct.pack("ii", 1, 0))
+
+
 def check_leavers(what, leave):
     """Has many clients start the heaviest search and leave, and checks that the server soon recovers."""
     usual = time_a_visit()
     for _ in range(200):
-        with socket.create_connection(("127.0.0.1", PORT)) as leaver:
+        with connect() as leaver:
             leaver.sendall(HEAVIEST_SEARCH)
             leave(leaver)
     assert time_a_visit() < 3 + 5 * usual, what
@@ -139,21 +143,17 @@ def check_half_closed_client():
 
 def check_hoarders(what, request):
     """Has many clients send a request and read nothing, and checks that an earlier one is still served."""
-    with server(STET_MEMORY="400M"), contextlib.ExitStack() as hoarders:
+    with server("members", STET_MEMORY="400M"):
         other = Client()
         assert other.ask(LOOKUP) == (1, 0)
-        for _ in range(300):
-            hoarder = hoarders.enter_context(socket.create_connection(("127.0.0.1", PORT), timeout=120))
-            with contextlib.suppress(ConnectionError):  # A full server turns it away.
-                hoarder.sendall(request)
-            time.sleep(0.005)
-        time.sleep(1)
-        assert other.ask(bind(member_name(1), PASSWORD)) == (0, 0), what
-        assert other.ask(search(ANYONE)) == (MEMBERS + 1, 0), what
+        with crowd(300, request, gap=0.005):
+            time.sleep(1)
+            assert other.ask(bind(member_name(1), PASSWORD)) == (0, 0), what
+            assert other.ask(search(ANYONE)) == (MEMBERS + 1, 0), what
 
 
-write("alumni", directory(with_secrets(numbered_members())))
-with server():
+write("members", directory(with_secrets(numbered_members())))
+with server("members"):
     check_largest_requests()
     check_bursts()
     check_members_at_once()
@@ -161,9 +161,9 @@ with server():
     check("many heavy searches", HEAVY_SEARCH, (0, 0), clients=16)
     check_leavers("a close", lambda leaver: None)
     check_leavers("an unbind", lambda leaver: leaver.sendall(unbind()))
-    check_leavers("a reset", lambda leaver: leaver.setsockopt(socket.SOL_SOCKET, socket.SO_LINGER, struct.pack("ii", 1, 0)))
+    check_leavers("a reset", reset_on_close)
     check_half_closed_client()
-with server(STET_MEMORY="400M"):
+with server("members", STET_MEMORY="400M"):
     check("large requests in little memory", search(equals("cn", EXPANDING_TEXT)), (0, 0), clients=50)
 check_hoarders("unread results", search(ANYONE))
 check_hoarders("unread results of a large filter", search(any_of(ANYONE + equals("cn", EXPANDING_TEXT))))

@@ -10,8 +10,10 @@ from concurrent.futures import ThreadPoolExecutor
 from pathlib import Path
 
 from client import EXPANDS, PORT, Client, any_of, bind, equals, only_value, present, search, string, unbind
+from crowds import crowd
 from directories import ENTRIES, MEMBERS, PASSWORD, directory, member_name, numbered_members, with_secrets, write
-from harness import MEMORY, outcomes, put_in_place, reload, server, wait_until
+from harness import MEMORY, logged, outcomes, put_in_place, reload, server, server_that_may_run_out, times_out_of_memory
+from harness import wait_until
 
 OK = f"ok, entries: {ENTRIES}"
 HAS_CITY = present("city")
@@ -116,46 +118,40 @@ def check_slow_readers(process):
     assert cities(idle, LOOKUP) == (1, {"New"}, 0)
 
 
-def check_growth(process, first, second, members):
-    """The server began with ten members, and mustn't admit more connections than fit with many."""
-    other, ok = Client(), f"ok, entries: {members + 2}"
-    assert cities(other, LOOKUP) == (1, {"Few"}, 0)
-    assert reload(process, first) == ok
+def check_growth(first, second, members):
+    """The server begins with ten members, and mustn't admit more connections than fit with many."""
+    ok = f"ok, entries: {members + 2}"
+    with server("Few", STET_MEMORY=MEMORY) as process:
+        other = Client()
+        assert cities(other, LOOKUP) == (1, {"Few"}, 0)
+        assert reload(process, first) == ok
 
-    # This is the most that a small message was found to hold, while its result goes unread.
-    request = search(any_of(HAS_CITY + equals("cn", EXPANDS * 1300)))
-    with contextlib.ExitStack() as hoarders:
-        for _ in range(700):
-            hoarder = hoarders.enter_context(socket.create_connection(("127.0.0.1", PORT), timeout=120))
-            with contextlib.suppress(ConnectionError):  # A full server turns it away.
-                hoarder.sendall(request)
-        time.sleep(1)
-        assert Client().ask(LOOKUP) == (0, 51)
-        assert reload(process, second) == ok
-        assert cities(other, LOOKUP) == (1, {second}, 0)
-    wait_until(lambda: Client().ask(LOOKUP) == (1, 0))
+        # This is the most that a small message was found to hold, while its result goes unread.
+        with crowd(700, search(any_of(HAS_CITY + equals("cn", EXPANDS * 1300)))):
+            time.sleep(1)
+            assert Client().ask(LOOKUP) == (0, 51)
+            assert reload(process, second) == ok
+            assert cities(other, LOOKUP) == (1, {second}, 0)
+        wait_until(lambda: Client().ask(LOOKUP) == (1, 0))
 
 
-def check_too_large_a_file(process):
-    client = Client()
-    assert reload(process, "Old").startswith("refused: ")
-    assert cities(client, LOOKUP) == (1, {"Few"}, 0)
-    assert reload(process, "Few") == "ok, entries: 12"
+def check_too_large_a_file():
+    with server_that_may_run_out("Few", STET_MEMORY="120M") as process:
+        client = Client()
+        assert reload(process, "Old").startswith("refused: ")
+        assert cities(client, LOOKUP) == (1, {"Few"}, 0)
+        assert reload(process, "Few") == "ok, entries: 12"
+    assert times_out_of_memory() == 1, logged()
 
 
+# Each file is named for its members' city, so an answer shows which file it came from.
 for city, count in [("Old", MEMBERS), ("New", MEMBERS), ("Few", 10), ("Big", 140_000)]:
     write(city, directory(with_secrets(numbered_members(city, count)), city="public"))
 
-put_in_place("Old")
-with server(STET_MEMORY=MEMORY) as process:
+with server("Old", STET_MEMORY=MEMORY) as process:
     check_twenty_reloads(process)
     check_slow_readers(process)
     check_signals_during_a_reload(process)
-with server(STET_MEMORY=MEMORY) as process:
-    check_growth(process, "Old", "New", MEMBERS)
-put_in_place("Few")
-with server(STET_MEMORY=MEMORY) as process:
-    check_growth(process, "Big", "Big", 140_000)  # That's more than connections are given room for.
-put_in_place("Few")
-with server(runs_out_of_memory=True, STET_MEMORY="120M") as process:
-    check_too_large_a_file(process)
+check_growth("Old", "New", MEMBERS)
+check_growth("Big", "Big", 140_000)  # That's more than connections are given room for.
+check_too_large_a_file()

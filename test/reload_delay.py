@@ -5,14 +5,13 @@ import time
 from client import Client, all_of, equals, negated, search
 from crowds import check_not_held_up, check_prompt_reload, slow_filter, write_files
 from directories import directory, numbered_members
-from harness import MEMORY, put_in_place, server
+from harness import MEMORY, server
 
 
 def check_search_that_makes_way():
     """A large search that's under way is still answered, and from the old file."""
-    put_in_place("shown")
     query = all_of(negated(slow_filter(50)) + equals("uid", "m7") + equals("city", "london"))
-    with server() as process:
+    with server("shown") as process:
         client = Client()
         client.socket.sendall(search(query))
         time.sleep(0.3)

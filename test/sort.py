@@ -1,13 +1,12 @@
 #!/usr/bin/env python3
 """Sorts 100,000 members in the built server, for one client and for many at once."""
-import contextlib
-import socket
 import threading
 import time
 from concurrent.futures import ThreadPoolExecutor
 
-from client import ANYONE, BY_NAME, BY_NAME_REVERSED, LARGE_FILTER, PORT, ROOM, Client, element, equals, search
-from client import sort_control, sort_key, string
+from client import ANYONE, BY_NAME, BY_NAME_REVERSED, LARGE_FILTER, ROOM, Client, element, equals, search, sort_control
+from client import sort_key, string
+from crowds import crowd
 from directories import MEMBERS, directory, names_in_order, shuffled_members, write
 from harness import server
 
@@ -67,21 +66,17 @@ def check_lookups_beside(count):
 
 def check_crowd(what, query):
     """Fills a small server with clients that sort everyone at one moment and read nothing."""
-    with server(STET_MEMORY="400M"), contextlib.ExitStack() as crowd:
-        other = Client()
+    with server("shuffled", STET_MEMORY="400M"):
+        other, started = Client(), time.monotonic()
         assert other.ask(LOOKUP) == (1, 0)
-        sockets = [crowd.enter_context(socket.create_connection(("127.0.0.1", PORT))) for _ in range(300)]
-        started = time.monotonic()
-        for hoarder in sockets:
-            with contextlib.suppress(ConnectionError):  # A full server turns it away.
-                hoarder.sendall(search(query, scope=1, attributes=string("cn"), controls=BY_NAME))
-        time.sleep(0.5)
-        assert last_fifty(other, query) == LAST_FIFTY, what
-        print(f"a crowd of {what}: {time.monotonic() - started:.1f} s")
+        with crowd(300, search(query, scope=1, attributes=string("cn"), controls=BY_NAME), connects_first=True):
+            time.sleep(0.5)
+            assert last_fifty(other, query) == LAST_FIFTY, what
+            print(f"a crowd of {what}: {time.monotonic() - started:.1f} s")
 
 
-write("alumni", directory(shuffled_members(NAMES)))
-with server():
+write("shuffled", directory(shuffled_members(NAMES)))
+with server("shuffled"):
     check_one_client()
     check_largest_controls()
     check_lookups_beside(4)
