@@ -127,6 +127,10 @@ class Client:
         self.socket = connect(address)
         self.input = self.socket.makefile("rb")
 
+    def close(self):
+        self.input.close()
+        self.socket.close()
+
     def results(self):
         """Returns each entry's bytes, and the result code."""
         entries = []
