@@ -1,5 +1,11 @@
-// Encodes the messages that the server sends (RFC 4511, section 4).
-import ./ber
+// Encodes and sends the server's messages (RFC 4511, section 4).
+part response_entry
+
+import server/listener { Connection }
+import ./ber { sequence_tag, set_tag, string_tag }
+import ./pieces { Writer, has_added, has_sent_all, has_sent_pieces, piece }
+import ./privacy { Value }
+import ./search { ShownAttribute, ShownEntry }
 import ./sorting { Sort }
 
 pub table Code                   | number: i32 {
@@ -37,10 +43,37 @@ pub table Operation | request_tag: u8 | response_tag: u8 {
 // How an operation ended. For a missing entry, `matched_name` is the nearest one above it.
 pub data Outcome { code: Code, message: Text = "", matched_name: Text = "" }
 
+// A request's last reply is `done`, or `search_done` for a search that found its base.
+pub type Reply = entry(ShownEntry) | done(Operation, Outcome) | search_done(Code, Sort)
+
 const controls_tag: u8 = 0xa0
 const response_name_tag: u8 = 0x8a
 const notice_of_disconnection = "1.3.6.1.4.1.1466.20036"
 const sort_response_control = "1.2.840.113556.1.4.474"
+
+// `id` is the request's.
+pub fn send(edit connection: Connection, id: i32, reply: Reply) {
+  // The pieces are the reply's bytes, in order, and all of them.
+  claim before Connection.send(_, sent) {
+    sent == piece(Connection.send.calls.size, reply.bytes(id))
+  }
+
+  claim if succeeds { has_sent_all(reply.bytes(id)) }
+
+  match reply {
+    :entry(shown) => send_entry(edit connection, id, shown)
+    :done(operation, outcome) => pieces.send(edit connection, done(id, operation, outcome))
+    :search_done(code, sort) => pieces.send(edit connection, search_done(id, code, sort))
+  }
+}
+
+pub spec fn Reply.bytes(self, id: i32) -> [u8] {
+  match self {
+    :entry(shown) => entry_bytes(id, shown)
+    :done(operation, outcome) => done(id, operation, outcome)
+    :search_done(code, sort) => search_done(id, code, sort)
+  }
+}
 
 fn envelope(id: i32, tag: u8, fields: [u8], controls: [u8] = []) -> List<u8> {
   ber.sequence(ber.integer(id) + ber.element(tag, fields) + controls)
@@ -50,12 +83,11 @@ fn Outcome.fields(self) -> List<u8> {
   ber.integer(@code.number, ber.enumerated_tag) + ber.string(@matched_name) + ber.string(@message)
 }
 
-// The last response to a request.
 pub fn done(id: i32, operation: Operation, outcome: Outcome) -> List<u8> {
   envelope(id, operation.response_tag, outcome.fields())
 }
 
-// The last response to a search that found its base. It says how any sort went (RFC 2891).
+// Also says how any sort went (RFC 2891).
 pub fn search_done(id: i32, code: Code, sort: Sort) -> List<u8> {
   outcome = Outcome { code }
   sort_code = sort_result(sort) else return done(id, :search, outcome)

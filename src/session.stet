@@ -10,11 +10,10 @@ import ./directory { Directory }
 import ./helper_threads
 import ./live { Live }
 import ./memory_shares
-import ./output
 import ./privacy { Caller }
-import ./replies
+import ./promised_replies as promised
 import ./request { Bind, Message }
-import ./response { Code, Outcome }
+import ./response { Code, Outcome, send }
 import ./schema { Schema }
 import ./search { Matches, Search }
 import ./sign_in { Identity }
@@ -151,18 +150,18 @@ fn answer(
   caller: Caller,
 ) -> Caller {
   // Apart from a bind's reply, and a large search's being turned away, it sends just the bytes that
-  // replies.stet gives, and all of them.
-  claim before output.send(_, sent) {
+  // promised_replies gives, and all of them.
+  claim before send(_, sent_id, sent) {
     message.request is :bind(_)
       or find_in_turn failed Busy(_)
-      or replies.reply(output.send.calls.size, message, alumni, caller) == sent.bytes()
+      or promised.reply(send.calls.size, message, alumni, caller) == sent.bytes(sent_id)
   }
 
   claim if succeeds and message.request is not :bind(_) and find_in_turn never failed Busy(_) {
-    replies.reply(output.send.calls.size, message, alumni, caller) is none
+    promised.reply(send.calls.size, message, alumni, caller) is none
   }
 
-  claim never uses Connection.send except [output.send]
+  claim never uses Connection.send except [send]
 
   // Only a bind changes who the caller is, and nothing of the old caller outlasts one.
   claim if succeeds {
@@ -182,10 +181,10 @@ fn answer(
     :compare(compare) => {
       outcome = serving.yielding_cancelable(() => compare.answer(alumni, caller))
       prove outcome == compare.answer(alumni, caller)
-      output.send(edit connection, :encoded(response.done(id, :compare, outcome)))
+      send(edit connection, id, :done(:compare, outcome))
     }
     :refused(operation, outcome) => {
-      output.send(edit connection, :encoded(response.done(id, operation, outcome)))
+      send(edit connection, id, :done(operation, outcome))
       if operation is :bind { return Caller.anonymous() }
     }
     :abandon | :unbind => {}  // Every earlier request has been answered already.
@@ -223,15 +222,15 @@ spec fn follows_check(caller: Caller, bind: Bind) -> Bool {
 }
 
 fn answer_bind(edit connection: Connection, id: i32, bind: Bind, alumni: Directory) -> Caller {
-  claim if succeeds { follows_check(result, bind) and output.send.calls.size == 1 }
+  claim if succeeds { follows_check(result, bind) and send.calls.size == 1 }
 
   // A client is told of success just when there was one, and a bind reads no values.
-  claim before output.send(_, sent) {
+  claim before send(_, sent_id, sent) {
     if sign_in.authenticate returned _ {
-      sent.bytes() == response.done(id, :bind, Outcome { code: :success })
+      sent.bytes(sent_id) == response.done(id, :bind, Outcome { code: :success })
     } else {
       any sign_in.authenticate(_, _, _) failed refusal {
-        refusal.code is not :success and sent.bytes() == response.done(id, :bind, refusal)
+        refusal.code is not :success and sent.bytes(sent_id) == response.done(id, :bind, refusal)
       }
     }
   }
@@ -239,11 +238,11 @@ fn answer_bind(edit connection: Connection, id: i32, bind: Bind, alumni: Directo
   claim never uses privacy.Profile.values_for
 
   caller = sign_in.authenticate(connection.socket, bind, alumni) catch refusal {
-    output.send(edit connection, :encoded(response.done(id, :bind, refusal)))
+    send(edit connection, id, :done(:bind, refusal))
     return Caller.anonymous()
   }
 
-  output.send(edit connection, :encoded(response.done(id, :bind, Outcome { code: :success })))
+  send(edit connection, id, :done(:bind, Outcome { code: :success }))
   caller
 }
 
@@ -255,42 +254,39 @@ fn answer_search(
   alumni: Directory,
   caller: Caller,
 ) {
-  claim before output.send(_, sent) {
+  claim before send(_, sent_id, sent) {
     if find_in_turn failed Busy(_) {
-      sent.bytes() == response.done(id, :search, too_busy)
+      sent.bytes(sent_id) == response.done(id, :search, too_busy)
     } else {
-      replies.search_reply(output.send.calls.size, id, search, alumni, caller) == sent.bytes()
+      promised.search_reply(send.calls.size, id, search, alumni, caller) == sent.bytes(sent_id)
     }
   }
 
   claim if succeeds and find_in_turn never failed Busy(_) {
-    replies.search_reply(output.send.calls.size, id, search, alumni, caller) is none
+    promised.search_reply(send.calls.size, id, search, alumni, caller) is none
   }
 
   if search.fails_for_its_sort(alumni) {
-    return output.send(
-      edit connection,
-      :encoded(response.search_done(id, :unavailable_critical_extension, search.sort)),
-    )
+    return send(edit connection, id, :search_done(:unavailable_critical_extension, search.sort))
   }
 
   found = find_in_turn(connection.socket, search, alumni, caller) catch Busy(_) {
-    return output.send(edit connection, :encoded(response.done(id, :search, too_busy)))
+    return send(edit connection, id, :done(:search, too_busy))
   }
 
   matches = found else {
     matched_name = serving.yielding_cancelable(() => alumni.nearest_above(search.base))
     prove matched_name == alumni.nearest_above(search.base)
     outcome = Outcome { code: :no_such_object, matched_name }
-    return output.send(edit connection, :encoded(response.done(id, :search, outcome)))
+    return send(edit connection, id, :done(:search, outcome))
   }
 
   for entry in matches.ids {
-    output.send(edit connection, :entry(id, search.show(entry, alumni, caller)))
+    send(edit connection, id, :entry(search.show(entry, alumni, caller)))
   }
 
   code: Code = if matches.exceeds_limit { :size_limit_exceeded } else { :success }
-  output.send(edit connection, :encoded(response.search_done(id, code, search.sort)))
+  send(edit connection, id, :search_done(code, search.sort))
 }
 
 data Busy {}

@@ -1,9 +1,9 @@
-// The bytes that answer a request, for claims. session.answer is proved to send just these, and the
-// lemma below carries the main rule from the directory's file to them.
+// Says which bytes have to answer a request. It's only for claims, and none of it runs.
+// session.answer is proved to send just these, and the lemma below carries the main rule from the
+// directory's file to them.
 import ./compare
 import ./directory { Directory, look_alike }
 import ./directory_file { files_look_alike }
-import ./output
 import ./privacy { Caller }
 import ./request { Message }
 import ./response { Code, Outcome }
@@ -38,7 +38,7 @@ pub spec fn search_reply(
   }
 
   if matches.ids.get(n) is some(entry) {
-    return output.entry_bytes(id, asked.show(entry, alumni, caller))
+    return response.entry_bytes(id, asked.show(entry, alumni, caller))
   }
 
   code: Code = if matches.exceeds_limit { :size_limit_exceeded } else { :success }
