@@ -12,7 +12,7 @@ pub type Directory {
   ids: Map<Name, EntryId>,
   // They aren't attributes, so no search reaches them.
   password_hashes: Map<EntryId, Text> = Map(),
-} where entries.size <= 1 << 32  // A search keeps each match's id in a u32.
+} where entries.size <= 1 << 32  // Each position is an EntryId.
   // Each member owns their own entry and no other.
   claim every id, entry in @entries { entry.profile.owner == id }
   // The index has every entry under its own name, and nothing else.
@@ -28,7 +28,7 @@ pub fn Directory.new(take schema: Schema) -> Directory {
 // Returns none if the name is taken.
 pub fn Directory.add(edit self, name: Name, spelling: Str, take fields: List<Field>) -> EntryId? {
   if @ids.has(name) { return none }
-  id = @entries.size
+  id = EntryId(@entries.size)
   @ids[name] = id
   @entries.push(Entry { name, spelling, profile: Profile(id, fields) })
   id
@@ -80,7 +80,7 @@ pub fn Directory.same_member_in(self, other: Directory, id: EntryId) -> EntryId?
 
 // This is for claims, since package.stet only lets sign_in read a hash.
 pub spec fn stored_hash(directory: Directory, id: Int) -> Text? {
-  directory.password_hashes.get(id)
+  directory.password_hashes.get(try EntryId.of(id))
 }
 
 // The two entries have the same name and the same hash.

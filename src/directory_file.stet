@@ -6,7 +6,7 @@ import json { Json }
 import ./directory { Directory, look_alike, stored_hash }
 import ./name { Name, Pair, is_attribute_name }
 import ./password_hash { PasswordHash, redact }
-import ./privacy { AttributeId, Caller, Field, Level, Value, stored_fields }
+import ./privacy { AttributeId, Caller, EntryId, Field, Level, Value, stored_fields }
 import ./schema { Attribute, Schema, is_same_attribute }
 import ./search { Search }
 import ./sorting

@@ -133,7 +133,7 @@ pub proof fn choices_are_obeyed(text: [u8], at: Size, attribute: Text, caller: C
 // Anyone can find each entry by an equality search for any value in its name's first component.
 pub proof fn entries_are_found_by_name(
   text: [u8],
-  id: Size,
+  id: EntryId,
   pair: Pair,
   asked: Search,
   caller: Caller,
@@ -146,7 +146,7 @@ pub proof fn entries_are_found_by_name(
           and asked.base == Name.root()
           and asked.scope is :subtree
           and asked.size_limit is none {
-            asked.find(loaded, caller) is some(found) and found.ids.has(u32(id))
+            asked.find(loaded, caller) is some(found) and found.ids.has(id)
           }
   }
 

@@ -1,5 +1,6 @@
 // The directory as one file had it, and how long each member has had their password.
 import ./directory { Directory }
+import ./privacy { EntryId }
 
 // Editions are numbered from 0, in the order that the server takes them up.
 pub type Edition {
@@ -21,8 +22,9 @@ pub fn Edition.followed_by(self, take alumni: Directory) -> Edition {
   claim result.number == @number + 1 and identical(result.alumni, alumni)
 
   number = @number + 1
-  password_since = List.filled_by(alumni.entries.size, id => {
-    if alumni.same_member_in(@alumni, id) is some(was) { @password_since[was] } else { number }
+  password_since = List.filled_by(alumni.entries.size, at => {
+    was = alumni.same_member_in(@alumni, EntryId(at)) else return number
+    @password_since[was]
   })
 
   Edition { number, alumni, password_since }

@@ -8,8 +8,9 @@ pub type Level is Json =
   | members  // anyone who has signed in
   | private  // only the entry's own member
 
-// An entry's position in the directory.
-pub type EntryId = Size
+// An entry's position in the directory. A connection holds one for each of a search's matches until
+// its client has read them, so it's kept to 4 bytes.
+pub type EntryId = u32
 
 // An attribute's position in the schema.
 pub type AttributeId = Size

@@ -20,8 +20,7 @@ pub data Search {
   sort: Sort = :unasked,
 }
 
-// A connection holds its matches until its client has read them, so they take 4 bytes each.
-pub data Matches { ids: List<u32>, exceeds_limit: Bool }
+pub data Matches { ids: List<EntryId>, exceeds_limit: Bool }
 
 fn Search.covers(self, name: Name) -> Bool {
   claim result == is_in_scope(name, @base, @scope)
@@ -48,11 +47,16 @@ spec fn is_match(search: Search, entry: Entry, caller: Caller) -> Bool {
 }
 
 // The matches among the first `count` entries, whatever the size limit.
-spec fn matches_among(count: Int, search: Search, directory: Directory, caller: Caller) -> [u32] {
+spec fn matches_among(
+  count: Int,
+  search: Search,
+  directory: Directory,
+  caller: Caller,
+) -> [EntryId] {
   if not 0 < count <= directory.entries.size { return [] }
   earlier = matches_among(count - 1, search, directory, caller)
   if is_match(search, directory.entries[count - 1], caller) {
-    earlier + [u32(count - 1)]
+    earlier + [EntryId(count - 1)]
   } else {
     earlier
   }
@@ -111,20 +115,25 @@ fn Search.find_unsorted(self, size_limit: Size?, directory: Directory, caller: C
   }
 
   base = try directory.find(@base)
-  (start, end) = if @scope is :base { (base, base + 1) } else { (0, directory.entries.size) }
-  var ids = List<u32>()
+  (start, end): (Size, Size) = if @scope is :base {
+    (base, base + 1)
+  } else {
+    (0, directory.entries.size)
+  }
+
+  var ids = List<EntryId>()
   proof no_matches_between(0, start, self, directory, caller)
   proof no_matches_between(end, directory.entries.size, self, directory, caller)
-  for id in start..end {
-    invariant ids == matches_among(id, self, directory, caller)
+  for at in start..end {
+    invariant ids == matches_among(at, self, directory, caller)
     invariant if size_limit is some(limit) { ids.size <= limit }
 
-    proof matches_only_grow(id + 1, directory.entries.size, self, directory, caller)
+    proof matches_only_grow(at + 1, directory.entries.size, self, directory, caller)
 
-    entry = directory.entries[id]
+    entry = directory.entries[at]
     if @covers(entry.name) and @filter.evaluate(entry.profile, caller) is :yes {
       if ids.size == size_limit { return Matches { ids, exceeds_limit: true } }
-      ids.push(u32(id))
+      ids.push(EntryId(at))
     }
   }
 
@@ -188,13 +197,13 @@ pub proof fn limit_keeps_the_start(
 }
 
 // With no size limit, a search returns each entry that matches.
-pub proof fn match_is_found(id: Size, search: Search, directory: Directory, caller: Caller) {
+pub proof fn match_is_found(id: EntryId, search: Search, directory: Directory, caller: Caller) {
   require id < directory.entries.size
 
   claim if search.size_limit is none
       and is_match(search, directory.entries[id], caller)
       and search.find(directory, caller) is some(found) {
-    found.ids.has(u32(id))
+    found.ids.has(id)
   }
 }
 

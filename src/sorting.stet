@@ -1,7 +1,7 @@
 // Puts a search's matches in order of an attribute (RFC 2891).
 import ./directory { Directory, look_alike }
 import ./matching
-import ./privacy { AttributeId, Caller, Profile, Value, is_shown, stored_values }
+import ./privacy { AttributeId, Caller, EntryId, Profile, Value, is_shown, stored_values }
 
 pub const request_control = "1.2.840.113556.1.4.473"
 
@@ -14,9 +14,14 @@ pub type Obstacle =
   | undeclared   // an attribute that the file doesn't declare
 
 // An entry, and the value that it's placed by.
-data Place { id: u32, least: [u8]? }
+data Place { id: EntryId, least: [u8]? }
 
-pub fn SortKey.arrange(self, ids: [u32], directory: Directory, caller: Caller) -> List<u32> {
+pub fn SortKey.arrange(
+  self,
+  ids: [EntryId],
+  directory: Directory,
+  caller: Caller,
+) -> List<EntryId> {
   proved require every id in ids { id < directory.entries.size }
 
   claim is_permutation(result, ids)
@@ -74,8 +79,8 @@ spec fn has_lesser_value(first: [Value], second: [Value]) -> Bool {
 
 // The order that a caller is promised. Ties go by the file, in either direction.
 pub spec fn comes_before(
-  a: Int,
-  b: Int,
+  a: EntryId,
+  b: EntryId,
   key: SortKey,
   directory: Directory,
   caller: Caller,
@@ -104,7 +109,7 @@ proof fn places_compare_as_promised(
 
 pub proof fn sorts_ignore_hidden_values(
   key: SortKey,
-  ids: [u32],
+  ids: [EntryId],
   a: Directory,
   b: Directory,
   caller: Caller,
