@@ -5,6 +5,7 @@ import net
 import tasks
 import server/account
 import server/listener
+import ./admission
 import ./directory_file
 import ./edition { Edition }
 import ./live { Live }
@@ -57,15 +58,15 @@ fn serve(file: Path, address: net.Address) {
   // A signal that arrives while the file is first read causes a reload.
   signals_handled = reload.count_signals()
   first = Frozen.of(Edition.first(directory_file.parse(io.read(file))))
-  options = session.options(first.alumni)
+  entries = first.alumni.entries.size
   var recent_logins = account.MemoryLoginCache.new()
   with Log = QuietLog(),
       account.LoginCache = edit recent_logins,
-      Live = live.State(take first, options.effective_max_connections()) {
+      Live = live.State(take first, admission.max_connections(entries)) {
     has_listened = listener.serve(
       address.host,
       address.port,
-      options,
+      admission.listener_options(entries),
       port => Console.line("listening on {address.line_with_port(port)}"),
       connection => session.handle_connection(edit connection),
       session.send_goodbye,

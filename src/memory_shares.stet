@@ -5,21 +5,7 @@ import runtime
 import serving
 import tasks
 
-const clients_divisor = 10  // They have a tenth of the limit between them.
-
-// Connections stay open across a reload, so each is given room for the directory to grow to this.
-const planned_entries = 100_000
-
-// Beside its matches, a connection holds buffers, a small request and a piece of a reply. A large
-// message takes their place while it waits for room.
-const overhead = 256 << 10
-
-// What to tell the listener that a connection takes. It's given no values, so that nobody can learn
-// of hidden ones by counting the connections that are admitted.
-pub fn per_connection(entries: Size) -> Int {
-  matches = 4 << max(entries, planned_entries).bit_width()  // Their list doubles as it grows.
-  (matches + overhead) * clients_divisor / 2                // The listener fills half of the limit.
-}
+pub const clients_divisor = 10  // They have a tenth of the limit between them.
 
 // Runs a reload's work in a task of its own, and fails if it needed any of the clients' share.
 pub inline fn within_reloads_share<R: Copy + Owned, E: Copy>(

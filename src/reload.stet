@@ -2,13 +2,13 @@
 import cores
 import io
 import net { Reload }
+import ./admission
 import ./delivery
 import ./directory_file
 import ./edition { Edition }
 import ./helper_threads
 import ./live { Live }
 import ./memory_shares
-import ./session
 
 const time_to_finish = 10s
 
@@ -46,23 +46,23 @@ fn reload(file: Path, number: Int) {
   }
 
   next = read_next(file) catch reason { return Log.line("reload {number}: refused: {reason}") }
-  Live.replace(next, session.options(next.alumni).effective_max_connections())
+  Live.replace(next, admission.max_connections(next.alumni.entries.size))
   Log.line("reload {number}: {directory_file.summary(next.alumni)}")
 }
 
 // Returns once nothing holds the old edition, so there are never more than two in memory.
 fn end_old_requests() {
-  if not delivery.poll_while(time_to_finish, () => not late_readers().is_empty()) { return }
-  for reader in late_readers() {
-    Net.cancel_holder(reader.socket)
-    net.reset(reader.socket)  // After an ordinary close, the system would go on delivering.
+  if not delivery.poll_while(time_to_finish, () => not late_connections().is_empty()) { return }
+  for late in late_connections() {
+    Net.cancel_holder(late.socket)
+    net.reset(late.socket)  // After an ordinary close, the system would go on delivering.
   }
 
-  _ = delivery.poll_while(forever, () => not late_readers().is_empty())
+  _ = delivery.poll_while(forever, () => not late_connections().is_empty())
 }
 
-fn late_readers() -> List<live.Reader> {
-  Live.behind().filter(reader => reader.is_being_answered or delivery.is_pending(reader.socket))
+fn late_connections() -> List<live.Served> {
+  Live.behind().filter(served => served.is_being_answered or delivery.is_pending(served.socket))
 }
 
 // Callers are answered meanwhile, and a file that's too large for the memory doesn't end the

@@ -9,7 +9,6 @@ import ./delivery
 import ./directory { Directory }
 import ./helper_threads
 import ./live { Live }
-import ./memory_shares
 import ./privacy { Caller }
 import ./promised_replies as promised
 import ./request { Bind, Message }
@@ -21,21 +20,6 @@ import ./sign_in { Identity }
 const max_message_size = 256 << 10
 const max_small_message_size = 4 << 10
 const max_quick_filter_parts = 20
-
-pub fn options(alumni: Directory) -> listener.Options {
-  listener.Options {
-    files_per_connection: 0,
-    memory_per_connection: memory_shares.per_connection(alumni.entries.size),
-    http: true,  // The listener would take some LDAP for STUN. read_message turns browsers away.
-    queues_new_callers: false,  // They would wait behind clients that have already left.
-    request_read_timeout: 30s,
-    write_timeout: delivery.stall_time,
-    shutdown_timeout: 4s,
-    // A sort's memory grows with the directory, which a reload may enlarge, so it has no limit
-    // here.
-    limits: tasks.Limits { cpu: :per_slice(10s) },
-  }
-}
 
 pub fn handle_connection(edit connection: Connection) {
   _visit = live.Visit(connection.socket)
@@ -137,7 +121,7 @@ fn answer_from_current(edit connection: Connection, bytes: [u8], identity: Ident
 // So large ones share as much room as a small one on every connection would take.
 inline fn with_room_for<E>(size: Size, work: fn() -> Identity? fails E) -> Identity? {
   if size <= max_small_message_size { return work() }
-  room = Live.reader_limit() * max_small_message_size
+  room = Live.max_connections() * max_small_message_size
   slots.run_when_free_by_size("large messages", size, room, 30s, max_per_tenant: room / 2, work)
     else fail listener.EndReason.full
 }
