@@ -1,25 +1,22 @@
 // Handles one connection: it reads each message, and answers it before it reads the next.
 import net
 import serving
-import tasks
 import server/listener { Connection }
-import server/slots
 import ./ber { Malformed }
 import ./delivery
 import ./directory { Directory }
-import ./helper_threads
 import ./live { Live }
 import ./privacy { Caller }
 import ./promised_replies as promised
 import ./request { Bind, Message }
 import ./response { Code, Outcome, send }
-import ./schema { Schema }
-import ./search { Matches, Search }
+import ./scheduling { Busy, decode_in_turn, find_in_turn, with_room_for }
+import ./search { Search }
 import ./sign_in { Identity }
 
 const max_message_size = 256 << 10
-const max_small_message_size = 4 << 10
-const max_quick_filter_parts = 20
+const malformed = Outcome { code: :protocol_error, message: "the message is malformed" }
+const too_busy = Outcome { code: :busy, message: "the server can't search now" }
 
 pub fn handle_connection(edit connection: Connection) {
   _visit = live.Visit(connection.socket)
@@ -36,8 +33,6 @@ pub fn handle_connection(edit connection: Connection) {
 
   delivery.wait_for(connection.socket)
 }
-
-const malformed = Outcome { code: :protocol_error, message: "the message is malformed" }
 
 fn answer_requests(edit connection: Connection) {
   // A connection begins as anonymous, and each request is answered for whoever the last one left.
@@ -88,6 +83,14 @@ fn answer_requests(edit connection: Connection) {
   }
 }
 
+// Returns what's inside the next message's outer sequence.
+fn read_message(edit connection: Connection) -> List<u8> {
+  [ber.sequence_tag, first] = connection.read_exact(2) else fail Malformed {}
+  size = ber.decode_length(first, connection.read_exact(ber.extra_length_bytes(first)))
+  if size > max_message_size { fail listener.EndReason.too_long }
+  connection.read_exact(size)
+}
+
 // Returns who the connection is from now on, or none for an unbind. An edition is only held here,
 // so a connection that's waiting for a message or for room keeps no old one in memory.
 fn answer_from_current(edit connection: Connection, bytes: [u8], identity: Identity) -> Identity? {
@@ -115,15 +118,6 @@ fn answer_from_current(edit connection: Connection, bytes: [u8], identity: Ident
   if message.request is :unbind { return none }
   caller = answer(edit connection, message, edition.alumni, identity.caller_in(edition.value))
   sign_in.identity_of(caller, edition.value)
-}
-
-// A message can grow many times over as it's decoded, and is kept until its replies have been read.
-// So large ones share as much room as a small one on every connection would take.
-inline fn with_room_for<E>(size: Size, work: fn() -> Identity? fails E) -> Identity? {
-  if size <= max_small_message_size { return work() }
-  room = Live.max_connections() * max_small_message_size
-  slots.run_when_free_by_size("large messages", size, room, 30s, max_per_tenant: room / 2, work)
-    else fail listener.EndReason.full
 }
 
 // Sends a request's replies, and returns who the caller is from now on.
@@ -175,27 +169,6 @@ fn answer(
   }
 
   caller
-}
-
-// Returns what's inside the next message's outer sequence.
-fn read_message(edit connection: Connection) -> List<u8> {
-  [ber.sequence_tag, first] = connection.read_exact(2) else fail Malformed {}
-  size = ber.decode_length(first, connection.read_exact(ber.extra_length_bytes(first)))
-  if size > max_message_size { fail listener.EndReason.too_long }
-  connection.read_exact(size)
-}
-
-// Folding a large message's text can take a tenth of a second, so that's left to a helper thread.
-fn decode_in_turn(bytes: [u8], schema: Schema) -> Message {
-  claim if succeeds {
-    request.decode(bytes, schema) returns decoded and identical(result, decoded)
-  }
-
-  if bytes.size <= max_small_message_size { return request.decode(bytes, schema) }
-
-  // Only a shutdown cancels this, or a reload that has reset the connection.
-  helper_threads.run_for_client(() => request.decode(bytes, schema))
-    else fail listener.EndReason.draining
 }
 
 // The caller is whoever the bind's check gave, or else is anonymous because the check failed.
@@ -271,39 +244,6 @@ fn answer_search(
 
   code: Code = if matches.exceeds_limit { :size_limit_exceeded } else { :success }
   send(edit connection, id, :search_done(code, search.sort))
-}
-
-data Busy {}
-
-const too_busy = Outcome { code: :busy, message: "the server can't search now" }
-
-// Large filters queue for the helper threads, which leaves this core free for other clients. The
-// rest take turns here, so that they don't queue behind the large ones.
-fn find_in_turn(socket: net.Conn, search: Search, alumni: Directory, caller: Caller) -> Matches?
-    fails Busy | listener.EndReason {
-  claim if succeeds { result == search.find(alumni, caller) }
-  claim if fails Busy(_) { search.filter.part_count() > max_quick_filter_parts }
-
-  if search.filter.part_count() > max_quick_filter_parts {
-    tasks.cancel_when(
-      () => helper_threads.run_for_client(() => search.find(alumni, caller)),
-      () => wait_until_gone(socket),
-    ) else fail Busy {}
-  } else if search.sort is :by(_) {
-    // A sort needs several times a connection's share of memory, so this core does one at a time.
-    // Only a shutdown cancels the wait, or a reload that has reset the connection.
-    slots.run_when_free("sorts", () => 1, forever, () => {
-      serving.yielding_cancelable(() => search.find(alumni, caller))
-    }) else fail listener.EndReason.draining
-  } else {
-    serving.yielding_cancelable(() => search.find(alumni, caller))
-  }
-}
-
-// A client that has only closed its sending side looks the same, so it gets a second for its
-// answer.
-fn wait_until_gone(socket: net.Conn) {
-  if Net.wait_for_close(socket) is :closed { _ = tasks.sleep(1s) }
 }
 
 // The listener calls this whenever a connection ends, unless handle_connection returned normally.

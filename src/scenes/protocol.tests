@@ -21,6 +21,13 @@ test "an anonymous bind succeeds, and an unbind closes the connection" {
   })
 }
 
+test "an unbind that's large enough to wait for room still gets no reply" {
+  with_server(() => {
+    padding = client.control("1.2.3.4", false, ber.string("a".repeat(5000)))
+    expect send("a", with_controls(client.unbind(), padding)) == ["closed"]
+  })
+}
+
 test "a first message may have any id, even one that makes it look like STUN" {
   id: i32 = each(0x7f, 0x80, 0x8000, 0x2112_a442, 0x7fff_ffff)
   with_server(() => {
