@@ -1,6 +1,6 @@
 // Reads the directory's JSON file, whose format README.md describes. Anything doubtful is refused,
 // since a misspelled choice would otherwise show what a member meant to hide.
-part directory_file_meaning, directory_file_secrecy
+part directory_file_meaning, directory_file_problems, directory_file_secrecy
 
 import json { Json }
 import ./directory { Directory, look_alike, stored_hash }
@@ -28,56 +28,6 @@ data FileEntry {
   password_hash: PasswordHash?,
 }
 
-pub table Listing | title: LogLine {
-  attributes      | "attributes"
-  choices         | "privacy choices"
-}
-
-// A problem never has a value. A name in an entry's listings that isn't declared may be a value
-// that was typed in the wrong place, so it's only given by its position, counting from 1.
-pub type Problem =
-  | bad_attribute_name(attribute: Text)
-  | declared_twice(attribute: Text)
-  | in_entry(name: Text, problem: EntryProblem)
-
-pub type EntryProblem =
-  | bad_name
-  | name_taken
-  | no_parent
-  | undeclared(listing: Listing, position: Int)
-  | undeclared_in_name(attribute: Text)
-  | repeated(attribute: Text)
-  | hidden_but_in_name(attribute: Text)
-  | lacks_value_in_name(attribute: Text)
-  | bad_level(attribute: Text)
-  | bad_values(attribute: Text)
-
-Problem is Shown {
-  fn text(self) -> LogLine {
-    match self {
-      :bad_attribute_name(attribute) => "{redact(attribute)} can't be the name of an attribute"
-      :declared_twice(attribute) => "the attribute {attribute} is declared already"
-      :in_entry(name, problem) => "the entry {redact(name)} {problem.describe()}"
-    }
-  }
-}
-
-fn EntryProblem.describe(self) -> LogLine {
-  match self {
-    :bad_name => "doesn't have a valid name"
-    :name_taken => "has the same name as an earlier one"
-    :no_parent => "has to come after its parent"
-    :undeclared(listing, position) =>
-      "has an undeclared attribute at position {position} in its {listing.title}"
-    :undeclared_in_name(attribute) => "has the attribute {attribute}, which isn't declared"
-    :repeated(attribute) => "has the attribute {attribute} twice"
-    :hidden_but_in_name(attribute) => "can't hide {attribute}, which everyone can read in its name"
-    :lacks_value_in_name(attribute) => "needs the value in its name among its {attribute} values"
-    :bad_level(attribute) => "needs public, members or private as its level for {attribute}"
-    :bad_values(attribute) => "needs a list of strings as its {attribute} values"
-  }
-}
-
 pub fn parse(text: [u8]) -> Directory {
   claim if succeeds { identical(result, load(json.decode_strict<File>(text))) }
 
@@ -97,22 +47,20 @@ pub fn summary(loaded: Directory) -> LogLine { "ok, entries: {loaded.entries.siz
 fn check_levels_and_values(text: [u8]) {
   options = json.Options { allow_duplicates: true, keep_deeper_raw: true }
   document = json.parse_with(text, options)
-  declared =
-    schema_of(document.at("attributes").decode_strict<Map<Text, Level>>() catch _ { return })
+  schema = schema_of(document.at("attributes").decode_strict<Map<Text, Level>>() catch _ { return })
   for entry in document.at("entries").as_list() else json.no_items {
-    check_listings(entry, declared) catch EntryProblem(problem) {
+    check_listings(entry, schema) catch EntryProblem(problem) {
       fail Problem.in_entry(entry.at("name").text(), problem)
     }
   }
 }
 
-fn check_listings(entry: json.Node, declared: Schema) {
-  if first_that_is_not<Level>(entry.at("privacy"), :choices, declared) is some(attribute) {
+fn check_listings(entry: json.Node, schema: Schema) {
+  if first_that_is_not<Level>(entry.at("privacy"), :choices, schema) is some(attribute) {
     fail EntryProblem.bad_level(attribute)
   }
 
-  if first_that_is_not<List<Text>>(entry.at("attributes"), :attributes, declared)
-      is some(attribute) {
+  if first_that_is_not<List<Text>>(entry.at("attributes"), :attributes, schema) is some(attribute) {
     fail EntryProblem.bad_values(attribute)
   }
 }
@@ -121,10 +69,10 @@ fn check_listings(entry: json.Node, declared: Schema) {
 fn first_that_is_not<T: Json + Owned>(
   object: json.Node,
   listing: Listing,
-  declared: Schema,
+  schema: Schema,
 ) -> Text? {
   for at, member in (try object.as_object()).list() {
-    if declared.find_declared(member.name) is none { fail EntryProblem.undeclared(listing, at + 1) }
+    if schema.find_declared(member.name) is none { fail EntryProblem.undeclared(listing, at + 1) }
     _ = member.value.decode_strict<T>() catch _ { return member.name }
   }
 
@@ -161,7 +109,7 @@ fn load(file: File) -> Directory {
   for at, entry in file.entries {
     invariant loaded.entries.size == at + 1 and extends(loaded, start)
     invariant every done in 0..at { holds_entry(loaded, done + 1, file.entries[done]) }
-    invariant every done in 0..at { uses_no_operational(file.entries[done], start.schema) }
+    invariant every done in 0..at { only_uses_declared_in(file.entries[done], start.schema) }
 
     add_entry(edit loaded, entry, is_top: at == 0) catch EntryProblem(problem) {
       fail Problem.in_entry(entry.name, problem)
@@ -169,7 +117,7 @@ fn load(file: File) -> Directory {
   }
 
   prove every entry in file.entries { only_uses(entry, file.attributes) } by {
-    others_are_declared(entry, start.schema, file.attributes)
+    schema_declares_as_file_does(entry, start.schema, file.attributes)
   }
 
   loaded
@@ -180,41 +128,41 @@ fn schema_of(levels: Map<Text, Level>) -> Schema {
     has_defaults_of(result, levels) and adds_only_operational(result, levels)
   }
 
-  var declared = Schema()
+  var schema = Schema()
   for name, default_level in levels {
-    invariant every attribute in declared.attributes {
+    invariant every attribute in schema.attributes {
       levels.get(attribute.name) == attribute.default_level
     }
 
     if not is_attribute_name(name) { fail Problem.bad_attribute_name(name) }
-    if not declared.declare(Attribute { name, default_level }) { fail Problem.declared_twice(name) }
+    if not schema.add(Attribute { name, default_level }) { fail Problem.declared_twice(name) }
   }
 
-  prove has_defaults_of(declared, levels)
+  prove has_defaults_of(schema, levels)
 
   // The file may declare objectClass itself, to give it another level.
-  _ = declared.declare(Attribute { name: object_class, default_level: :public })
+  _ = schema.add(Attribute { name: object_class, default_level: :public })
   for name in [naming_contexts, supported_versions, supported_controls] {
-    invariant has_defaults_of(declared, levels) and adds_only_operational(declared, levels)
+    invariant has_defaults_of(schema, levels) and adds_only_operational(schema, levels)
 
     attribute = Attribute { name, default_level: :public, is_operational: true }
-    if not declared.declare(attribute) { fail Problem.declared_twice(name) }
+    if not schema.add(attribute) { fail Problem.declared_twice(name) }
   }
 
-  declared
+  schema
 }
 
 // Clients read the entry with the empty name to learn where the tree begins (RFC 4512, section
 // 5.1).
-fn root_fields(top: Text?, declared: Schema) -> List<Field> {
+fn root_fields(top: Text?, schema: Schema) -> List<Field> {
   var attributes = Map<Text, Text>()
   attributes[supported_versions] = "3"
   attributes[supported_controls] = sorting.request_control
   if top is some(name) { attributes[naming_contexts] = name }
-  var fields = fields_of(FileEntry { name: "", attributes: Map(), password_hash: none }, declared)
+  var fields = fields_of(FileEntry { name: "", attributes: Map(), password_hash: none }, schema)
   for id, edit field in fields {
     field.level = :public
-    if attributes.get(declared.attributes[id].name) is some(text) { field.values = [Value(text)] }
+    if attributes.get(schema.attributes[id].name) is some(text) { field.values = [Value(text)] }
   }
 
   fields
@@ -227,7 +175,7 @@ fn add_entry(edit loaded: Directory, entry: FileEntry, is_top: Bool) {
       and holds_entry(loaded, old loaded.entries.size, entry)
   }
 
-  claim if succeeds { uses_no_operational(entry, loaded.schema) }
+  claim if succeeds { only_uses_declared_in(entry, loaded.schema) }
 
   name = Name.parse(entry.name) else fail EntryProblem.bad_name
   parent = name.parent() else fail EntryProblem.bad_name
@@ -245,15 +193,15 @@ fn add_entry(edit loaded: Directory, entry: FileEntry, is_top: Bool) {
 }
 
 // Everyone can read the attributes in a name.
-fn check_public(attributes: [Text], fields: [Field], declared: Schema) {
+fn check_public(attributes: [Text], fields: [Field], schema: Schema) {
   claim if succeeds {
-    are_ordinary(attributes, declared) and every attribute in attributes {
-      declared.find(attribute) is some(id) and fields[id].level is :public
+    are_declared_in(attributes, schema) and every attribute in attributes {
+      schema.find(attribute) is some(id) and fields[id].level is :public
     }
   }
 
   for attribute in attributes {
-    if fields[id_in_name(attribute, declared)].level is not :public {
+    if fields[id_in_name(attribute, schema)].level is not :public {
       fail EntryProblem.hidden_but_in_name(attribute)
     }
   }
@@ -261,37 +209,38 @@ fn check_public(attributes: [Text], fields: [Field], declared: Schema) {
 
 // Returns an attribute that lacks the value that the name's first component gives it. Apps find
 // whom to sign in by searching for that value.
-fn lacking_value(name: Name, fields: [Field], declared: Schema) -> Text? {
+fn lacking_value(name: Name, fields: [Field], schema: Schema) -> Text? {
   claim if succeeds and result is none {
     every pair in name.own_pairs() {
-      declared.find(pair.attribute) is some(id) and has_key(fields[id], pair.key)
+      schema.find(pair.attribute) is some(id) and has_key(fields[id], pair.key)
     }
   }
 
   for pair in name.own_pairs() {
-    id = id_in_name(pair.attribute, declared)
+    id = id_in_name(pair.attribute, schema)
     if not fields[id].values.any(value => value.key == pair.key) {
-      return declared.attributes[id].name
+      return schema.attributes[id].name
     }
   }
 
   none
 }
 
-fn fields_of(entry: FileEntry, declared: Schema) -> List<Field> {
-  claim if succeeds { has_fields_of(result, entry, declared) }
+fn fields_of(entry: FileEntry, schema: Schema) -> List<Field> {
+  claim if succeeds { has_fields_of(result, entry, schema) }
   claim if succeeds {
-    are_ordinary(entry.attributes.keys(), declared) and are_ordinary(entry.privacy.keys(), declared)
+    are_declared_in(entry.attributes.keys(), schema)
+      and are_declared_in(entry.privacy.keys(), schema)
   }
 
-  choices = by_id(entry.privacy, :choices, declared)
-  texts = by_id(entry.attributes, :attributes, declared)
-  classes = declared.find(object_class) else panic("schema_of declares it")
+  choices = by_id(entry.privacy, :choices, schema)
+  texts = by_id(entry.attributes, :attributes, schema)
+  classes = schema.find(object_class) else panic("schema_of declares it")
   var fields = List<Field>()
-  fields.reserve(declared.attributes.size)
-  for id, attribute in declared.attributes {
+  fields.reserve(schema.attributes.size)
+  for id, attribute in schema.attributes {
     invariant fields.size == id
-      and every done in 0..id { is_field_of(fields[done], entry, declared.attributes[done]) }
+      and every done in 0..id { is_field_of(fields[done], entry, schema.attributes[done]) }
 
     var values = values_of(texts.get(id) else [])
 
@@ -312,34 +261,31 @@ fn values_of(texts: [Text]) -> List<Value> {
 fn by_id<T: Copy + Owned>(
   by_name: Map<Text, T>,
   listing: Listing,
-  declared: Schema,
+  schema: Schema,
 ) -> Map<AttributeId, T> {
   claim if succeeds {
     every attribute, value in by_name {
-      declared.find(attribute) is some(id) and result.get(id) == value
+      schema.find(attribute) is some(id) and result.get(id) == value
     }
   }
 
   claim if succeeds {
-    every id, attribute in declared.attributes {
-      result.get(id) == look_up(by_name, attribute.name)
-    }
+    every id, attribute in schema.attributes { result.get(id) == look_up(by_name, attribute.name) }
   }
 
-  claim if succeeds { are_ordinary(by_name.keys(), declared) }
+  claim if succeeds { are_declared_in(by_name.keys(), schema) }
 
   var found = Map<AttributeId, T>()
   for attribute, value in by_name {
     invariant every id, _ in found {
-      any name, _ in by_name { declared.find(name) == id }
+      any name, _ in by_name { schema.find(name) == id }
     }
 
     invariant every name, given in by_name {
-      _rest.has(name) or (declared.find(name) is some(id) and found.get(id) == given)
+      _rest.has(name) or (schema.find(name) is some(id) and found.get(id) == given)
     }
 
-    id = declared.find_declared(attribute)
-      else fail EntryProblem.undeclared(listing, found.size + 1)
+    id = schema.find_declared(attribute) else fail EntryProblem.undeclared(listing, found.size + 1)
     if found.has(id) { fail EntryProblem.repeated(attribute) }
     found[id] = value
   }
@@ -347,6 +293,6 @@ fn by_id<T: Copy + Owned>(
   found
 }
 
-fn id_in_name(attribute: Str, declared: Schema) -> AttributeId {
-  declared.find_declared(attribute) else fail EntryProblem.undeclared_in_name(attribute)
+fn id_in_name(attribute: Str, schema: Schema) -> AttributeId {
+  schema.find_declared(attribute) else fail EntryProblem.undeclared_in_name(attribute)
 }

@@ -21,21 +21,21 @@ spec fn is_field_of(field: Field, entry: FileEntry, attribute: Attribute) -> Boo
     and has_values_of(field, entry, attribute.name)
 }
 
-spec fn has_fields_of(fields: [Field], entry: FileEntry, declared: Schema) -> Bool {
-  fields.size == declared.attributes.size
-    and every id, attribute in declared.attributes { is_field_of(fields[id], entry, attribute) }
+spec fn has_fields_of(fields: [Field], entry: FileEntry, schema: Schema) -> Bool {
+  fields.size == schema.attributes.size
+    and every id, attribute in schema.attributes { is_field_of(fields[id], entry, attribute) }
     // No choice is dropped, as a misspelled or repeated one might be.
     and every name, choice in entry.privacy {
-      declared.find(name) is some(id) and fields[id].level == choice
+      schema.find(name) is some(id) and fields[id].level == choice
     }
 }
 
 // The schema has every attribute that the file declares, with the file's default.
-spec fn has_defaults_of(declared: Schema, levels: Map<Text, Level>) -> Bool {
+spec fn has_defaults_of(schema: Schema, levels: Map<Text, Level>) -> Bool {
   (every name, _ in levels {
-    any attribute in declared.attributes { attribute.name == name }
+    any attribute in schema.attributes { attribute.name == name }
   })
-    and every attribute in declared.attributes {
+    and every attribute in schema.attributes {
       attribute.default_level == (look_up(levels, attribute.name) else :public)
     }
 }
@@ -53,27 +53,28 @@ spec fn is_declared(attribute: Str, levels: Map<Text, Level>) -> Bool {
   is_same_attribute(attribute, object_class) or look_up(levels, attribute) is not none
 }
 
-// Whatever else the schema has is operational.
-spec fn adds_only_operational(declared: Schema, levels: Map<Text, Level>) -> Bool {
-  every attribute in declared.attributes {
+// Whatever the schema has that isn't declared is operational.
+spec fn adds_only_operational(schema: Schema, levels: Map<Text, Level>) -> Bool {
+  every attribute in schema.attributes {
     attribute.is_operational or is_declared(attribute.name, levels)
   }
 }
 
-spec fn uses_no_operational(entry: FileEntry, declared: Schema) -> Bool {
-  are_ordinary(entry.attributes.keys(), declared)
-    and are_ordinary(entry.privacy.keys(), declared)
-    and if Name.parse(entry.name) is some(name) { are_ordinary(name.attributes(), declared) }
+// Like `only_uses`, but goes by the schema, which is what the loader has at hand.
+spec fn only_uses_declared_in(entry: FileEntry, schema: Schema) -> Bool {
+  are_declared_in(entry.attributes.keys(), schema)
+    and are_declared_in(entry.privacy.keys(), schema)
+    and if Name.parse(entry.name) is some(name) { are_declared_in(name.attributes(), schema) }
 }
 
-spec fn are_ordinary(names: [Text], declared: Schema) -> Bool {
+spec fn are_declared_in(names: [Text], schema: Schema) -> Bool {
   every name in names {
-    declared.find(name) is some(id) and not declared.attributes[id].is_operational
+    schema.find(name) is some(id) and not schema.attributes[id].is_operational
   }
 }
 
-proof fn others_are_declared(entry: FileEntry, declared: Schema, levels: Map<Text, Level>) {
-  require uses_no_operational(entry, declared), adds_only_operational(declared, levels)
+proof fn schema_declares_as_file_does(entry: FileEntry, schema: Schema, levels: Map<Text, Level>) {
+  require only_uses_declared_in(entry, schema), adds_only_operational(schema, levels)
 
   claim only_uses(entry, levels)
 }

@@ -152,21 +152,21 @@ fn decode_name(bytes: [u8]) -> Name {
   Name.parse(bytes) else fail Refusal { code: :invalid_dn_syntax, message: "the name isn't valid" }
 }
 
-// An empty list or a "*" selects every ordinary attribute, and a "+" every operational one. Unknown
+// An empty list or a "*" selects every declared attribute, and a "+" every operational one. Unknown
 // names are ignored, so "1.1" selects none.
 fn decode_selection(bytes: [u8], schema: Schema) -> List<AttributeId> {
   var names = Reader(bytes), named = Set<AttributeId>()
-  var wants_ordinary = bytes.is_empty(), wants_operational = false
+  var wants_declared = bytes.is_empty(), wants_operational = false
   while not names.is_at_end() {
     name = names.string()
-    if name == "*" { wants_ordinary = true }
+    if name == "*" { wants_declared = true }
     if name == "+" { wants_operational = true }
     if schema.find(name) is some(id) { named.add(id) }
   }
 
   var selected = List<AttributeId>()
   for id, attribute in schema.attributes {
-    wants_its_kind = if attribute.is_operational { wants_operational } else { wants_ordinary }
+    wants_its_kind = if attribute.is_operational { wants_operational } else { wants_declared }
     if wants_its_kind or named.has(id) { selected.push(id) }
   }
 

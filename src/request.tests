@@ -4,10 +4,10 @@ import ./privacy { Caller, Field, Profile, Value }
 import ./schema { Attribute }
 
 fn decoded(message: [u8]) -> Search {
-  var declared = Schema(), envelope = Reader(message)
-  _ = declared.declare(Attribute { name: "cn", default_level: :public })
+  var schema = Schema(), envelope = Reader(message)
+  _ = schema.add(Attribute { name: "cn", default_level: :public })
   :search(search) =
-    decode(envelope.contents(ber.sequence_tag), declared).request else panic("not a search")
+    decode(envelope.contents(ber.sequence_tag), schema).request else panic("not a search")
   search
 }
 

@@ -1,8 +1,10 @@
-// The attributes that the directory has. They're declared, and never worked out from the entries,
-// or an attribute's being known would show that somebody has a value for it.
+// The attributes that the directory has. They're never worked out from the entries, or an
+// attribute's being known would show that somebody has a value for it.
 import ./privacy { AttributeId, Level }
 
-// An operational attribute is about the server, and is only returned to those who ask for it.
+// Each attribute is either declared or operational. The declared ones are the file's, along with
+// objectClass, and entries may only use those. The operational ones are the root's. They're about
+// the server, and are only returned to those who ask for them.
 pub data Attribute { name: Text, default_level: Level, is_operational: Bool = false }
 
 pub type Schema { pub readonly attributes: List<Attribute>, ids: Map<Text, AttributeId> }
@@ -17,7 +19,7 @@ pub spec fn is_same_attribute(a: Str, b: Str) -> Bool { a.lower_ascii() == b.low
 pub fn Schema.new() -> Schema { Schema { attributes: [], ids: Map() } }
 
 // Returns false if the name is taken.
-pub fn Schema.declare(edit self, take attribute: Attribute) -> Bool {
+pub fn Schema.add(edit self, take attribute: Attribute) -> Bool {
   claim result
     == every known in old @attributes { not is_same_attribute(known.name, attribute.name) }
   claim @attributes == if result { old @attributes + [attribute] } else { old @attributes }
@@ -38,7 +40,7 @@ pub fn Schema.find(self, name: [u8]) -> AttributeId? {
   @ids.get((try name.utf8()).lower_ascii())
 }
 
-// Like `find`, but leaves out the root's operational attributes, which no file declares.
+// Like `find`, but leaves out the operational attributes.
 pub fn Schema.find_declared(self, name: [u8]) -> AttributeId? {
   id = try @find(name)
   if @attributes[id].is_operational { none } else { id }

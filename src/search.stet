@@ -246,8 +246,8 @@ fn show_attribute(
   caller: Caller,
   omits_values: Bool,
 ) -> ShownAttribute? {
-  declared = try schema.attributes.get(attribute)
+  known = try schema.attributes.get(attribute)
   values = try profile.values_for(caller, attribute)
   if values.is_empty() { return none }
-  ShownAttribute { name: declared.name, values: if omits_values { [] } else { values } }
+  ShownAttribute { name: known.name, values: if omits_values { [] } else { values } }
 }
