@@ -16,6 +16,9 @@ const naming_contexts = "namingContexts"
 const supported_controls = "supportedControl"
 const supported_versions = "supportedLDAPVersion"
 
+// An entry with no objectClass has this one, since clients use (objectClass=*) to mean every entry.
+const base_class = "top"
+
 data File is Json {
   attributes: Map<Text, Level>,  // the level of each attribute, for those who haven't chosen one
   entries: List<FileEntry>,
@@ -56,27 +59,18 @@ fn check_levels_and_values(text: [u8]) {
 }
 
 fn check_listings(entry: json.Node, schema: Schema) {
-  if first_that_is_not<Level>(entry.at("privacy"), :choices, schema) is some(attribute) {
-    fail EntryProblem.bad_level(attribute)
-  }
-
-  if first_that_is_not<List<Text>>(entry.at("attributes"), :attributes, schema) is some(attribute) {
-    fail EntryProblem.bad_values(attribute)
-  }
+  check_types<Level>(entry.at("privacy"), :choices, schema)
+  check_types<List<Text>>(entry.at("attributes"), :attributes, schema)
 }
 
-// Returns the name of the object's first member that isn't a T, or fails at an undeclared one.
-fn first_that_is_not<T: Json + Owned>(
-  object: json.Node,
-  listing: Listing,
-  schema: Schema,
-) -> Text? {
-  for at, member in (try object.as_object()).list() {
-    if schema.find_declared(member.name) is none { fail EntryProblem.undeclared(listing, at + 1) }
-    _ = member.value.decode_strict<T>() catch _ { return member.name }
+// Each of the listing's members has to be a T, under a declared name.
+fn check_types<T: Json + Owned>(by_name: json.Node, listing: Listing, schema: Schema) {
+  for at, member in (by_name.as_object() else return).list() {
+    _ = id_in_listing(member.name, listing, at, schema)
+    _ = member.value.decode_strict<T>() catch _ {
+      fail EntryProblem.wrong_type(listing, member.name)
+    }
   }
-
-  none
 }
 
 fn load(file: File) -> Directory {
@@ -153,19 +147,26 @@ fn schema_of(levels: Map<Text, Level>) -> Schema {
 }
 
 // Clients read the entry with the empty name to learn where the tree begins (RFC 4512, section
-// 5.1).
+// 5.1). All of it is public, whatever the file's defaults are.
 fn root_fields(top: Text?, schema: Schema) -> List<Field> {
-  var attributes = Map<Text, Text>()
-  attributes[supported_versions] = "3"
-  attributes[supported_controls] = sorting.request_control
-  if top is some(name) { attributes[naming_contexts] = name }
-  var fields = fields_of(FileEntry { name: "", attributes: Map(), password_hash: none }, schema)
-  for id, edit field in fields {
-    field.level = :public
-    if attributes.get(schema.attributes[id].name) is some(text) { field.values = [Value(text)] }
+  var texts: List<(Str, Str)> = [
+    (object_class, base_class),
+    (supported_versions, "3"),
+    (supported_controls, sorting.request_control),
+  ]
+  if top is some(name) { texts.push((naming_contexts, name)) }
+
+  var fields = schema.attributes.map(_ => Field { level: :public, values: [] })
+  for (attribute, text) in texts {
+    fields[built_in_id(attribute, schema)].values = [Value(text)]
   }
 
   fields
+}
+
+// Every schema has objectClass and the operational attributes.
+fn built_in_id(attribute: Str, schema: Schema) -> AttributeId {
+  schema.find(attribute) else panic("schema_of adds it")
 }
 
 fn add_entry(edit loaded: Directory, entry: FileEntry, is_top: Bool) {
@@ -235,7 +236,7 @@ fn fields_of(entry: FileEntry, schema: Schema) -> List<Field> {
 
   choices = by_id(entry.privacy, :choices, schema)
   texts = by_id(entry.attributes, :attributes, schema)
-  classes = schema.find(object_class) else panic("schema_of declares it")
+  classes = built_in_id(object_class, schema)
   var fields = List<Field>()
   fields.reserve(schema.attributes.size)
   for id, attribute in schema.attributes {
@@ -243,9 +244,7 @@ fn fields_of(entry: FileEntry, schema: Schema) -> List<Field> {
       and every done in 0..id { is_field_of(fields[done], entry, schema.attributes[done]) }
 
     var values = values_of(texts.get(id) else [])
-
-    // Clients use (objectClass=*) to mean every entry.
-    if id == classes and values.is_empty() { values.push(Value("top")) }
+    if id == classes and values.is_empty() { values.push(Value(base_class)) }
     fields.push(Field { level: choices.get(id) else attribute.default_level, values })
   }
 
@@ -276,21 +275,29 @@ fn by_id<T: Copy + Owned>(
   claim if succeeds { are_declared_in(by_name.keys(), schema) }
 
   var found = Map<AttributeId, T>()
-  for attribute, value in by_name {
+  for at in 0..by_name.size {
     invariant every id, _ in found {
       any name, _ in by_name { schema.find(name) == id }
     }
 
-    invariant every name, given in by_name {
-      _rest.has(name) or (schema.find(name) is some(id) and found.get(id) == given)
+    invariant every done in 0..at {
+      schema.find(by_name.key_at(done)) is some(id)
+        and not schema.attributes[id].is_operational
+        and found.get(id) == by_name.value_at(done)
     }
 
-    id = schema.find_declared(attribute) else fail EntryProblem.undeclared(listing, found.size + 1)
+    attribute = by_name.key_at(at)
+    id = id_in_listing(attribute, listing, at, schema)
     if found.has(id) { fail EntryProblem.repeated(attribute) }
-    found[id] = value
+    found[id] = by_name.value_at(at)
   }
 
   found
+}
+
+// `at` is where the listing has this name, counting from 0.
+fn id_in_listing(attribute: Str, listing: Listing, at: Size, schema: Schema) -> AttributeId {
+  schema.find_declared(attribute) else fail EntryProblem.undeclared(listing, at + 1)
 }
 
 fn id_in_name(attribute: Str, schema: Schema) -> AttributeId {

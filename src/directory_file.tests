@@ -40,7 +40,10 @@ test "a choice that's misspelled or ambiguous is refused" {
     :repeated("City"),
   )
   expect parse_with(ada, privacy: `"city": "private", "city": "public"`) fails json.Error { .. }
-  expect parse_with(ada, privacy: `"city": "secret"`) fails Problem.in_entry(_, :bad_level("city"))
+  expect parse_with(ada, privacy: `"city": "secret"`) fails Problem.in_entry(
+    _,
+    :wrong_type(:choices, "city"),
+  )
   expect parse(example.replace(`"privacy"`, `"privcy"`)) fails json.Error { .. }
 }
 
@@ -149,7 +152,7 @@ test "values that aren't a list of strings are refused by their entry and attrib
 test "an entry is named even if its name comes last" {
   file = `{"attributes": {"city": "public"}, `
     + `"entries": [{"privacy": {"city": "privat"}, "name": "dc=example"}]}`
-  expect parse(file) fails Problem.in_entry("dc=example", :bad_level("city"))
+  expect parse(file) fails Problem.in_entry("dc=example", :wrong_type(:choices, "city"))
 }
 
 test "a hash that's pasted in place of a name isn't repeated" {

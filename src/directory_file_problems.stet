@@ -23,8 +23,7 @@ pub type EntryProblem =
   | repeated(attribute: Text)
   | hidden_but_in_name(attribute: Text)
   | lacks_value_in_name(attribute: Text)
-  | bad_level(attribute: Text)
-  | bad_values(attribute: Text)
+  | wrong_type(listing: Listing, attribute: Text)
 
 Problem is Shown {
   fn text(self) -> LogLine {
@@ -47,7 +46,8 @@ fn EntryProblem.describe(self) -> LogLine {
     :repeated(attribute) => "has the attribute {attribute} twice"
     :hidden_but_in_name(attribute) => "can't hide {attribute}, which everyone can read in its name"
     :lacks_value_in_name(attribute) => "needs the value in its name among its {attribute} values"
-    :bad_level(attribute) => "needs public, members or private as its level for {attribute}"
-    :bad_values(attribute) => "needs a list of strings as its {attribute} values"
+    :wrong_type(:choices, attribute) =>
+      "needs public, members or private as its level for {attribute}"
+    :wrong_type(:attributes, attribute) => "needs a list of strings as its {attribute} values"
   }
 }
