@@ -1,5 +1,8 @@
 # Notes
 
+## Open question
+- **Should rule 3 hold when someone who may see a value sends a large request, and leaves the reply unread?** Today its part on waiting doesn't. A message over 4 KiB keeps its room until its replies have been sent. If Ada asks for her own entry in a message of 250 KB and reads nothing, an anonymous message of that size from her address is answered at once when her private `mail` is one byte, and gets busy after 30 s when it's 30 MB.
+
 ## Rules that must always hold
 1. **Nobody learns what I've hidden.** My choice in the file decides who sees an attribute. Two directories that differ only in values hidden from a caller give that caller identical answers, including their order, result counts and size limit errors.
 2. **Nobody can even tell whether I filled it in.** A test on an attribute that's hidden from the caller is undefined, whether or not a value is stored, and so is its negation.
