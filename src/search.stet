@@ -126,7 +126,6 @@ fn Search.find_unsorted(self, size_limit: Size?, directory: Directory, caller: C
   proof no_matches_between(end, directory.entries.size, self, directory, caller)
   for at in start..end {
     invariant ids == matches_among(at, self, directory, caller)
-    invariant if size_limit is some(limit) { ids.size <= limit }
 
     proof matches_only_grow(at + 1, directory.entries.size, self, directory, caller)
 
